@@ -1,0 +1,21 @@
+# Notes
+
+## Open questions about the spec
+- **What if a fixed assignment breaks a rule?** It can't both stay and obey the rule, so the whole
+  request is refused, with the assignment and the reasons. That includes a missing skill, so a
+  manager can't fix a trainee on a shift that they aren't yet qualified for.
+- **What is the required rest?** Each person has a least number of minutes between any two of their
+  shifts. There's no weekly day off, no exception for split shifts, and no unpaid break.
+- **Are contracted hours a rule?** They're a target. Only the maximum is a rule.
+- **What's a fair share of unpopular shifts?** The same number of points for everyone, over the
+  history and this week together, whatever their contract. So a new starter, who has no history,
+  gets more of them until they've caught up.
+
+## Rules that must always hold
+1. Nobody is scheduled while they're unavailable, or for a shift that they lack a skill for.
+2. Nobody is scheduled beyond their maximum hours.
+3. Nobody goes without their required rest, even between last week's shifts and this week's.
+4. Fixed assignments never move.
+5. No shift gets more people than it needs, or the same person twice.
+6. A shift is left open only if nobody could be added to it without breaking a rule.
+7. Every gap is reported, with what ruled each person out, and the reported hours are the real ones.

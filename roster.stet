@@ -1,0 +1,1 @@
+// Fills a week's shifts from the staff's skills, availability and contracted hours.
