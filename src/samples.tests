@@ -1,6 +1,6 @@
 // Short ways to write people and shifts in tests. Times are in hours from the start of Monday.
 
-import ./request { Person, Shift, Span }
+import ./request { Assignment, Person, Shift, Span }
 
 pub fn hours(start: Int, end: Int) -> Span { Span { start: start * 60, end: end * 60 } }
 
@@ -18,3 +18,5 @@ pub fn worker(name: Str) -> Person {
     rest_minutes: 11 * 60,
   }
 }
+
+pub fn on(shift: Size, person: Size) -> Assignment { Assignment { shift, person } }

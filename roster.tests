@@ -1,0 +1,65 @@
+import ./src/request { Shift }
+import ./src/samples { hours, on, shift_at, worker }
+
+test "an empty request gives an empty roster" {
+  roster = build(Request { shifts: [], staff: [] })
+  expect roster.assignments == [] and roster.hours == []
+}
+
+test "fixed assignments are kept, and hours are set against each contract" {
+  roster = build(Request {
+    shifts: [shift_at(9, 17), shift_at(33, 37), shift_at(57, 63)],
+    staff: [
+      Person { ..worker("Ann"), contracted_minutes: 600 },
+      Person { ..worker("Bo"), contracted_minutes: 600 },
+    ],
+    fixed: [on(2, 0), on(1, 1), on(0, 0)],
+  })
+
+  expect roster.assignments == [on(0, 0), on(1, 1), on(2, 0)]
+  expect roster.hours == [
+    Hours { scheduled_minutes: 840, minutes_under_contract: 0, minutes_over_contract: 240 },
+    Hours { scheduled_minutes: 240, minutes_under_contract: 360, minutes_over_contract: 0 },
+  ]
+}
+
+// Ann can work any one of the first three shifts, and Bo is away on Monday.
+fn with_fixed(fixed: [Assignment]) -> Request {
+  Request {
+    shifts: [
+      Shift { ..shift_at(14, 22), people_needed: 2 },
+      shift_at(30, 32),
+      shift_at(57, 65),
+      Shift { ..shift_at(81, 83), skills: ["keys"] },
+    ],
+    staff: [
+      Person { ..worker("Ann"), max_minutes: 15 * 60 },
+      Person { ..worker("Bo"), availability: [hours(24, 168)] },
+    ],
+    fixed,
+  }
+}
+
+test "a fixed assignment has to name a shift and a person" {
+  expect build(with_fixed([on(4, 0)])) fails BadFixedAssignment {
+    position: 0,
+    fault: :no_such_shift,
+    ..,
+  }
+
+  expect build(with_fixed([on(0, 2)])) fails BadFixedAssignment {
+    position: 0,
+    fault: :no_such_person,
+    ..,
+  }
+}
+
+test "a shift can't have more fixed people than it needs" {
+  request = with_fixed([on(1, 0), on(1, 1)])
+  expect build(request) fails BadFixedAssignment { position: 1, fault: :too_many_people, .. }
+}
+
+test "a fixed assignment that breaks a rule is refused" {
+  request = with_fixed([on(0, 0), each(on(0, 0), on(0, 1), on(1, 0), on(2, 0), on(3, 0))])
+  expect build(request) fails BadFixedAssignment { position: 1, fault: :ruled_out, .. }
+}

@@ -1,0 +1,85 @@
+// Who works when. A schedule can only be changed through methods that keep the rules, so the code
+// that searches for a good one can't break them.
+
+import ./request { Request, Assignment }
+import ./rules
+
+pub type Schedule {
+  pub readonly request: Request,
+  // Each person's shifts, in no particular order.
+  pub readonly weeks: List<List<Size>>,
+  // Those of each person's shifts that are fixed.
+  pub readonly fixed: List<List<Size>>,
+  // The total length of each person's shifts.
+  pub readonly minutes: List<Int>,
+  // How many people are on each shift.
+  pub readonly staffed: List<Int>,
+  // What `rules.is_eligible` says for each person, and then each shift.
+  pub readonly eligible: List<List<Bool>>,
+}
+
+// Returns a schedule in which nobody works.
+pub fn Schedule.new(request: Request) -> Schedule {
+  Schedule {
+    request,
+    weeks: List.filled(request.staff.size, List<Size>()),
+    fixed: List.filled(request.staff.size, List<Size>()),
+    minutes: List.filled(request.staff.size, 0),
+    staffed: List.filled(request.shifts.size, 0),
+    eligible: request.staff.map(
+      person => request.shifts.map(shift => rules.is_eligible(person, shift))
+    ),
+  }
+}
+
+// Returns how many more people the shift needs.
+pub fn Schedule.open_places(self, shift: Size) -> Int {
+  @request.shifts[shift].people_needed - @staffed[shift]
+}
+
+// Returns whether one person can't work both shifts. A shift clashes with itself.
+pub fn Schedule.clash(self, person: Size, a: Size, b: Size) -> Bool {
+  rules.clash(@request.staff[person], @request.shifts[a].time, @request.shifts[b].time)
+}
+
+// Returns how far the shift would take the person over their maximum, or 0 if it wouldn't.
+pub fn Schedule.minutes_over_max(self, person: Size, shift: Size) -> Int {
+  total = @minutes[person] + @request.shifts[shift].time.minutes()
+  max(total - @request.staff[person].max_minutes, 0)
+}
+
+// Returns whether the person could join the shift without breaking a rule.
+pub fn Schedule.can_add(self, person: Size, shift: Size) -> Bool {
+  @open_places(shift) > 0
+    and @eligible[person][shift]
+    and @minutes_over_max(person, shift) == 0
+    and not @weeks[person].any(other => @clash(person, other, shift))
+}
+
+// Puts the person on the shift, unless that would break a rule. Returns whether it did.
+pub fn Schedule.add(edit self, person: Size, shift: Size) -> Bool {
+  if not @can_add(person, shift) { return false }
+
+  @weeks[person].push(shift)
+  @minutes[person] += @request.shifts[shift].time.minutes()
+  @staffed[shift] += 1
+  true
+}
+
+// Like `add`, but the person can then never be taken off the shift.
+pub fn Schedule.add_fixed(edit self, person: Size, shift: Size) -> Bool {
+  if not @add(person, shift) { return false }
+
+  @fixed[person].push(shift)
+  true
+}
+
+// Lists the assignments by person.
+pub fn Schedule.assignments(self) -> List<Assignment> {
+  var assignments = List<Assignment>()
+  for person, week in @weeks {
+    for shift in week { assignments.push(Assignment { shift, person }) }
+  }
+
+  assignments
+}
