@@ -2,6 +2,7 @@
 
 import ./src/request { Request, Assignment, Person }
 import ./src/schedule { Schedule }
+import ./src/search
 
 // One person's hours this week.
 pub data Hours {
@@ -29,7 +30,7 @@ pub data BadFixedAssignment {
 
 // Builds the week's roster. The same request always gives the same roster.
 export fn build(request: Request) -> Roster fails BadFixedAssignment {
-  schedule = schedule_fixed(request)
+  schedule = search.complete(schedule_fixed(request))
 
   var assignments = schedule.assignments()
   assignments.sort_by(assignment => (assignment.shift, assignment.person))

@@ -1,0 +1,59 @@
+// What makes one roster better than another. None of this is a rule.
+
+import ./request { Person, Shift }
+
+// How much worse a change makes the roster. Costs are compared a field at a time, so no gain in a
+// later field makes up for a loss in an earlier one.
+pub data Cost {
+  open_places: Int = 0,
+  open_minutes: Int = 0,
+  minutes_under_contract: Int = 0,
+  // The sum of the squares of people's points, which is least when they're shared evenly.
+  uneven_points: i128 = 0,
+  // The same for how far people are from their contracts.
+  uneven_hours: i128 = 0,
+}
+
+pub Cost is Ordered
+
+pub fn Cost.is_gain(self) -> Bool { self < Cost {} }
+
+pub fn Cost.plus(self, other: Cost) -> Cost {
+  Cost {
+    open_places: @open_places + other.open_places,
+    open_minutes: @open_minutes + other.open_minutes,
+    minutes_under_contract: @minutes_under_contract + other.minutes_under_contract,
+    uneven_points: @uneven_points + other.uneven_points,
+    uneven_hours: @uneven_hours + other.uneven_hours,
+  }
+}
+
+// An amount of work, or a change in one. `points` is its unpopularity.
+pub data Load { places: Int = 0, minutes: Int = 0, points: Int = 0 }
+
+pub fn Load.of(shift: Shift) -> Load {
+  Load { places: 1, minutes: shift.time.minutes(), points: shift.unpopularity }
+}
+
+pub fn Load.plus(self, other: Load) -> Load {
+  Load {
+    places: @places + other.places,
+    minutes: @minutes + other.minutes,
+    points: @points + other.points,
+  }
+}
+
+// Returns the cost of changing a person's load from `before` to `after`.
+pub fn of_change(person: Person, before: Load, after: Load) -> Cost {
+  was_under = person.contracted_minutes - before.minutes
+  is_under = person.contracted_minutes - after.minutes
+  Cost {
+    open_places: before.places - after.places,
+    open_minutes: before.minutes - after.minutes,
+    minutes_under_contract: max(is_under, 0) - max(was_under, 0),
+    uneven_points: square(after.points) - square(before.points),
+    uneven_hours: square(is_under) - square(was_under),
+  }
+}
+
+fn square(n: Int) -> i128 { i128(n) * i128(n) }

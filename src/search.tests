@@ -1,0 +1,43 @@
+import /roster
+import ./request { Assignment, PastShift, Person, Request, Shift }
+import ./samples { hours, on, shift_at, worker }
+
+fn assign(shifts: [Shift], staff: [Person], fixed: [Assignment] = []) -> List<Assignment> {
+  roster.build(Request { shifts, staff, fixed }).assignments
+}
+
+fn on_contract(name: Str, contracted_hours: Int) -> Person {
+  Person { ..worker(name), contracted_minutes: contracted_hours * 60 }
+}
+
+test "a shift gets as many people as it needs, counting the fixed ones" {
+  shifts = [
+    Shift { ..shift_at(9, 17), people_needed: 2 },
+    Shift { ..shift_at(33, 41), people_needed: 0 },
+  ]
+  staff = [worker("Ann"), worker("Bo"), worker("Cy")]
+  expect assign(shifts, staff, [on(0, 2)]) == [on(0, 0), on(0, 2)]
+}
+
+test "the only keyholder is saved for the shift that needs keys" {
+  shifts = [shift_at(9, 17), Shift { ..shift_at(9, 17), skills: ["keys"] }]
+  staff = [Person { ..on_contract("Ann", 40), skills: ["keys"] }, worker("Bo")]
+  expect assign(shifts, staff) == [on(0, 1), on(1, 0)]
+}
+
+test "someone can work exactly their maximum, and no more" {
+  shifts = [shift_at(9, 17), shift_at(33, 41)]
+  expect assign(shifts, [Person { ..worker("Ann"), max_minutes: 960 }]).size == 2
+  expect assign(shifts, [Person { ..on_contract("Ann", 40), max_minutes: 959 }]).size == 1
+}
+
+test "contracted hours are met before anyone works extra" {
+  shifts = [shift_at(9, 17), shift_at(33, 41)]
+  expect assign(shifts, [worker("Ann"), on_contract("Bo", 16)]) == [on(0, 1), on(1, 1)]
+}
+
+test "an unpopular shift goes to whoever has had the fewest lately" {
+  ann = Person { ..worker("Ann"), history: [PastShift { time: hours(-34, -26), unpopularity: 1 }] }
+  expect assign([Shift { ..shift_at(134, 142), unpopularity: 1 }], [ann, worker("Bo")])
+    == [on(0, 1)]
+}
