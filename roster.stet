@@ -1,5 +1,6 @@
 // Fills a week's shifts from the staff's skills, availability and contracted hours.
 
+import ./src/gaps { Gap, Obstacles }
 import ./src/request { Request, Assignment, Person }
 import ./src/schedule { Schedule }
 import ./src/search
@@ -17,15 +18,19 @@ pub data Roster {
   assignments: List<Assignment>,
   // There's one for each person, in the order of the request's staff.
   hours: List<Hours>,
+  // These are in order of shift.
+  gaps: List<Gap>,
 }
 
-pub type FixedFault = no_such_shift | no_such_person | too_many_people | ruled_out
+pub type FixedFault = no_such_shift | no_such_person | too_many_people | ruled_out(Obstacles)
 
 // Says why a fixed assignment can't be kept, given those before it.
 pub data BadFixedAssignment {
   // Its position in the request's fixed assignments.
   position: Size,
   fault: FixedFault,
+  // The fault in English.
+  explanation: Text,
 }
 
 // Builds the week's roster. The same request always gives the same roster.
@@ -36,7 +41,7 @@ export fn build(request: Request) -> Roster fails BadFixedAssignment {
   assignments.sort_by(assignment => (assignment.shift, assignment.person))
   hours =
     List.filled_by(request.staff.size, at => hours_of(request.staff[at], schedule.minutes[at]))
-  Roster { assignments, hours }
+  Roster { assignments, hours, gaps: gaps.find(schedule) }
 }
 
 // Returns a schedule that has just the fixed assignments.
@@ -53,17 +58,23 @@ fn schedule_fixed(request: Request) -> Schedule fails BadFixedAssignment {
 }
 
 fn refusal(schedule: Schedule, position: Size, fixed: Assignment) -> BadFixedAssignment {
-  fault: FixedFault = if fixed.shift >= schedule.request.shifts.size {
-    :no_such_shift
-  } else if fixed.person >= schedule.request.staff.size {
-    :no_such_person
-  } else if schedule.open_places(fixed.shift) == 0 {
-    :too_many_people
-  } else {
-    :ruled_out
+  (fault, explanation) = find_fault(schedule, fixed)
+  BadFixedAssignment { position, fault, explanation }
+}
+
+fn find_fault(schedule: Schedule, fixed: Assignment) -> (FixedFault, Text) {
+  shift = schedule.request.shifts.get(fixed.shift)
+    else return (:no_such_shift, "there's no shift {fixed.shift}")
+  if fixed.person >= schedule.request.staff.size {
+    return (:no_such_person, "there's no person {fixed.person}")
   }
 
-  BadFixedAssignment { position, fault }
+  if schedule.open_places(fixed.shift) == 0 {
+    return (:too_many_people, "\"{shift.name}\" has more fixed people than it needs")
+  }
+
+  exclusion = gaps.exclusion(schedule, fixed.person, fixed.shift)
+  (:ruled_out(exclusion.obstacles), "\"{shift.name}\" can't be fixed: {exclusion.explanation}")
 }
 
 fn hours_of(person: Person, scheduled_minutes: Int) -> Hours {

@@ -3,7 +3,7 @@ import ./src/samples { hours, on, shift_at, worker }
 
 test "an empty request gives an empty roster" {
   roster = build(Request { shifts: [], staff: [] })
-  expect roster.assignments == [] and roster.hours == []
+  expect roster.assignments == [] and roster.hours == [] and roster.gaps == []
 }
 
 test "fixed assignments are kept, and hours are set against each contract" {
@@ -59,7 +59,19 @@ test "a shift can't have more fixed people than it needs" {
   expect build(request) fails BadFixedAssignment { position: 1, fault: :too_many_people, .. }
 }
 
-test "a fixed assignment that breaks a rule is refused" {
-  request = with_fixed([on(0, 0), each(on(0, 0), on(0, 1), on(1, 0), on(2, 0), on(3, 0))])
-  expect build(request) fails BadFixedAssignment { position: 1, fault: :ruled_out, .. }
+test "a fixed assignment that breaks a rule is refused, with the reason" {
+  (second, obstacles) = each(
+    (on(0, 0), Obstacles { is_already_on_it: true }),
+    (on(0, 1), Obstacles { is_unavailable: true }),
+    (on(1, 0), Obstacles { clashing_shifts: [0] }),
+    (on(2, 0), Obstacles { minutes_over_max: 60 }),
+    (on(3, 0), Obstacles { missing_skills: ["keys"] }),
+  )
+
+  _ = build(with_fixed([on(0, 0), second])) catch e {
+    expect e.position == 1 and e.fault == :ruled_out(obstacles)
+    return
+  }
+
+  expect false
 }

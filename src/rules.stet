@@ -24,9 +24,19 @@ pub fn clash(person: Person, a: Span, b: Span) -> Bool {
   a.start < b.end + person.rest_minutes and b.start < a.end + person.rest_minutes
 }
 
+// Returns the positions in the person's history of the shifts that clash with one at `time`.
+pub fn clashing_history(person: Person, time: Span) -> List<Size> {
+  var positions = List<Size>()
+  for at, past in person.history {
+    if clash(person, past.time, time) { positions.push(at) }
+  }
+
+  positions
+}
+
 // Returns whether the person could work the shift if they had no others this week.
 pub fn is_eligible(person: Person, shift: Shift) -> Bool {
   missing_skills(person, shift).is_empty()
     and is_available(person, shift.time)
-    and not person.history.any(past => clash(person, past.time, shift.time))
+    and clashing_history(person, shift.time).is_empty()
 }
