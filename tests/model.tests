@@ -1,0 +1,139 @@
+// The rules again, as plainly as they can be written, and small random stores to try them on.
+// Nothing here may call the library's own rules.
+
+import random { Rng }
+import /src/gaps { Obstacles }
+import /src/request { Assignment, PastShift, Person, Request, Shift, Span }
+
+fn length(time: Span) -> Int { time.end - time.start }
+
+fn too_close(a: Span, b: Span, rest: Int) -> Bool {
+  (first, second) = if a.start <= b.start { (a, b) } else { (b, a) }
+  second.start - first.end < rest
+}
+
+pub fn shifts_of(assignments: [Assignment], person: Int) -> List<Size> {
+  assignments.filter(each => each.person == person).map(each => each.shift).sorted()
+}
+
+pub fn minutes_of(request: Request, assignments: [Assignment], person: Int) -> Int {
+  shifts_of(assignments, person).sum(shift => length(request.shifts[shift].time))
+}
+
+pub fn open_places(request: Request, assignments: [Assignment], shift: Int) -> Int {
+  request.shifts[shift].people_needed - assignments.count(each => each.shift == shift)
+}
+
+pub fn obstacles(request: Request, assignments: [Assignment], added: Assignment) -> Obstacles {
+  if assignments.has(added) { return Obstacles { is_already_on_it: true } }
+
+  person = request.staff[added.person]
+  shift = request.shifts[added.shift]
+  var found = Obstacles {}
+  for skill in shift.skills {
+    if not person.skills.has(skill) { found.missing_skills.push(skill) }
+  }
+
+  // A hole in someone's availability begins either before the shift, or where a span ends.
+  for minute in person.availability.map(span => span.end) + [shift.time.start] {
+    if not shift.time.start <= minute < shift.time.end { continue }
+    if not person.availability.any(span => span.start <= minute < span.end) {
+      found.is_unavailable = true
+    }
+  }
+
+  total = minutes_of(request, assignments, added.person) + length(shift.time)
+  if total > person.max_minutes { found.minutes_over_max = total - person.max_minutes }
+
+  for other in shifts_of(assignments, added.person) {
+    if too_close(request.shifts[other].time, shift.time, person.rest_minutes) {
+      found.clashing_shifts.push(other)
+    }
+  }
+
+  for at, past in person.history {
+    if too_close(past.time, shift.time, person.rest_minutes) { found.clashing_history.push(at) }
+  }
+
+  found
+}
+
+pub fn can_add(request: Request, assignments: [Assignment], added: Assignment) -> Bool {
+  added.shift < request.shifts.size
+    and added.person < request.staff.size
+    and open_places(request, assignments, added.shift) > 0
+    and obstacles(request, assignments, added) == Obstacles {}
+}
+
+// Returns the position of the first assignment that breaks a rule, given those before it.
+pub fn first_breach(request: Request, assignments: [Assignment]) -> Int? {
+  for at, added in assignments {
+    if not can_add(request, assignments[..at], added) { return at }
+  }
+
+  none
+}
+
+// Returns a request whose fixed assignments keep the rules. Its week is only 40 minutes long, so
+// times often tie, or miss each other by one.
+pub fn random_request(edit rng: Rng, shift_count: Size, staff_count: Size) -> Request {
+  var request = Request { shifts: [], staff: [] }
+  for _ in 0..shift_count { request.shifts.push(random_shift(edit rng)) }
+  for _ in 0..staff_count { request.staff.push(random_person(edit rng)) }
+  for _ in 0..rng.below(shift_count + 1) {
+    fixed = random_assignment(edit rng, request)
+    if can_add(request, request.fixed, fixed) { request.fixed.push(fixed) }
+  }
+
+  request
+}
+
+// This may name a shift or a person just past the end of the request.
+pub fn random_assignment(edit rng: Rng, request: Request) -> Assignment {
+  Assignment {
+    shift: rng.below(request.shifts.size + 1),
+    person: rng.below(request.staff.size + 1),
+  }
+}
+
+fn random_shift(edit rng: Rng) -> Shift {
+  Shift {
+    name: "shift",
+    time: random_span(edit rng, 0, 32, 8),
+    skills: random_skills(edit rng, 0.2),
+    people_needed: [0, 1, 1, 1, 1, 2, 2, 3][rng.below(8)],
+    unpopularity: max(rng.between(-2, 3), 0),
+  }
+}
+
+fn random_person(edit rng: Rng) -> Person {
+  var availability = List<Span>(), history = List<PastShift>()
+  for _ in 0..rng.below(8) { availability.push(random_span(edit rng, -10, 30, 30)) }
+  for _ in 0..rng.below(3) {
+    history.push(PastShift { time: random_span(edit rng, -16, 0, 6), unpopularity: rng.below(3) })
+  }
+
+  Person {
+    name: "person",
+    skills: random_skills(edit rng, 0.7),
+    availability,
+    contracted_minutes: rng.below(16),
+    max_minutes: rng.below(24),
+    rest_minutes: rng.below(6),
+    history,
+  }
+}
+
+fn random_span(edit rng: Rng, earliest: Int, latest: Int, longest: Int) -> Span {
+  start = rng.between(earliest, latest)
+  Span { start, end: start + rng.between(1, longest) }
+}
+
+fn random_skills(edit rng: Rng, chance: F64) -> List<Text> {
+  var skills = List<Text>()
+  for skill in ["keys", "till"] {
+    if rng.chance(chance) { skills.push(skill) }
+  }
+
+  skills
+}
