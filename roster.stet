@@ -1,7 +1,7 @@
 // Fills a week's shifts from the staff's skills, availability and contracted hours.
 
 import ./src/gaps { Gap, Obstacles }
-import ./src/request { Request, Assignment, Person }
+import ./src/request { Request, Assignment, Person, Shift }
 import ./src/schedule { Schedule }
 import ./src/search
 
@@ -43,6 +43,12 @@ export fn build(request: Request) -> Roster fails BadFixedAssignment {
     List.filled_by(request.staff.size, at => hours_of(request.staff[at], schedule.minutes[at]))
   Roster { assignments, hours, gaps: gaps.find(schedule) }
 }
+
+// A call from C stops if any part of an argument breaks its type's rules, but doesn't say which
+// part. These three do nothing else, so that a caller can find out.
+export fn check_shift(_shift: Shift) {}
+export fn check_person(_person: Person) {}
+export fn check_assignment(_assignment: Assignment) {}
 
 // Returns a schedule that has just the fixed assignments.
 fn schedule_fixed(request: Request) -> Schedule fails BadFixedAssignment {

@@ -1,4 +1,3 @@
-import ./src/request { Shift }
 import ./src/samples { hours, on, shift_at, worker }
 
 test "an empty request gives an empty roster" {

@@ -13,8 +13,10 @@ pub type Minutes = Int where 0 <= it <= minute_limit
 // How much people dislike a shift, in points on the caller's own scale. An ordinary shift has none.
 pub type Unpopularity = Int where 0 <= it <= 2_147_483_647
 
+pub type Headcount = Int where 0 <= it
+
 // The time from `start` up to `end`, which isn't included.
-pub data Span { start: Time, end: Time } where start < end, "a span has to end after it starts"
+pub data Span { start: Time, end: Time } where start < end
 
 pub fn Span.minutes(self) -> Int { @end - @start }
 
@@ -24,7 +26,7 @@ pub data Shift {
   time: Span,
   // Each person on the shift needs all of these.
   skills: List<Text> = [],
-  people_needed: Size = 1,
+  people_needed: Headcount = 1,
   unpopularity: Unpopularity = 0,
 }
 

@@ -1,0 +1,18 @@
+#!/bin/sh
+# Builds the library for C++, and runs the C++ tests. It runs in the package's folder.
+set -eu
+
+out=dist/test
+stet build --lib c roster.stet -o $out
+(cd $out && cc -O2 -c roster_rt.c roster_try.c)
+
+# Usage: compile NAME FLAGS...
+compile() {
+  name=$1
+  shift
+  c++ -std=c++17 -Wall -Wextra -Werror "$@" -iquote $out hosts/cpp/$name.cpp hosts/cpp/roster.cpp \
+    $out/roster_rt.o $out/roster_try.o $out/libroster.a -pthread -o $out/$name
+}
+
+compile tests -g -fsanitize=address,undefined -fno-sanitize-recover=all
+$out/tests
