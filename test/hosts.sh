@@ -16,3 +16,9 @@ compile() {
 
 compile tests -g -fsanitize=address,undefined -fno-sanitize-recover=all
 $out/tests
+
+# Bo is the only keyholder who's free on Sunday, and can't both open and close.
+compile demo
+$out/demo >$out/demo.txt
+grep -q '^Wed open   Ann$' $out/demo.txt
+grep -Eq '^  Bo .*is working "Sun (open|close)", which overlaps it$' $out/demo.txt
