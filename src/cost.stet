@@ -43,6 +43,10 @@ pub fn Load.plus(self, other: Load) -> Load {
   }
 }
 
+pub fn Load.negated(self) -> Load {
+  Load { places: -@places, minutes: -@minutes, points: -@points }
+}
+
 // Returns the cost of changing a person's load from `before` to `after`.
 pub fn of_change(person: Person, before: Load, after: Load) -> Cost {
   was_under = person.contracted_minutes - before.minutes

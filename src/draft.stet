@@ -1,6 +1,7 @@
 // A schedule that's being worked on, with what's needed to compare changes to it quickly.
 
 import ./cost { Cost, Load }
+import ./request { Assignment }
 import ./schedule { Schedule }
 
 pub type Draft {
@@ -9,12 +10,20 @@ pub type Draft {
   loads: List<Load>,
   // The people who are eligible for each shift.
   pub readonly candidates: List<List<Size>>,
+  // The people on each shift who aren't fixed there.
+  pub readonly movable: List<List<Size>>,
+  // What has changed since the last `keep` or `undo`, oldest first.
+  changes: List<Change> = [],
 }
 
+type Change = added(Assignment) | removed(Assignment)
+
+// All of the schedule's assignments have to be fixed ones.
 pub fn Draft.new(take schedule: Schedule) -> Draft {
   loads = List.filled_by(schedule.weeks.size, person => load_of(schedule, person))
   candidates = List.filled_by(schedule.staffed.size, shift => candidates_for(schedule, shift))
-  Draft { schedule, loads, candidates }
+  movable = List.filled(schedule.staffed.size, List<Size>())
+  Draft { schedule, loads, candidates, movable }
 }
 
 fn load_of(schedule: Schedule, person: Size) -> Load {
@@ -34,6 +43,16 @@ fn candidates_for(schedule: Schedule, shift: Size) -> List<Size> {
 
 pub fn Draft.shift_load(self, shift: Size) -> Load { Load.of(@schedule.request.shifts[shift]) }
 
+// Returns the shifts that need more people, and that someone is eligible for.
+pub fn Draft.open_shifts(self) -> List<Size> {
+  var shifts = List<Size>()
+  for shift, people in @candidates {
+    if @schedule.open_places(shift) > 0 and not people.is_empty() { shifts.push(shift) }
+  }
+
+  shifts
+}
+
 // Returns what it would cost to add `change` to the person's load.
 pub fn Draft.cost_of(self, person: Size, change: Load) -> Cost {
   cost.of_change(@schedule.request.staff[person], @loads[person], @loads[person].plus(change))
@@ -44,7 +63,37 @@ pub fn Draft.add(edit self, person: Size, shift: Size) -> Bool {
   if not @schedule.add(person, shift) { return false }
 
   @loads[person] = @loads[person].plus(@shift_load(shift))
+  @movable[shift].push(person)
+  @changes.push(:added(Assignment { shift, person }))
   true
+}
+
+// Takes the person off the shift, unless they're fixed there or aren't on it. Returns whether it
+// did.
+pub fn Draft.remove(edit self, person: Size, shift: Size) -> Bool {
+  if not @schedule.remove(person, shift) { return false }
+
+  @loads[person] = @loads[person].plus(@shift_load(shift).negated())
+  @movable[shift].retain(other => other != person)
+  @changes.push(:removed(Assignment { shift, person }))
+  true
+}
+
+// Makes the changes so far final, so that `undo` leaves them alone.
+pub fn Draft.keep(edit self) { @changes.clear() }
+
+// Takes back every change since the last `keep`.
+pub fn Draft.undo(edit self) {
+  for at in reverse 0..@changes.size {
+    is_undone = match @changes[at] {
+      :added(assignment) => @remove(assignment.person, assignment.shift)
+      :removed(assignment) => @add(assignment.person, assignment.shift)
+    }
+
+    if not is_undone { panic("an earlier schedule kept the rules") }
+  }
+
+  @keep()
 }
 
 // Returns the best person to add to the shift, or none if nobody can be added.

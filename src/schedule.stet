@@ -74,6 +74,18 @@ pub fn Schedule.add_fixed(edit self, person: Size, shift: Size) -> Bool {
   true
 }
 
+// Takes the person off the shift, unless they're fixed there or aren't on it. Returns whether it
+// did.
+pub fn Schedule.remove(edit self, person: Size, shift: Size) -> Bool {
+  if @fixed[person].has(shift) { return false }
+  at = @weeks[person].find(shift) else return false
+
+  _ = @weeks[person].remove(at)
+  @minutes[person] -= @request.shifts[shift].time.minutes()
+  @staffed[shift] -= 1
+  true
+}
+
 // Lists the assignments by person.
 pub fn Schedule.assignments(self) -> List<Assignment> {
   var assignments = List<Assignment>()

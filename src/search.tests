@@ -41,3 +41,29 @@ test "an unpopular shift goes to whoever has had the fewest lately" {
   expect assign([Shift { ..shift_at(134, 142), unpopularity: 1 }], [ann, worker("Bo")])
     == [on(0, 1)]
 }
+
+test "unpopular shifts are traded until they're even, counting the history" {
+  var shifts = List<Shift>()
+  for day in 0..6 {
+    shifts.push(Shift { ..shift_at(day * 24 + 9, day * 24 + 17), unpopularity: Int(day >= 2) })
+  }
+
+  bo = Person {
+    ..on_contract("Bo", 24),
+    history: [PastShift { time: hours(-34, -26), unpopularity: 2 }],
+  }
+
+  assignments = assign(shifts, [on_contract("Ann", 24), bo])
+  expect assignments.count(each => each.person == 0 and each.shift >= 2) == 3
+  expect assignments.count(each => each.person == 1) == 3
+}
+
+test "a fixed assignment stays, even when moving it would fill a gap" {
+  shifts = [shift_at(9, 17), Shift { ..shift_at(9, 17), skills: ["keys"] }]
+  staff = [Person { ..worker("Ann"), skills: ["keys"] }, on_contract("Bo", 8)]
+  expect assign(shifts, staff, [on(0, 0)]) == [on(0, 0)]
+}
+
+test "if only one of two shifts can be covered, it's the longer" {
+  expect assign([shift_at(9, 13), shift_at(9, 17)], [worker("Ann")]) == [on(1, 0)]
+}

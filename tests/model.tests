@@ -74,6 +74,26 @@ pub fn first_breach(request: Request, assignments: [Assignment]) -> Int? {
   none
 }
 
+// How bad a roster is, with what matters most first.
+pub fn badness(request: Request, assignments: [Assignment]) -> List<Int> {
+  var places = 0, minutes = 0, under_contract = 0, uneven_points = 0, uneven_hours = 0
+  for at, shift in request.shifts {
+    places += open_places(request, assignments, at)
+    minutes += open_places(request, assignments, at) * length(shift.time)
+  }
+
+  for at, person in request.staff {
+    under = person.contracted_minutes - minutes_of(request, assignments, at)
+    points = person.history.sum(past => past.unpopularity)
+      + shifts_of(assignments, at).sum(shift => request.shifts[shift].unpopularity)
+    under_contract += max(under, 0)
+    uneven_points += points * points
+    uneven_hours += under * under
+  }
+
+  [places, minutes, under_contract, uneven_points, uneven_hours]
+}
+
 // Returns a request whose fixed assignments keep the rules. Its week is only 40 minutes long, so
 // times often tie, or miss each other by one.
 pub fn random_request(edit rng: Rng, shift_count: Size, staff_count: Size) -> Request {
