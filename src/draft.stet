@@ -12,8 +12,11 @@ pub type Draft {
   pub readonly candidates: List<List<Size>>,
   // The people on each shift who aren't fixed there.
   pub readonly movable: List<List<Size>>,
+  // The shifts that need more people, and that someone is eligible for.
+  pub readonly open_shifts: List<Size>,
   // What has changed since the last `keep` or `undo`, oldest first.
   changes: List<Change> = [],
+  pub readonly cost_of_changes: Cost = Cost {},
 }
 
 type Change = added(Assignment) | removed(Assignment)
@@ -23,7 +26,12 @@ pub fn Draft.new(take schedule: Schedule) -> Draft {
   loads = List.filled_by(schedule.weeks.size, person => load_of(schedule, person))
   candidates = List.filled_by(schedule.staffed.size, shift => candidates_for(schedule, shift))
   movable = List.filled(schedule.staffed.size, List<Size>())
-  Draft { schedule, loads, candidates, movable }
+  var open_shifts = List<Size>()
+  for shift, people in candidates {
+    if schedule.open_places(shift) > 0 and not people.is_empty() { open_shifts.push(shift) }
+  }
+
+  Draft { schedule, loads, candidates, movable, open_shifts }
 }
 
 fn load_of(schedule: Schedule, person: Size) -> Load {
@@ -43,16 +51,6 @@ fn candidates_for(schedule: Schedule, shift: Size) -> List<Size> {
 
 pub fn Draft.shift_load(self, shift: Size) -> Load { Load.of(@schedule.request.shifts[shift]) }
 
-// Returns the shifts that need more people, and that someone is eligible for.
-pub fn Draft.open_shifts(self) -> List<Size> {
-  var shifts = List<Size>()
-  for shift, people in @candidates {
-    if @schedule.open_places(shift) > 0 and not people.is_empty() { shifts.push(shift) }
-  }
-
-  shifts
-}
-
 // Returns what it would cost to add `change` to the person's load.
 pub fn Draft.cost_of(self, person: Size, change: Load) -> Cost {
   cost.of_change(@schedule.request.staff[person], @loads[person], @loads[person].plus(change))
@@ -62,7 +60,8 @@ pub fn Draft.cost_of(self, person: Size, change: Load) -> Cost {
 pub fn Draft.add(edit self, person: Size, shift: Size) -> Bool {
   if not @schedule.add(person, shift) { return false }
 
-  @loads[person] = @loads[person].plus(@shift_load(shift))
+  @change_load(person, @shift_load(shift))
+  if @schedule.open_places(shift) == 0 { @open_shifts.retain(other => other != shift) }
   @movable[shift].push(person)
   @changes.push(:added(Assignment { shift, person }))
   true
@@ -73,14 +72,23 @@ pub fn Draft.add(edit self, person: Size, shift: Size) -> Bool {
 pub fn Draft.remove(edit self, person: Size, shift: Size) -> Bool {
   if not @schedule.remove(person, shift) { return false }
 
-  @loads[person] = @loads[person].plus(@shift_load(shift).negated())
+  @change_load(person, @shift_load(shift).negated())
+  if @schedule.open_places(shift) == 1 { @open_shifts.push(shift) }
   @movable[shift].retain(other => other != person)
   @changes.push(:removed(Assignment { shift, person }))
   true
 }
 
+fn Draft.change_load(edit self, person: Size, change: Load) {
+  @cost_of_changes = @cost_of_changes.plus(@cost_of(person, change))
+  @loads[person] = @loads[person].plus(change)
+}
+
 // Makes the changes so far final, so that `undo` leaves them alone.
-pub fn Draft.keep(edit self) { @changes.clear() }
+pub fn Draft.keep(edit self) {
+  @changes.clear()
+  @cost_of_changes = Cost {}
+}
 
 // Takes back every change since the last `keep`.
 pub fn Draft.undo(edit self) {

@@ -1,5 +1,6 @@
 // Looks for a good roster.
 
+import ./chains
 import ./draft { Draft }
 import ./schedule { Schedule }
 import ./swaps
@@ -8,6 +9,7 @@ import ./swaps
 pub fn complete(take schedule: Schedule) -> Schedule {
   var draft = Draft(schedule)
   for shift in scarcest_first(draft) { _ = draft.fill(shift) }
+  chains.improve(edit draft)
   settle(edit draft)
   draft.schedule
 }

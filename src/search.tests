@@ -67,3 +67,18 @@ test "a fixed assignment stays, even when moving it would fill a gap" {
 test "if only one of two shifts can be covered, it's the longer" {
   expect assign([shift_at(9, 13), shift_at(9, 17)], [worker("Ann")]) == [on(1, 0)]
 }
+
+test "a chain of moves fills a gap that no single swap could" {
+  // The first pass gives the stock, deli and till to Cy, Bo and Ann, and leaves nobody for keys.
+  skills = ["keys", "till", "deli", "stock"]
+  shifts = skills.map(skill => Shift { ..shift_at(9, 17), skills: [skill] })
+  staff = [
+    Person { ..on_contract("Ann", 8), skills: ["keys", "till"] },
+    Person { ..on_contract("Bo", 16), skills: ["till", "deli"] },
+    Person { ..on_contract("Cy", 24), skills: ["deli", "stock"] },
+    Person { ..worker("Di"), skills: ["stock"] },
+    Person { ..worker("Ed"), skills: ["keys"], max_minutes: 0 },
+  ]
+
+  expect assign(shifts.reversed(), staff) == [on(0, 3), on(1, 2), on(2, 1), on(3, 0)]
+}

@@ -5,12 +5,11 @@ import ./draft { Draft }
 
 // Makes one swap for each assignment that has a good one. Returns whether it made any.
 pub fn make_all(edit draft: Draft) -> Bool {
-  open_shifts = draft.open_shifts()
   var has_swapped = false
   for shift in 0..draft.movable.size {
     for person in copy draft.movable[shift] {
       if swap_with_colleague(edit draft, person, shift)
-          or leave_for_open_shift(edit draft, person, shift, open_shifts) {
+          or leave_for_open_shift(edit draft, person, shift) {
         has_swapped = true
       }
     }
@@ -57,8 +56,8 @@ fn trade(edit draft: Draft, person: Size, shift: Size, colleague: Size, other: S
   })
 }
 
-fn leave_for_open_shift(edit draft: Draft, person: Size, shift: Size, open_shifts: [Size]) -> Bool {
-  for other in open_shifts {
+fn leave_for_open_shift(edit draft: Draft, person: Size, shift: Size) -> Bool {
+  for other in copy draft.open_shifts {
     if not draft.schedule.eligible[person][other] { continue }
 
     change = draft.shift_load(other).plus(draft.shift_load(shift).negated())

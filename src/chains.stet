@@ -1,0 +1,103 @@
+// Random chains of swaps, which reach rosters that no single swap leads to. Each step forces
+// someone onto a shift, takes away whatever is in the way, and offers that to others.
+
+import random { Rng }
+import ./cost { Cost }
+import ./draft { Draft }
+
+// Steps are counted and not timed, so that a request gives the same roster on every machine.
+const steps_per_assignment = 100
+const least_steps = 2_000
+
+// This keeps a step quick in a store that has thousands of gaps. Each gap still gets every chance
+// later, when the roster is settled.
+const offers_per_step = 64
+
+// The search works on one goal at a time, in this order. A step is kept unless it's a loss for that
+// goal or an earlier one, so the roster can wander until it finds a way forward.
+type Goal = cover | contracts | fairness | everything
+
+table Goal.part_of(self, price: Cost) -> Cost {
+  :cover      | _ => Cost { open_places: price.open_places }
+  :contracts  | _ => Cost { ..price, uneven_points: 0, uneven_hours: 0 }
+  :fairness   | _ => Cost { ..price, uneven_hours: 0 }
+  :everything | _ => price
+}
+
+pub fn improve(edit draft: Draft) {
+  if draft.candidates.is_empty() { return }
+
+  var rng = random.new(0)
+  steps = least_steps + steps_per_assignment * draft.movable.sum(people => people.size)
+  for goal in Goal.all {
+    for _ in 0..steps {
+      if goal is :cover and draft.open_shifts.is_empty() { break }
+
+      draft.keep()
+      if not step(edit draft, edit rng) or goal.part_of(draft.cost_of_changes) > Cost {} {
+        draft.undo()
+      }
+    }
+  }
+}
+
+// Returns false if it had to give up partway.
+fn step(edit draft: Draft, edit rng: Rng) -> Bool {
+  shift = pick_shift(draft, edit rng)
+  person = rng.choice(draft.candidates[shift]) else return false
+  if draft.schedule.weeks[person].has(shift) { return false }
+
+  var displaced: Size? = none
+  if draft.schedule.open_places(shift) == 0 {
+    holder = rng.choice(draft.movable[shift]) else return false
+    if not draft.remove(holder, shift) { panic("a movable person can be removed") }
+    displaced = holder
+  }
+
+  vacated = make_room(edit draft, edit rng, person, shift) else return false
+  if not draft.add(person, shift) { panic("room was made") }
+  for other in vacated { _ = draft.fill(other) }
+
+  offer_open_shifts(edit draft, edit rng, person)
+  if displaced is some(holder) { offer_open_shifts(edit draft, edit rng, holder) }
+  true
+}
+
+// Half of the steps start from a gap, if there is one.
+fn pick_shift(draft: Draft, edit rng: Rng) -> Size {
+  if rng.chance(0.5) and rng.choice(draft.open_shifts) is some(shift) { return shift }
+  rng.below(draft.candidates.size)
+}
+
+// Takes the person off other shifts until they could work this one, and returns those shifts.
+// Returns none if their fixed ones are in the way.
+fn make_room(edit draft: Draft, edit rng: Rng, person: Size, shift: Size) -> List<Size>? {
+  var week = copy draft.schedule.weeks[person], vacated = List<Size>()
+  rng.shuffle(edit week)
+  for other in week {
+    if draft.schedule.clash(person, other, shift) {
+      if not draft.remove(person, other) { return none }
+      vacated.push(other)
+    }
+  }
+
+  // Sometimes they give up one more than they have to, which makes the step a trade.
+  var is_trading = rng.chance(0.5)
+  for other in week {
+    if not is_trading and draft.schedule.minutes_over_max(person, shift) == 0 { break }
+    if draft.remove(person, other) {
+      vacated.push(other)
+      is_trading = false
+    }
+  }
+
+  if draft.schedule.minutes_over_max(person, shift) == 0 { vacated } else { none }
+}
+
+fn offer_open_shifts(edit draft: Draft, edit rng: Rng, person: Size) {
+  count = min(draft.open_shifts.size, offers_per_step)
+  first = rng.between(0, draft.open_shifts.size - count)
+
+  // Filling a shift takes it off the list, which leaves the earlier ones where they were.
+  for at in reverse first..first + count { _ = draft.add(person, draft.open_shifts[at]) }
+}

@@ -1,0 +1,56 @@
+// The search isn't promised to find the best roster. These tests hold it to how well it does now.
+
+import random
+import /roster
+import /src/request { Assignment, Request }
+import ./model
+import ./stores
+
+// Returns the least badness of any roster that adds to `assignments`, by trying them all. The pairs
+// of a shift and a person are numbered, and those before `from` have been decided.
+fn least_badness(request: Request, assignments: [Assignment], from: Int) -> List<Int> {
+  var least = model.badness(request, assignments)
+  for pair in from..request.shifts.size * request.staff.size {
+    added = Assignment { shift: pair / request.staff.size, person: pair % request.staff.size }
+    if model.can_add(request, assignments, added) {
+      badness = least_badness(request, assignments + [added], pair + 1)
+      if badness < least { least = badness }
+    }
+  }
+
+  least
+}
+
+test "tiny stores get the best cover there is, and nearly always the best roster" {
+  set_time_limit(120s)
+  var best_count = 0
+  for seed in 0..200 {
+    var rng = random.new(seed)
+    request = model.random_request(edit rng, 7, 4)
+    found = model.badness(request, roster.build(request).assignments)
+    best = least_badness(request, request.fixed, 0)
+    expect found[0] == best[0]
+    if found == best { best_count += 1 }
+  }
+
+  expect best_count >= 198
+}
+
+test "a store is filled if it can be, when everyone may work two hours over their contract" {
+  set_time_limit(120s)
+  for seed in 0..5 {
+    expect roster.build(stores.fillable_store(seed, 30, 120)).gaps == []
+  }
+}
+
+test "with no hour to spare, 99% of places are still filled" {
+  set_time_limit(120s)
+  var needed = 0, filled = 0
+  for seed in 0..5 {
+    request = stores.fillable_store(seed, 30, 0)
+    needed += request.shifts.sum(shift => shift.people_needed)
+    filled += roster.build(request).assignments.size
+  }
+
+  expect filled * 100 >= needed * 99
+}
