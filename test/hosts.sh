@@ -22,3 +22,8 @@ compile demo
 $out/demo >$out/demo.txt
 grep -q '^Wed open   Ann$' $out/demo.txt
 grep -Eq '^  Bo .*is working "Sun (open|close)", which overlaps it$' $out/demo.txt
+
+# A hypermarket with enough staff, and then with about half of what it needs.
+compile large -O2
+$out/large 500 2200
+$out/large 500 5000

@@ -145,7 +145,8 @@ BadFixedAssignment copy_refusal(const roster_BadFixedAssignment &refusal) {
     case roster_FixedFault_too_many_people:
       return {explanation, position, FixedFault::too_many_people, std::nullopt};
     case roster_FixedFault_ruled_out:
-      return {explanation, position, FixedFault::ruled_out, copy_obstacles(refusal.fault.ruled_out)};
+      return {explanation, position, FixedFault::ruled_out,
+              copy_obstacles(refusal.fault.ruled_out)};
   }
   throw std::logic_error("the roster library gave an unknown fault");
 }

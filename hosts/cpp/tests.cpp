@@ -121,10 +121,12 @@ void test_bad_values_are_named() {
 void test_threads_get_the_same_roster() {
   Request request;
   for (int i = 0; i < 6; i++) request.staff.push_back(worker("Worker"));
-  for (int i = 0; i < 20; i++) request.shifts.push_back({"Shift", {i * 8h, i * 8h + 7h}, {}, 2, i % 3});
+  for (int i = 0; i < 20; i++) {
+    request.shifts.push_back({"Shift", {i * 8h, i * 8h + 7h}, {}, 2, i % 3});
+  }
 
   std::vector<std::future<Roster>> calls;
-  for (int i = 0; i < 4; i++) calls.push_back(std::async(std::launch::async, build, std::cref(request)));
+  for (int i = 0; i < 4; i++) calls.push_back(std::async(std::launch::async, build, request));
   Roster expected = build(request);
   for (auto &call : calls) EXPECT(call.get().assignments == expected.assignments);
 }
