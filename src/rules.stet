@@ -1,16 +1,23 @@
 // The rules about who may work a shift, one function for each.
 
+import ./promises
 import ./request { Person, Shift, Span }
 
 // Returns the shift's skills that the person doesn't have.
 pub fn missing_skills(person: Person, shift: Shift) -> List<Text> {
+  claim result.is_empty() == promises.has_skills(person, shift)
+
   shift.skills.filter(skill => not person.skills.has(skill))
 }
 
 // Returns whether the person is available for all of `time`, which may take several of their spans.
 pub fn is_available(person: Person, time: Span) -> Bool {
+  claim result == promises.is_free_during(person, time)
+
   var reached = time.start
   while reached < time.end {
+    invariant every minute in time.start..reached { promises.is_free_at(person, minute) }
+
     span =
       person.availability.first_where(each => each.start <= reached < each.end) else return false
     reached = span.end
@@ -21,11 +28,18 @@ pub fn is_available(person: Person, time: Span) -> Bool {
 
 // Returns whether two shifts overlap, or leave the person too little rest between them.
 pub fn clash(person: Person, a: Span, b: Span) -> Bool {
+  claim result == not promises.rests_between(person, a, b)
+
   a.start < b.end + person.rest_minutes and b.start < a.end + person.rest_minutes
 }
 
 // Returns the positions in the person's history of the shifts that clash with one at `time`.
 pub fn clashing_history(person: Person, time: Span) -> List<Size> {
+  claim every at in result { at < person.history.size }
+  claim every at, past in person.history {
+    result.has(at) == not promises.rests_between(person, past.time, time)
+  }
+
   var positions = List<Size>()
   for at, past in person.history {
     if clash(person, past.time, time) { positions.push(at) }
@@ -36,6 +50,8 @@ pub fn clashing_history(person: Person, time: Span) -> List<Size> {
 
 // Returns whether the person could work the shift if they had no others this week.
 pub fn is_eligible(person: Person, shift: Shift) -> Bool {
+  claim result == promises.may_work(person, shift)
+
   missing_skills(person, shift).is_empty()
     and is_available(person, shift.time)
     and clashing_history(person, shift.time).is_empty()
