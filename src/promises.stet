@@ -25,3 +25,67 @@ pub spec fn may_work(person: Person, shift: Shift) -> Bool {
     and is_free_during(person, shift.time)
     and every past in person.history { rests_between(person, past.time, shift.time) }
 }
+
+pub spec fn exists(request: Request, assignment: Assignment) -> Bool {
+  assignment.shift < request.shifts.size and assignment.person < request.staff.size
+}
+
+pub spec fn length_of(request: Request, shift: Int) -> Int {
+  claim result >= 0
+
+  if request.shifts.get(shift) is some(found) { found.time.end - found.time.start } else { 0 }
+}
+
+pub spec fn minutes_worked(request: Request, assignments: [Assignment], person: Int) -> Int {
+  assignments.sum(each => if each.person == person { length_of(request, each.shift) } else { 0 })
+}
+
+pub spec fn people_on(assignments: [Assignment], shift: Int) -> Int {
+  assignments.count(each => each.shift == shift)
+}
+
+// Everyone has the skills for their shifts, is available for them, and has rested since their past
+// ones.
+pub spec fn all_may_work(request: Request, assignments: [Assignment]) -> Bool {
+  every each in assignments {
+    exists(request, each) and may_work(request.staff[each.person], request.shifts[each.shift])
+  }
+}
+
+pub spec fn all_rest(request: Request, assignments: [Assignment]) -> Bool {
+  every a in assignments {
+    every b in assignments {
+      if exists(request, a) and exists(request, b) and a.person == b.person and a.shift != b.shift {
+        rests_between(
+          request.staff[a.person],
+          request.shifts[a.shift].time,
+          request.shifts[b.shift].time,
+        )
+      }
+    }
+  }
+}
+
+pub spec fn none_overworked(request: Request, assignments: [Assignment]) -> Bool {
+  every person in 0..request.staff.size {
+    minutes_worked(request, assignments, person) <= request.staff[person].max_minutes
+  }
+}
+
+pub spec fn none_overstaffed(request: Request, assignments: [Assignment]) -> Bool {
+  every shift in 0..request.shifts.size {
+    people_on(assignments, shift) <= request.shifts[shift].people_needed
+  }
+}
+
+pub spec fn none_repeated(assignments: [Assignment]) -> Bool {
+  every each: Assignment { assignments.count_of(each) <= 1 }
+}
+
+pub spec fn keeps_rules(request: Request, assignments: [Assignment]) -> Bool {
+  all_may_work(request, assignments)
+    and all_rest(request, assignments)
+    and none_overworked(request, assignments)
+    and none_overstaffed(request, assignments)
+    and none_repeated(assignments)
+}

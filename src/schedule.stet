@@ -1,6 +1,9 @@
 // Who works when. A schedule can only be changed through methods that keep the rules, so the code
 // that searches for a good one can't break them.
 
+part schedule_proofs
+
+import ./promises
 import ./request { Request, Assignment }
 import ./rules
 
@@ -16,10 +19,36 @@ pub type Schedule {
   pub readonly staffed: List<Int>,
   // What `rules.is_eligible` says for each person, and then each shift.
   pub readonly eligible: List<List<Bool>>,
+  // The same assignments as one list, which is how the promises see them.
+  pub readonly listed: ProofOnly<List<Assignment>> = proof_only([]),
 }
+  claim promises.keeps_rules(@request, @listed)
+  // The other fields agree with that list.
+  claim @weeks.size == @request.staff.size and @fixed.size == @request.staff.size
+  claim @minutes.size == @request.staff.size and @eligible.size == @request.staff.size
+  claim @staffed.size == @request.shifts.size
+  claim every person in 0..@weeks.size {
+    every shift: Size {
+      @weeks[person].count_of(shift) == @listed.count_of(Assignment { shift, person })
+    }
+  }
+  claim every person in 0..@minutes.size {
+    @minutes[person] == promises.minutes_worked(@request, @listed, person)
+  }
+  claim every shift in 0..@staffed.size { @staffed[shift] == promises.people_on(@listed, shift) }
+  claim every person in 0..@eligible.size {
+    @eligible[person].size == @request.shifts.size and every shift in 0..@request.shifts.size {
+      @eligible[person][shift] == promises.may_work(@request.staff[person], @request.shifts[shift])
+    }
+  }
+  claim every person in 0..@fixed.size {
+    every shift in @fixed[person] { @weeks[person].has(shift) }
+  }
 
 // Returns a schedule in which nobody works.
 pub fn Schedule.new(request: Request) -> Schedule {
+  claim result.request == request and result.listed == []
+
   Schedule {
     request,
     weeks: List.filled(request.staff.size, List<Size>()),
@@ -50,6 +79,9 @@ pub fn Schedule.minutes_over_max(self, person: Size, shift: Size) -> Int {
 
 // Returns whether the person could join the shift without breaking a rule.
 pub fn Schedule.can_add(self, person: Size, shift: Size) -> Bool {
+  claim result == promises.keeps_rules(@request, @listed + [Assignment { shift, person }])
+
+  proof adding(@request, @listed, Assignment { shift, person })
   @open_places(shift) > 0
     and @eligible[person][shift]
     and @minutes_over_max(person, shift) == 0
@@ -58,8 +90,15 @@ pub fn Schedule.can_add(self, person: Size, shift: Size) -> Bool {
 
 // Puts the person on the shift, unless that would break a rule. Returns whether it did.
 pub fn Schedule.add(edit self, person: Size, shift: Size) -> Bool {
+  spec extended = old @listed + [Assignment { shift, person }]
+
+  claim result == promises.keeps_rules(@request, extended)
+  claim if result { @listed == extended } else { identical(self, old self) }
+
   if not @can_add(person, shift) { return false }
 
+  proof adding_totals(@request, @listed, Assignment { shift, person })
+  @listed = proof_only(extended)
   @weeks[person].push(shift)
   @minutes[person] += @request.shifts[shift].time.minutes()
   @staffed[shift] += 1
@@ -80,6 +119,10 @@ pub fn Schedule.remove(edit self, person: Size, shift: Size) -> Bool {
   if @fixed[person].has(shift) { return false }
   at = @weeks[person].find(shift) else return false
 
+  spec listed_at = @listed.find(Assignment { shift, person }) else 0
+  proof removing(@request, @listed, listed_at)
+  proof removing_totals(@request, @listed, listed_at)
+  @listed = proof_only(@listed.without(listed_at))
   _ = @weeks[person].remove(at)
   @minutes[person] -= @request.shifts[shift].time.minutes()
   @staffed[shift] -= 1
