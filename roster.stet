@@ -1,8 +1,11 @@
 // Fills a week's shifts from the staff's skills, availability and contracted hours.
 
 import ./src/gaps { Gap, Obstacles }
+import ./src/promises
 import ./src/request { Request, Assignment, Person, Shift }
-import ./src/schedule { Schedule }
+import ./src/schedule {
+  Schedule, fixed_are_listed, reordering, reordering_leaves_no_room, shortening,
+}
 import ./src/search
 
 // One person's hours this week.
@@ -35,10 +38,30 @@ pub data BadFixedAssignment {
 
 // Builds the week's roster. The same request always gives the same roster.
 export fn build(request: Request) -> Roster fails BadFixedAssignment {
+  // A request is only refused if its fixed assignments break a rule by themselves.
+  claim succeeds == promises.keeps_rules(request, request.fixed)
+
+  claim if succeeds { promises.keeps_rules(request, result.assignments) }
+  claim if succeeds {
+    every fixed in request.fixed { result.assignments.has(fixed) }
+  }
+
+  claim if succeeds { promises.nobody_can_be_added(request, result.assignments) }
+  claim if succeeds { result.hours.size == request.staff.size }
+  claim if succeeds {
+    every person, hours in result.hours {
+      hours.scheduled_minutes == promises.minutes_worked(request, result.assignments, person)
+    }
+  }
+
   schedule = search.complete(schedule_fixed(request))
 
   var assignments = schedule.assignments()
   assignments.sort_by(assignment => (assignment.shift, assignment.person))
+  proof fixed_are_listed(schedule)
+  proof reordering(request, schedule.listed, assignments)
+  proof reordering_leaves_no_room(request, schedule.listed, assignments)
+
   hours =
     List.filled_by(request.staff.size, at => hours_of(request.staff[at], schedule.minutes[at]))
   Roster { assignments, hours, gaps: gaps.find(schedule) }
@@ -52,8 +75,27 @@ export fn check_assignment(_assignment: Assignment) {}
 
 // Returns a schedule that has just the fixed assignments.
 fn schedule_fixed(request: Request) -> Schedule fails BadFixedAssignment {
+  claim succeeds == promises.keeps_rules(request, request.fixed)
+  claim if succeeds { result.request == request }
+  claim if succeeds {
+    every fixed in request.fixed {
+      fixed.person < result.fixed.size and result.fixed[fixed.person].has(fixed.shift)
+    }
+  }
+
   var schedule = Schedule(request)
   for position, fixed in request.fixed {
+    invariant schedule.listed == request.fixed[..position]
+    invariant every earlier in request.fixed[..position] {
+      earlier.person < schedule.fixed.size and schedule.fixed[earlier.person].has(earlier.shift)
+    }
+
+    prove if promises.keeps_rules(request, request.fixed) {
+      promises.keeps_rules(request, request.fixed[..position] + [fixed])
+    } by {
+      shortening(request, request.fixed, position + 1)
+    }
+
     is_known = fixed.shift < request.shifts.size and fixed.person < request.staff.size
     if not (is_known and schedule.add_fixed(fixed.person, fixed.shift)) {
       fail refusal(schedule, position, fixed)

@@ -1,8 +1,9 @@
 // A schedule that's being worked on, with what's needed to compare changes to it quickly.
 
 import ./cost { Cost, Load }
+import ./promises
 import ./request { Assignment }
-import ./schedule { Schedule }
+import ./schedule { Schedule, only_eligible_fit }
 
 pub type Draft {
   pub readonly schedule: Schedule,
@@ -18,6 +19,12 @@ pub type Draft {
   changes: List<Change> = [],
   pub readonly cost_of_changes: Cost = Cost {},
 }
+  claim @candidates.size == @schedule.request.shifts.size
+  claim every shift in 0..@candidates.size {
+    every person in 0..@schedule.eligible.size {
+      if @schedule.eligible[person][shift] { @candidates[shift].has(person) }
+    }
+  }
 
 type Change = added(Assignment) | removed(Assignment)
 
@@ -41,6 +48,12 @@ fn load_of(schedule: Schedule, person: Size) -> Load {
 }
 
 fn candidates_for(schedule: Schedule, shift: Size) -> List<Size> {
+  claim every person in 0..schedule.eligible.size {
+    if shift < schedule.request.shifts.size and schedule.eligible[person][shift] {
+      result.has(person)
+    }
+  }
+
   var people = List<Size>()
   for person, shifts in schedule.eligible {
     if shifts[shift] { people.push(person) }
@@ -106,20 +119,32 @@ pub fn Draft.undo(edit self) {
 
 // Returns the best person to add to the shift, or none if nobody can be added.
 pub fn Draft.best_candidate(self, shift: Size) -> Size? {
+  claim if result is none { @schedule.is_saturated(shift) }
+
   var best: Size? = none, least = Cost {}
-  for person in @candidates[shift] {
+  for at, person in @candidates[shift] {
+    invariant best is not none or every earlier in @candidates[shift][..at] {
+      not promises.keeps_rules(
+        @schedule.request,
+        @schedule.listed + [Assignment { shift, person: earlier }],
+      )
+    }
+
     if not @schedule.can_add(person, shift) { continue }
 
     price = @cost_of(person, @shift_load(shift))
     if best is none or price < least { (best, least) = (person, price) }
   }
 
+  proof only_eligible_fit(@schedule, shift)
   best
 }
 
 // Adds the best people to the shift until it's full or nobody else can work it. Returns whether it
 // added anyone.
 pub fn Draft.fill(edit self, shift: Size) -> Bool {
+  claim result or (identical(@schedule, old @schedule) and @schedule.is_saturated(shift))
+
   var has_added = false
   while @schedule.open_places(shift) > 0 {
     person = @best_candidate(shift) else break

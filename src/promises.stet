@@ -89,3 +89,8 @@ pub spec fn keeps_rules(request: Request, assignments: [Assignment]) -> Bool {
     and none_overstaffed(request, assignments)
     and none_repeated(assignments)
 }
+
+// Adding any person to any shift would break a rule.
+pub spec fn nobody_can_be_added(request: Request, assignments: [Assignment]) -> Bool {
+  every added: Assignment { not keeps_rules(request, assignments + [added]) }
+}

@@ -88,6 +88,13 @@ pub fn Schedule.can_add(self, person: Size, shift: Size) -> Bool {
     and not @weeks[person].any(other => @clash(person, other, shift))
 }
 
+// Whether nobody could be added to the shift.
+pub spec fn Schedule.is_saturated(self, shift: Size) -> Bool {
+  every person: Size {
+    not promises.keeps_rules(@request, @listed + [Assignment { shift, person }])
+  }
+}
+
 // Puts the person on the shift, unless that would break a rule. Returns whether it did.
 pub fn Schedule.add(edit self, person: Size, shift: Size) -> Bool {
   spec extended = old @listed + [Assignment { shift, person }]
@@ -107,6 +114,11 @@ pub fn Schedule.add(edit self, person: Size, shift: Size) -> Bool {
 
 // Like `add`, but the person can then never be taken off the shift.
 pub fn Schedule.add_fixed(edit self, person: Size, shift: Size) -> Bool {
+  spec extended = old @listed + [Assignment { shift, person }]
+
+  claim result == promises.keeps_rules(@request, extended)
+  claim if result { @listed == extended and @fixed[person].has(shift) }
+
   if not @add(person, shift) { return false }
 
   @fixed[person].push(shift)
@@ -131,9 +143,28 @@ pub fn Schedule.remove(edit self, person: Size, shift: Size) -> Bool {
 
 // Lists the assignments by person.
 pub fn Schedule.assignments(self) -> List<Assignment> {
+  claim is_permutation(@listed, result)
+
   var assignments = List<Assignment>()
   for person, week in @weeks {
-    for shift in week { assignments.push(Assignment { shift, person }) }
+    invariant every each: Assignment {
+      assignments.count_of(each) == if each.person < person { @listed.count_of(each) } else { 0 }
+    }
+
+    for at, shift in week {
+      invariant every each: Assignment {
+        assignments.count_of(each)
+          == if each.person < person {
+            @listed.count_of(each)
+          } else if each.person == person {
+            week[..at].count_of(each.shift)
+          } else {
+            0
+          }
+      }
+
+      assignments.push(Assignment { shift, person })
+    }
   }
 
   assignments

@@ -72,3 +72,77 @@ proof fn removing(request: Request, listed: [Assignment], at: Int) {
 
   removing_totals(request, listed, at)
 }
+
+// If a list keeps the rules, so does the start of it.
+pub proof fn shortening(request: Request, listed: [Assignment], size: Int) {
+  require promises.keeps_rules(request, listed), 0 <= size <= listed.size
+  claim promises.keeps_rules(request, listed[..size])
+  decreases listed.size
+
+  if size < listed.size {
+    removing(request, listed, listed.size - 1)
+    prove listed.without(listed.size - 1) == listed[..listed.size - 1]
+    shortening(request, listed[..listed.size - 1], size)
+    prove listed[..listed.size - 1][..size] == listed[..size]
+  }
+}
+
+// The order of the assignments makes no difference.
+pub proof fn reordering(request: Request, a: [Assignment], b: [Assignment]) {
+  require is_permutation(a, b)
+  claim every each: Assignment { a.has(each) == b.has(each) }
+  claim every person in 0..request.staff.size {
+    promises.minutes_worked(request, a, person) == promises.minutes_worked(request, b, person)
+  }
+
+  claim every shift in 0..request.shifts.size {
+    promises.people_on(a, shift) == promises.people_on(b, shift)
+  }
+
+  claim if promises.keeps_rules(request, a) { promises.keeps_rules(request, b) }
+}
+
+pub proof fn reordering_leaves_no_room(request: Request, a: [Assignment], b: [Assignment]) {
+  require is_permutation(a, b), promises.nobody_can_be_added(request, a)
+  claim promises.nobody_can_be_added(request, b)
+
+  prove every added: Assignment { not promises.keeps_rules(request, b + [added]) } by {
+    reordering(request, b + [added], a + [added])
+  }
+}
+
+pub proof fn only_eligible_fit(schedule: Schedule, shift: Size) {
+  claim every person: Size {
+    if promises.keeps_rules(schedule.request, schedule.listed + [Assignment { shift, person }]) {
+      person < schedule.eligible.size
+        and schedule.eligible[person][shift]
+        and schedule.staffed[shift] < schedule.request.shifts[shift].people_needed
+    }
+  } by {
+    adding(schedule.request, schedule.listed, Assignment { shift, person })
+  }
+}
+
+pub proof fn all_saturated(schedule: Schedule) {
+  claim if every shift in 0..schedule.request.shifts.size { schedule.is_saturated(shift) } {
+    promises.nobody_can_be_added(schedule.request, schedule.listed)
+  } by {
+    prove every added: Assignment {
+      not promises.keeps_rules(schedule.request, schedule.listed + [added])
+    } by {
+      adding(schedule.request, schedule.listed, added)
+      prove if added.shift < schedule.request.shifts.size { schedule.is_saturated(added.shift) }
+    }
+  }
+}
+
+pub proof fn fixed_are_listed(schedule: Schedule) {
+  claim every each: Assignment {
+    if each.person < schedule.fixed.size and schedule.fixed[each.person].has(each.shift) {
+      schedule.listed.has(each)
+    }
+  } by {
+    count_of_positive(schedule.weeks[each.person], each.shift)
+    count_of_positive(schedule.listed, each)
+  }
+}

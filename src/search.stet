@@ -2,11 +2,15 @@
 
 import ./chains
 import ./draft { Draft }
-import ./schedule { Schedule }
+import ./promises
+import ./schedule { Schedule, all_saturated }
 import ./swaps
 
 // Fills the schedule's open places, as well as it can.
 pub fn complete(take schedule: Schedule) -> Schedule {
+  claim result.request == old schedule.request and result.fixed == old schedule.fixed
+  claim promises.nobody_can_be_added(result.request, result.listed)
+
   var draft = Draft(schedule)
   for shift in scarcest_first(draft) { _ = draft.fill(shift) }
   chains.improve(edit draft)
@@ -17,6 +21,8 @@ pub fn complete(take schedule: Schedule) -> Schedule {
 // Makes swaps until none helps and nobody can be added. A swap can free someone for an open place,
 // so filling comes last. This ends because each change is a gain.
 fn settle(edit draft: Draft) {
+  claim promises.nobody_can_be_added(draft.schedule.request, draft.schedule.listed)
+
   loop {
     has_swapped = swaps.make_all(edit draft)
     has_filled = fill_all(edit draft)
@@ -26,11 +32,16 @@ fn settle(edit draft: Draft) {
 
 // Returns whether it added anyone.
 fn fill_all(edit draft: Draft) -> Bool {
+  claim result or promises.nobody_can_be_added(draft.schedule.request, draft.schedule.listed)
+
   var has_added = false
   for shift in 0..draft.candidates.size {
+    invariant has_added or every earlier in 0..shift { draft.schedule.is_saturated(earlier) }
+
     if draft.fill(shift) { has_added = true }
   }
 
+  proof all_saturated(draft.schedule)
   has_added
 }
 
