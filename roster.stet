@@ -47,6 +47,10 @@ export fn build(request: Request) -> Roster fails BadFixedAssignment {
   }
 
   claim if succeeds { promises.nobody_can_be_added(request, result.assignments) }
+  claim if succeeds {
+    promises.are_the_gaps(request, result.assignments, result.gaps)
+  }
+
   claim if succeeds { result.hours.size == request.staff.size }
   claim if succeeds {
     every person, hours in result.hours {
@@ -64,7 +68,9 @@ export fn build(request: Request) -> Roster fails BadFixedAssignment {
 
   hours =
     List.filled_by(request.staff.size, at => hours_of(request.staff[at], schedule.minutes[at]))
-  Roster { assignments, hours, gaps: gaps.find(schedule) }
+  found = gaps.find(schedule)
+  proof gaps.reordering_keeps_gaps(request, schedule.listed, assignments, found)
+  Roster { assignments, hours, gaps: found }
 }
 
 // A call from C stops if any part of an argument breaks its type's rules, but doesn't say which

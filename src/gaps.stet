@@ -1,8 +1,9 @@
 // Explains why a shift is short of people.
 
-import ./request { Request, Span }
+import ./promises
+import ./request { Assignment, Request, Span }
 import ./rules
-import ./schedule { Schedule }
+import ./schedule { Schedule, adding, reordering }
 
 // Everything that rules one person out of one shift.
 pub data Obstacles {
@@ -36,8 +37,19 @@ pub data Gap {
 
 // Returns the schedule's gaps, in order of shift.
 pub fn find(schedule: Schedule) -> List<Gap> {
+  proved require promises.nobody_can_be_added(schedule.request, schedule.listed)
+  claim promises.are_the_gaps(schedule.request, schedule.listed, result)
+
   var gaps = List<Gap>()
   for shift in 0..schedule.request.shifts.size {
+    invariant every gap in gaps {
+      promises.is_explained(schedule.request, schedule.listed, gap)
+    }
+
+    invariant every each in 0..schedule.request.shifts.size {
+      gaps.count(gap => gap.shift == each) == Int(each < shift and schedule.open_places(each) > 0)
+    }
+
     if schedule.open_places(shift) > 0 { gaps.push(gap_at(schedule, shift)) }
   }
 
@@ -45,6 +57,12 @@ pub fn find(schedule: Schedule) -> List<Gap> {
 }
 
 fn gap_at(schedule: Schedule, shift: Size) -> Gap {
+  proved require promises.nobody_can_be_added(schedule.request, schedule.listed)
+  claim result.shift == shift
+  claim if result.open_places > 0 {
+    promises.is_explained(schedule.request, schedule.listed, result)
+  }
+
   exclusions =
     List.filled_by(schedule.request.staff.size, person => exclusion(schedule, person, shift))
   Gap { shift, open_places: schedule.open_places(shift), exclusions }
@@ -57,6 +75,13 @@ pub fn exclusion(schedule: Schedule, person: Size, shift: Size) -> Exclusion {
 }
 
 fn find_obstacles(schedule: Schedule, person: Size, shift: Size) -> Obstacles {
+  require shift < schedule.request.shifts.size
+  claim promises.are_exact(schedule.request, schedule.listed, Assignment { shift, person }, result)
+  claim if result == Obstacles {} and schedule.open_places(shift) > 0 {
+    promises.keeps_rules(schedule.request, schedule.listed + [Assignment { shift, person }])
+  }
+
+  proof adding(schedule.request, schedule.listed, Assignment { shift, person })
   if schedule.weeks[person].has(shift) { return Obstacles { is_already_on_it: true } }
 
   worker = schedule.request.staff[person]
@@ -109,4 +134,17 @@ fn describe_clash(wanted: Span, other: Span, other_name: Str, rest_minutes: Int)
 fn duration(minutes: Int) -> Text {
   if minutes % 60 == 0 { return "{minutes / 60}h" }
   if minutes < 60 { "{minutes}m" } else { "{minutes / 60}h {minutes % 60}m" }
+}
+
+// The order of the assignments makes no difference to their gaps.
+pub proof fn reordering_keeps_gaps(
+  request: Request,
+  a: [Assignment],
+  b: [Assignment],
+  gaps: [Gap],
+) {
+  require is_permutation(a, b), promises.are_the_gaps(request, a, gaps)
+  claim promises.are_the_gaps(request, b, gaps)
+
+  reordering(request, a, b)
 }

@@ -1,6 +1,7 @@
 // The rules of NOTES.md, as the claims state them. Nothing here runs, or calls the code that it
 // judges.
 
+import ./gaps { Gap, Obstacles }
 import ./request { Assignment, Person, Request, Shift, Span }
 
 pub spec fn has_skills(person: Person, shift: Shift) -> Bool {
@@ -93,4 +94,61 @@ pub spec fn keeps_rules(request: Request, assignments: [Assignment]) -> Bool {
 // Adding any person to any shift would break a rule.
 pub spec fn nobody_can_be_added(request: Request, assignments: [Assignment]) -> Bool {
   every added: Assignment { not keeps_rules(request, assignments + [added]) }
+}
+
+// The obstacles are all that rules the person out of the shift, and each of them is real.
+pub spec fn are_exact(
+  request: Request,
+  assignments: [Assignment],
+  wanted: Assignment,
+  obstacles: Obstacles,
+) -> Bool {
+  if not exists(request, wanted) { return false }
+  if assignments.has(wanted) { return obstacles == Obstacles { is_already_on_it: true } }
+
+  person = request.staff[wanted.person]
+  shift = request.shifts[wanted.shift]
+  total = minutes_worked(request, assignments, wanted.person) + length_of(request, wanted.shift)
+  not obstacles.is_already_on_it
+    and obstacles.missing_skills == shift.skills.filter(skill => not person.skills.has(skill))
+    and obstacles.is_unavailable == not is_free_during(person, shift.time)
+    and obstacles.minutes_over_max == max(total - person.max_minutes, 0)
+    and every other: Size {
+      obstacles.clashing_shifts.has(other)
+        == (other < request.shifts.size
+          and assignments.has(Assignment { shift: other, person: wanted.person })
+          and not rests_between(person, request.shifts[other].time, shift.time))
+    }
+    and every at: Size {
+      obstacles.clashing_history.has(at)
+        == (at < person.history.size
+          and not rests_between(person, person.history[at].time, shift.time))
+    }
+}
+
+// The gap is real, and it names at least one obstacle for each person.
+pub spec fn is_explained(request: Request, assignments: [Assignment], gap: Gap) -> Bool {
+  gap.shift < request.shifts.size
+    and gap.open_places
+      == request.shifts[gap.shift].people_needed - people_on(assignments, gap.shift)
+    and gap.open_places > 0
+    and gap.exclusions.size == request.staff.size
+    and every person, exclusion in gap.exclusions {
+      exclusion.obstacles != Obstacles {}
+        and are_exact(
+          request,
+          assignments,
+          Assignment { shift: gap.shift, person },
+          exclusion.obstacles,
+        )
+    }
+}
+
+// There's an explained gap for each shift that's short of people, and for no other.
+pub spec fn are_the_gaps(request: Request, assignments: [Assignment], gaps: [Gap]) -> Bool {
+  (every gap in gaps { is_explained(request, assignments, gap) })
+    and every shift in 0..request.shifts.size {
+      gaps.count(gap => gap.shift == shift)
+        == Int(people_on(assignments, shift) < request.shifts[shift].people_needed)
+    }
 }

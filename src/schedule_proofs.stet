@@ -3,7 +3,7 @@
 part of schedule
 
 // What it takes for one more assignment to keep the rules.
-spec fn fits(request: Request, listed: [Assignment], added: Assignment) -> Bool {
+pub spec fn fits(request: Request, listed: [Assignment], added: Assignment) -> Bool {
   if not promises.exists(request, added) { return false }
 
   person = request.staff[added.person]
@@ -59,7 +59,7 @@ proof fn removing_totals(request: Request, listed: [Assignment], at: Int) {
   }
 }
 
-proof fn adding(request: Request, listed: [Assignment], added: Assignment) {
+pub proof fn adding(request: Request, listed: [Assignment], added: Assignment) {
   require promises.keeps_rules(request, listed)
   claim promises.keeps_rules(request, listed + [added]) == fits(request, listed, added)
 
