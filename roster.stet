@@ -41,11 +41,13 @@ export fn build(request: Request) -> Roster fails BadFixedAssignment {
   // A request is only refused if its fixed assignments break a rule by themselves.
   claim succeeds == promises.keeps_rules(request, request.fixed)
 
+  // Rules 1 to 5 in NOTES.md.
   claim if succeeds { promises.keeps_rules(request, result.assignments) }
   claim if succeeds {
     every fixed in request.fixed { result.assignments.has(fixed) }
   }
 
+  // Rules 6 and 7.
   claim if succeeds { promises.nobody_can_be_added(request, result.assignments) }
   claim if succeeds {
     promises.are_the_gaps(request, result.assignments, result.gaps)

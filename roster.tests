@@ -1,3 +1,4 @@
+import ./src/request { PastShift, Span }
 import ./src/samples { hours, on, shift_at, worker }
 
 test "an empty request gives an empty roster" {
@@ -73,4 +74,27 @@ test "a fixed assignment that breaks a rule is refused, with the reason" {
   }
 
   expect false
+}
+
+test "the largest numbers that a request can hold don't overflow" {
+  limit = 2_147_483_647
+  forever = Span { start: -limit, end: limit }
+  shift = Shift { name: "", time: forever, people_needed: Int.max_value(), unpopularity: limit }
+  past = PastShift { time: Span { start: -limit, end: -limit + 1 }, unpopularity: limit }
+  ann = Person {
+    name: "Ann",
+    availability: [forever],
+    contracted_minutes: limit,
+    max_minutes: limit,
+    rest_minutes: limit,
+    history: List.filled(100, past),
+  }
+
+  roster = build(Request {
+    shifts: [shift, shift, Shift { ..shift, time: Span { start: 1, end: limit } }],
+    staff: [ann, ann],
+  })
+
+  expect roster.assignments == [on(2, 0), on(2, 1)]
+  expect roster.gaps.map(gap => Int.max_value() - gap.open_places) == [0, 0, 2]
 }
