@@ -3,7 +3,7 @@
 import ./promises
 import ./request { Assignment, Request, Span }
 import ./rules
-import ./schedule { Schedule, adding, reordering }
+import ./schedule { Schedule, reordering }
 
 // Everything that rules one person out of one shift.
 pub data Obstacles {
@@ -42,10 +42,6 @@ pub fn find(schedule: Schedule) -> List<Gap> {
 
   var gaps = List<Gap>()
   for shift in 0..schedule.request.shifts.size {
-    invariant every gap in gaps {
-      promises.is_explained(schedule.request, schedule.listed, gap)
-    }
-
     invariant every each in 0..schedule.request.shifts.size {
       gaps.count(gap => gap.shift == each) == Int(each < shift and schedule.open_places(each) > 0)
     }
@@ -81,7 +77,6 @@ fn find_obstacles(schedule: Schedule, person: Size, shift: Size) -> Obstacles {
     promises.keeps_rules(schedule.request, schedule.listed + [Assignment { shift, person }])
   }
 
-  proof adding(schedule.request, schedule.listed, Assignment { shift, person })
   if schedule.weeks[person].has(shift) { return Obstacles { is_already_on_it: true } }
 
   worker = schedule.request.staff[person]

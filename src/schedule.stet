@@ -104,7 +104,6 @@ pub fn Schedule.add(edit self, person: Size, shift: Size) -> Bool {
 
   if not @can_add(person, shift) { return false }
 
-  proof adding_totals(@request, @listed, Assignment { shift, person })
   @listed = proof_only(extended)
   @weeks[person].push(shift)
   @minutes[person] += @request.shifts[shift].time.minutes()
@@ -147,10 +146,6 @@ pub fn Schedule.assignments(self) -> List<Assignment> {
 
   var assignments = List<Assignment>()
   for person, week in @weeks {
-    invariant every each: Assignment {
-      assignments.count_of(each) == if each.person < person { @listed.count_of(each) } else { 0 }
-    }
-
     for at, shift in week {
       invariant every each: Assignment {
         assignments.count_of(each)

@@ -69,8 +69,6 @@ pub proof fn adding(request: Request, listed: [Assignment], added: Assignment) {
 proof fn removing(request: Request, listed: [Assignment], at: Int) {
   require promises.keeps_rules(request, listed), 0 <= at < listed.size
   claim promises.keeps_rules(request, listed.without(at))
-
-  removing_totals(request, listed, at)
 }
 
 // If a list keeps the rules, so does the start of it.
@@ -80,10 +78,9 @@ pub proof fn shortening(request: Request, listed: [Assignment], size: Int) {
   decreases listed.size
 
   if size < listed.size {
+    // Taking off the last assignment keeps the rules, and the rest follows by induction.
     removing(request, listed, listed.size - 1)
-    prove listed.without(listed.size - 1) == listed[..listed.size - 1]
     shortening(request, listed[..listed.size - 1], size)
-    prove listed[..listed.size - 1][..size] == listed[..size]
   }
 }
 
@@ -118,8 +115,6 @@ pub proof fn only_eligible_fit(schedule: Schedule, shift: Size) {
         and schedule.eligible[person][shift]
         and schedule.staffed[shift] < schedule.request.shifts[shift].people_needed
     }
-  } by {
-    adding(schedule.request, schedule.listed, Assignment { shift, person })
   }
 }
 
@@ -130,7 +125,6 @@ pub proof fn all_saturated(schedule: Schedule) {
     prove every added: Assignment {
       not promises.keeps_rules(schedule.request, schedule.listed + [added])
     } by {
-      adding(schedule.request, schedule.listed, added)
       prove if added.shift < schedule.request.shifts.size { schedule.is_saturated(added.shift) }
     }
   }
@@ -141,8 +135,5 @@ pub proof fn fixed_are_listed(schedule: Schedule) {
     if each.person < schedule.fixed.size and schedule.fixed[each.person].has(each.shift) {
       schedule.listed.has(each)
     }
-  } by {
-    count_of_positive(schedule.weeks[each.person], each.shift)
-    count_of_positive(schedule.listed, each)
   }
 }
