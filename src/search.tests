@@ -82,3 +82,16 @@ test "a chain of moves fills a gap that no single swap could" {
 
   expect assign(shifts.reversed(), staff) == [on(0, 3), on(1, 2), on(2, 1), on(3, 0)]
 }
+
+test "the one bad shift goes round the team, when each week becomes the next one's history" {
+  shifts = [shift_at(9, 17), shift_at(33, 41), Shift { ..shift_at(134, 142), unpopularity: 1 }]
+  var staff = [on_contract("Ann", 8), on_contract("Bo", 8), on_contract("Cy", 8)]
+  var unlucky = List<Size>()
+  for _ in 0..6 {
+    person = assign(shifts, staff)[2].person
+    unlucky.push(person)
+    staff[person].history.push(PastShift { time: hours(-34, -26), unpopularity: 1 })
+  }
+
+  expect unlucky[..3].sorted() == [0, 1, 2] and unlucky[3..].sorted() == [0, 1, 2]
+}
