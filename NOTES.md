@@ -19,3 +19,14 @@
 5. No shift gets more people than it needs, or the same person twice.
 6. A shift is left open only if nobody could be added to it without breaking a rule.
 7. Every gap is reported, with what ruled each person out, and the reported hours are the real ones.
+
+## Other rules
+- A shift's whole length counts toward the hours of the request that it's in, even if it runs past
+  the end of the week. The library has no calendar, so the week is whatever shifts it's sent.
+- Someone with no availability is never scheduled.
+- Skills match only if they're spelled exactly alike, including their case.
+- If a contract is above the person's maximum, the maximum wins, and the rest shows as hours under
+  contract.
+- Every shift in a history counts in full, whenever it was, so the caller decides what's recent.
+- A fixed assignment that's listed twice is refused, as it may have been meant for a second person.
+- Times, lengths and unpopularity can't be beyond 2,147,483,647, and only times can be negative.

@@ -1,3 +1,89 @@
 # Weekly Shift Roster
 
-A library for C++ programs that fills a week's shifts. SPEC.md describes it.
+A library for C++ programs that fills a week's shifts from the staff's skills, availability and
+contracted hours. It returns the assignments and each person's hours, and explains every gap by
+naming what ruled each person out. It keeps no state, so storing and publishing are up to you.
+
+```cpp
+#include <iostream>
+
+#include "roster.hpp"
+
+using namespace std::chrono_literals;
+
+int main() {
+  roster::Request week;
+  // Name, time (from the start of Monday), skills, people needed and unpopularity.
+  week.shifts = {{"Mon close", {14h, 22h}, {"keys"}, 1, 2}, {"Tue open", {30h, 38h}, {"keys"}}};
+  // Name, skills, availability, contracted hours, maximum hours and rest.
+  week.staff = {{"Ann", {"keys"}, {{0h, 168h}}, 16h, 40h, 11h},
+                {"Bo", {}, {{0h, 24h}}, 8h, 20h, 11h}};
+  week.fixed = {{0, 0}};  // Shift 0 goes to person 0.
+
+  roster::Roster result = roster::build(week);
+  for (auto [shift, person] : result.assignments) {
+    std::cout << week.shifts[shift].name << ": " << week.staff[person].name << "\n";
+  }
+  for (const roster::Gap &gap : result.gaps) {
+    std::cout << week.shifts[gap.shift].name << " has a gap:\n";
+    for (const auto &exclusion : gap.exclusions) std::cout << "  " << exclusion.explanation << "\n";
+  }
+}
+```
+```text
+Mon close: Ann
+Tue open has a gap:
+  Ann would get 8h of the required 11h rest after "Mon close"
+  Bo lacks the skill "keys"; is unavailable for some or all of it
+```
+
+[roster.hpp](hosts/cpp/roster.hpp) describes every field and exception.
+[demo.cpp](hosts/cpp/demo.cpp) is a whole week, with last week's history.
+
+## Building
+This builds and runs the demo. For your own program, put its source in place of demo.cpp.
+
+```sh
+stet release roster.stet --lib c -o out
+(cd out && cc -O2 -c roster_rt.c roster_try.c)
+c++ -std=c++17 -O2 -iquote out -iquote hosts/cpp hosts/cpp/demo.cpp hosts/cpp/roster.cpp \
+  out/roster_rt.o out/roster_try.o out/libroster.a -pthread -o out/demo
+out/demo
+```
+
+## How it chooses
+It fills the hardest shifts first, and then improves the roster by swaps and chains of swaps. Among
+rosters that keep the rules, it prefers these, in order:
+1. Fewer open places, and then fewer open hours.
+2. Fewer contracted hours left unworked.
+3. Unpopular shifts shared more evenly, counting each person's history.
+4. Any extra or missing hours shared more evenly.
+
+The search may miss the best roster, so a gap doesn't mean that no roster could fill it. The same
+request always gives the same roster. A store of 50 people takes about 0.2 s, and one of 500 about
+7 s. With 500 people and 2,000 gaps it takes 10 to 15 s, and 600 MB for the million explanations.
+
+## What's proved
+These hold for every roster that the library returns. The claims are on `build` in
+[roster.stet](roster.stet), in the terms of [src/promises.stet](src/promises.stet).
+- Nobody is scheduled while unavailable, without a required skill, beyond their maximum hours, or
+  without their required rest, including rest from the shifts in their history.
+- Every fixed assignment is kept. No shift has more people than it needs, or anyone twice.
+- Nobody could be added to any shift without breaking one of those rules.
+- Each shift that's short of people has one gap, and no other has. The gap gives at least one
+  obstacle for each person. Each obstacle is real and none is left out, except that someone who's
+  already on the shift gets only that one.
+- Each person's scheduled hours are the total of their shifts.
+- `BadFixedAssignment` is raised exactly when the fixed assignments break a rule by themselves, or
+  name a shift or a person that doesn't exist.
+
+## What's only tested
+- How good the roster is. No single swap improves it, tiny stores get the fewest gaps that trying
+  every roster can find, and 30-person stores with no hour to spare get 99% of their places filled.
+- The English of the explanations, the hours under and over contract, the order of the results, and
+  which fixed assignment a refusal blames and why.
+- The C++ layer, which copies values in and out.
+- That a call ends, and without an internal error. One would be thrown as `std::runtime_error`.
+
+Numbers, spans and text are checked on every call, and a bad one throws `std::invalid_argument`.
+The C++ tests are in [tests.cpp](hosts/cpp/tests.cpp), which `test/hosts.sh` builds and runs.
