@@ -73,15 +73,16 @@ These hold for every roster that the library returns. The claims are on `build` 
 - Each shift that's short of people has one gap, and no other has. The gap gives at least one
   obstacle for each person. Each obstacle is real and none is left out, except that someone who's
   already on the shift gets only that one.
-- Each person's scheduled hours are the total of their shifts.
+- Each person's scheduled hours are the total of their shifts, and their hours under or over
+  contract are the difference from it.
+- The assignments are in order of shift and then of person, and the gaps in order of shift.
 - `BadFixedAssignment` is raised exactly when the fixed assignments break a rule by themselves, or
   name a shift or a person that doesn't exist.
 
 ## What's only tested
 - How good the roster is. No single swap improves it, tiny stores get the fewest gaps that trying
   every roster can find, and 30-person stores with no hour to spare get 99% of their places filled.
-- The English of the explanations, the hours under and over contract, the order of the results, and
-  which fixed assignment a refusal blames and why.
+- The English of the explanations, and which fixed assignment a refusal blames and why.
 - The C++ layer, which copies values in and out.
 - That a call ends, and without an internal error. One would be thrown as `std::runtime_error`.
 

@@ -56,9 +56,13 @@ export fn build(request: Request) -> Roster fails BadFixedAssignment {
   claim if succeeds { result.hours.size == request.staff.size }
   claim if succeeds {
     every person, hours in result.hours {
-      hours.scheduled_minutes == promises.minutes_worked(request, result.assignments, person)
+      promises.are_the_hours(request, result.assignments, person, hours)
     }
   }
+
+  // The order that a Roster's fields promise.
+  claim if succeeds { promises.are_in_order(result.assignments) }
+  claim if succeeds { promises.gaps_are_in_order(result.gaps) }
 
   schedule = search.complete(schedule_fixed(request))
 

@@ -39,9 +39,11 @@ pub data Gap {
 pub fn find(schedule: Schedule) -> List<Gap> {
   proved require promises.nobody_can_be_added(schedule.request, schedule.listed)
   claim promises.are_the_gaps(schedule.request, schedule.listed, result)
+  claim promises.gaps_are_in_order(result)
 
   var gaps = List<Gap>()
   for shift in 0..schedule.request.shifts.size {
+    invariant promises.gaps_are_in_order(gaps) and every gap in gaps { gap.shift < shift }
     invariant every each in 0..schedule.request.shifts.size {
       gaps.count(gap => gap.shift == each) == Int(each < shift and schedule.open_places(each) > 0)
     }

@@ -1,6 +1,7 @@
 // The rules of NOTES.md, as the claims state them. Nothing here runs, or calls the code that it
 // judges.
 
+import /roster { Hours }
 import ./gaps { Gap, Obstacles }
 import ./request { Assignment, Person, Request, Shift, Span }
 
@@ -151,4 +152,31 @@ pub spec fn are_the_gaps(request: Request, assignments: [Assignment], gaps: [Gap
       gaps.count(gap => gap.shift == shift)
         == Int(people_on(assignments, shift) < request.shifts[shift].people_needed)
     }
+}
+
+// The scheduled hours are the total of the person's shifts. Adding the hours under contract, or
+// taking away those over it, gives their contract.
+pub spec fn are_the_hours(
+  request: Request,
+  assignments: [Assignment],
+  person: Int,
+  hours: Hours,
+) -> Bool {
+  0 <= person < request.staff.size
+    and hours.scheduled_minutes == minutes_worked(request, assignments, person)
+    and hours.scheduled_minutes + hours.minutes_under_contract - hours.minutes_over_contract
+      == request.staff[person].contracted_minutes
+    and min(hours.minutes_under_contract, hours.minutes_over_contract) == 0
+}
+
+// The assignments are in order of shift, and then of person.
+pub spec fn are_in_order(assignments: [Assignment]) -> Bool {
+  every at in 1..assignments.size {
+    (assignments[at - 1].shift, assignments[at - 1].person)
+      <= (assignments[at].shift, assignments[at].person)
+  }
+}
+
+pub spec fn gaps_are_in_order(gaps: [Gap]) -> Bool {
+  every at in 1..gaps.size { gaps[at - 1].shift < gaps[at].shift }
 }
