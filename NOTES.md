@@ -19,6 +19,7 @@
 5. No shift gets more people than it needs, or the same person twice.
 6. A shift is left open only if nobody could be added to it without breaking a rule.
 7. Every gap is reported, with what ruled each person out, and the reported hours are the real ones.
+8. A refusal blames the first fixed assignment that breaks a rule, and its reason is true.
 
 ## Other rules
 - A shift's whole length counts toward the hours of the request that it's in, even if it runs past
@@ -29,4 +30,5 @@
   contract.
 - Every shift in a history counts in full, whenever it was, so the caller decides what's recent.
 - A fixed assignment that's listed twice is refused, as it may have been meant for a second person.
+  The reason given is that they're already on the shift, even if it's also full.
 - Times, lengths and unpopularity can't be beyond 2,147,483,647, and only times can be negative.

@@ -77,12 +77,13 @@ These hold for every roster that the library returns. The claims are on `build` 
   contract are the difference from it.
 - The assignments are in order of shift and then of person, and the gaps in order of shift.
 - `BadFixedAssignment` is raised exactly when the fixed assignments break a rule by themselves, or
-  name a shift or a person that doesn't exist.
+  name a shift or a person that doesn't exist. It blames the first one that does, and its fault is
+  true of that one, given those before it. Its obstacles are as exact as a gap's.
 
 ## What's only tested
 - How good the roster is. No single swap improves it, tiny stores get the fewest gaps that trying
   every roster can find, and 30-person stores with no hour to spare get 99% of their places filled.
-- The English of the explanations, and which fixed assignment a refusal blames and why.
+- The English of the explanations.
 - The C++ layer, which copies values in and out.
 - That a call ends, and without an internal error. One would be thrown as `std::runtime_error`.
 

@@ -40,6 +40,7 @@ pub data BadFixedAssignment {
 export fn build(request: Request) -> Roster fails BadFixedAssignment {
   // A request is only refused if its fixed assignments break a rule by themselves.
   claim succeeds == promises.keeps_rules(request, request.fixed)
+  claim if fails refused { promises.is_justified(request, refused) }
 
   // Rules 1 to 5 in NOTES.md.
   claim if succeeds { promises.keeps_rules(request, result.assignments) }
@@ -88,6 +89,7 @@ export fn check_assignment(_assignment: Assignment) {}
 // Returns a schedule that has just the fixed assignments.
 fn schedule_fixed(request: Request) -> Schedule fails BadFixedAssignment {
   claim succeeds == promises.keeps_rules(request, request.fixed)
+  claim if fails refused { promises.is_justified(request, refused) }
   claim if succeeds { result.request == request }
   claim if succeeds {
     every fixed in request.fixed {
@@ -118,18 +120,25 @@ fn schedule_fixed(request: Request) -> Schedule fails BadFixedAssignment {
 }
 
 fn refusal(schedule: Schedule, position: Size, fixed: Assignment) -> BadFixedAssignment {
+  proved require not promises.keeps_rules(schedule.request, schedule.listed + [fixed])
+
   (fault, explanation) = find_fault(schedule, fixed)
   BadFixedAssignment { position, fault, explanation }
 }
 
 fn find_fault(schedule: Schedule, fixed: Assignment) -> (FixedFault, Text) {
+  proved require not promises.keeps_rules(schedule.request, schedule.listed + [fixed])
+  claim promises.is_true_fault(schedule.request, schedule.listed, fixed, result.0)
+
   shift = schedule.request.shifts.get(fixed.shift)
     else return (:no_such_shift, "there's no shift {fixed.shift}")
   if fixed.person >= schedule.request.staff.size {
     return (:no_such_person, "there's no person {fixed.person}")
   }
 
-  if schedule.open_places(fixed.shift) == 0 {
+  // Someone who's listed twice is still only one person.
+  is_repeated = schedule.weeks[fixed.person].has(fixed.shift)
+  if schedule.open_places(fixed.shift) == 0 and not is_repeated {
     return (:too_many_people, "\"{shift.name}\" has more fixed people than it needs")
   }
 

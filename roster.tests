@@ -59,6 +59,14 @@ test "a shift can't have more fixed people than it needs" {
   expect build(request) fails BadFixedAssignment { position: 1, fault: :too_many_people, .. }
 }
 
+test "someone who's listed twice on a full shift isn't called one person too many" {
+  expect build(with_fixed([on(1, 0), on(1, 0)])) fails BadFixedAssignment {
+    position: 1,
+    fault: :ruled_out(Obstacles { is_already_on_it: true, .. }),
+    explanation: `"30-32" can't be fixed: Ann is already on this shift`,
+  }
+}
+
 test "a fixed assignment that breaks a rule is refused, with the reason" {
   (second, obstacles) = each(
     (on(0, 0), Obstacles { is_already_on_it: true }),

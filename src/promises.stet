@@ -1,7 +1,7 @@
 // The rules of NOTES.md, as the claims state them. Nothing here runs, or calls the code that it
 // judges.
 
-import /roster { Hours }
+import /roster { BadFixedAssignment, FixedFault, Hours }
 import ./gaps { Gap, Obstacles }
 import ./request { Assignment, Person, Request, Shift, Span }
 
@@ -179,4 +179,33 @@ pub spec fn are_in_order(assignments: [Assignment]) -> Bool {
 
 pub spec fn gaps_are_in_order(gaps: [Gap]) -> Bool {
   every at in 1..gaps.size { gaps[at - 1].shift < gaps[at].shift }
+}
+
+// The refusal blames the first fixed assignment that breaks a rule, and its reason is true.
+pub spec fn is_justified(request: Request, refusal: BadFixedAssignment) -> Bool {
+  if refusal.position >= request.fixed.size { return false }
+
+  earlier = request.fixed[..refusal.position]
+  blamed = request.fixed[refusal.position]
+  keeps_rules(request, earlier)
+    and not keeps_rules(request, earlier + [blamed])
+    and is_true_fault(request, earlier, blamed, refusal.fault)
+}
+
+pub spec fn is_true_fault(
+  request: Request,
+  earlier: [Assignment],
+  blamed: Assignment,
+  fault: FixedFault,
+) -> Bool {
+  match fault {
+    :no_such_shift => blamed.shift >= request.shifts.size
+    :no_such_person => blamed.person >= request.staff.size
+    // Other people have taken every place.
+    :too_many_people => exists(request, blamed)
+      and not earlier.has(blamed)
+      and people_on(earlier, blamed.shift) == request.shifts[blamed.shift].people_needed
+    :ruled_out(obstacles) =>
+      obstacles != Obstacles {} and are_exact(request, earlier, blamed, obstacles)
+  }
 }
