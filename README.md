@@ -83,7 +83,8 @@ These hold for every roster that the library returns. The claims are on `build` 
 ## What's only tested
 - How good the roster is. No single swap improves it, tiny stores get the fewest gaps that trying
   every roster can find, and 30-person stores with no hour to spare get 99% of their places filled.
-- The English of the explanations.
+- The English of the explanations. On hundreds of random stores, each gap's and each refusal's is
+  read back, and has to name just the true obstacles, with the right shifts and amounts.
 - The C++ layer, which copies values in and out.
 - That a call ends, and without an internal error. One would be thrown as `std::runtime_error`.
 
