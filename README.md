@@ -81,8 +81,12 @@ These hold for every roster that the library returns. The claims are on `build` 
   true of that one, given those before it. Its obstacles are as exact as a gap's.
 
 ## What's only tested
-- How good the roster is. No single swap improves it, tiny stores get the fewest gaps that trying
-  every roster can find, and 30-person stores with no hour to spare get 99% of their places filled.
+- How good the roster is. In tiny stores no single swap improves it, and it has the fewest gaps that
+  trying every roster can find. Larger stores are built around a hidden roster that's perfect:
+  - With 30 people and no hour to spare, 99% of the places are filled.
+  - With 30 or 100 people, 99.5% of contracted hours are worked, and nobody is more than 2 h short.
+  - In the same stores, 75% of people get exactly their share of unpopular shifts, 98% are within
+    one point of it, and everyone is within three.
 - The English of the explanations. On hundreds of random stores, each gap's and each refusal's is
   read back, and has to name just the true obstacles, with the right shifts and amounts.
 - The C++ layer, which copies values in and out.

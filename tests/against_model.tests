@@ -2,6 +2,7 @@ import random
 import /roster { BadFixedAssignment }
 import /src/request { Assignment, Request }
 import ./model
+import ./stores
 
 fn check_against_model(request: Request) {
   built = roster.build(request)
@@ -39,6 +40,11 @@ test "random stores get rosters that keep every rule, with the right hours and g
     var rng = random.new(seed)
     check_against_model(model.random_request(edit rng, seed % 13, seed % 7))
   }
+}
+
+test "so does a store of a real size, with all of its staff or with a third of them away" {
+  request = stores.fillable_store(each(0, 1), 60, 120)
+  check_against_model(Request { ..request, staff: request.staff[..each(60, 40)] })
 }
 
 test "so does any request at all, however odd its numbers" (request: Request) {

@@ -20,6 +20,12 @@ pub fn minutes_of(request: Request, assignments: [Assignment], person: Int) -> I
   shifts_of(assignments, person).sum(shift => length(request.shifts[shift].time))
 }
 
+// Returns the unpopularity of the person's shifts, both past and present.
+pub fn points_of(request: Request, assignments: [Assignment], person: Int) -> Int {
+  request.staff[person].history.sum(past => past.unpopularity)
+    + shifts_of(assignments, person).sum(shift => request.shifts[shift].unpopularity)
+}
+
 pub fn open_places(request: Request, assignments: [Assignment], shift: Int) -> Int {
   request.shifts[shift].people_needed - assignments.count(each => each.shift == shift)
 }
@@ -84,8 +90,7 @@ pub fn badness(request: Request, assignments: [Assignment]) -> List<Int> {
 
   for at, person in request.staff {
     under = person.contracted_minutes - minutes_of(request, assignments, at)
-    points = person.history.sum(past => past.unpopularity)
-      + shifts_of(assignments, at).sum(shift => request.shifts[shift].unpopularity)
+    points = points_of(request, assignments, at)
     under_contract += max(under, 0)
     uneven_points += points * points
     uneven_hours += under * under

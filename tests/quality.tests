@@ -54,3 +54,39 @@ test "with no hour to spare, 99% of places are still filled" {
 
   expect filled * 100 >= needed * 99
 }
+
+// Returns 300 people's worth of stores that each have a perfect roster.
+fn fair_stores(staff_count: Size, spare_minutes: Int) -> List<Request> {
+  List.filled_by(300 / staff_count, seed => stores.fair_store(seed, staff_count, spare_minutes))
+}
+
+test "if every contract can be met, 99.5% of their hours are, and nobody is over 2h short" {
+  set_time_limit(120s)
+  var contracted = 0, unworked = 0
+  for request in fair_stores(each(30, 100), each(0, 120, 480)) {
+    assignments = roster.build(request).assignments
+    for at, person in request.staff {
+      short = max(person.contracted_minutes - model.minutes_of(request, assignments, at), 0)
+      expect short <= 120
+      contracted += person.contracted_minutes
+      unworked += short
+    }
+  }
+
+  expect unworked * 200 <= contracted
+}
+
+test "if unpopular shifts can be shared exactly, 75% get just their share, and 98% within a point" {
+  set_time_limit(120s)
+  var errors = List<Int>()
+  for request in fair_stores(each(30, 100), each(0, 120, 480)) {
+    assignments = roster.build(request).assignments
+    for person in 0..request.staff.size {
+      errors.push((model.points_of(request, assignments, person) - stores.fair_points).abs())
+    }
+  }
+
+  expect errors.count(error => error == 0) * 100 >= errors.size * 75
+  expect errors.count(error => error <= 1) * 100 >= errors.size * 98
+  expect errors.all(error => error <= 3)
+}

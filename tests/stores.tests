@@ -7,13 +7,35 @@ const departments = ["till", "bakery", "stock", "deli"]
 const hour = 60
 const day = 24 * hour
 
+// No hidden week has more points than this, which is five late shifts that include the weekend.
+pub const fair_points = 7
+
 // Returns a store whose every place can be filled, with everyone working exactly their contract.
 // Each person's maximum is `spare_minutes` more than that.
 pub fn fillable_store(seed: Int, staff_count: Size, spare_minutes: Int) -> Request {
+  plant(seed, staff_count, spare_minutes).request
+}
+
+// Returns the same store, with histories that make its hidden roster perfectly fair too. It leaves
+// everyone with `fair_points`.
+pub fn fair_store(seed: Int, staff_count: Size, spare_minutes: Int) -> Request {
+  var store = plant(seed, staff_count, spare_minutes)
+  for at, edit person in store.request.staff {
+    person.history[0].unpopularity = fair_points - store.hidden_points[at]
+  }
+
+  store.request
+}
+
+// A request, and the points that each person gets from this week's shifts in its hidden roster.
+data Planted { request: Request, hidden_points: List<Int> }
+
+fn plant(seed: Int, staff_count: Size, spare_minutes: Int) -> Planted {
   var rng = random.new(seed), request = Request { shifts: [], staff: [] }
+  var hidden_points = List<Int>()
   for _ in 0..staff_count {
     skills = rng.sample(departments, rng.between(1, 2)).map(skill => Text(skill))
-    var availability = List<Span>(), minutes = 0
+    var availability = List<Span>(), minutes = 0, points = 0
     first_start = rng.between(6, 13)
     work_days = rng.sample([0, 1, 2, 3, 4, 5, 6], rng.between(2, 5))
     for at in 0..7 {
@@ -26,8 +48,10 @@ pub fn fillable_store(seed: Int, staff_count: Size, spare_minutes: Int) -> Reque
       time = Span { start, end: start + [4, 6, 8, 8][rng.below(4)] * hour }
       add_place(edit request.shifts, time, skills[rng.below(skills.size)])
       minutes += time.minutes()
+      points += unpopularity_of(time)
     }
 
+    hidden_points.push(points)
     request.staff.push(Person {
       name: "person",
       skills,
@@ -41,14 +65,17 @@ pub fn fillable_store(seed: Int, staff_count: Size, spare_minutes: Int) -> Reque
     })
   }
 
-  request
+  Planted { request, hidden_points }
+}
+
+fn unpopularity_of(time: Span) -> Int {
+  Int(time.start >= 5 * day) + Int(time.end % day > 20 * hour)
 }
 
 fn add_place(edit shifts: List<Shift>, time: Span, skill: Str) {
   if shifts.find_where(shift => shift.time == time and shift.skills[0] == skill) is some(at) {
     shifts[at].people_needed += 1
   } else {
-    unpopularity = Int(time.start >= 5 * day) + Int(time.end % day > 20 * hour)
-    shifts.push(Shift { name: "shift", time, skills: [skill], unpopularity })
+    shifts.push(Shift { name: "shift", time, skills: [skill], unpopularity: unpopularity_of(time) })
   }
 }
