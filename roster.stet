@@ -90,7 +90,7 @@ export fn check_assignment(_assignment: Assignment) {}
 fn schedule_fixed(request: Request) -> Schedule fails BadFixedAssignment {
   claim succeeds == promises.keeps_rules(request, request.fixed)
   claim if fails refused { promises.is_justified(request, refused) }
-  claim if succeeds { result.request == request }
+  claim if succeeds { result.request == request and result.is_all_fixed() }
   claim if succeeds {
     every fixed in request.fixed {
       fixed.person < result.fixed.size and result.fixed[fixed.person].has(fixed.shift)

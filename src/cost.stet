@@ -35,6 +35,11 @@ pub fn Load.of(shift: Shift) -> Load {
   Load { places: 1, minutes: shift.time.minutes(), points: shift.unpopularity }
 }
 
+// Past shifts count toward a person's points, and nothing else.
+pub fn Load.of_history(person: Person) -> Load {
+  Load { points: person.history.sum(past => past.unpopularity) }
+}
+
 pub fn Load.plus(self, other: Load) -> Load {
   Load {
     places: @places + other.places,

@@ -1,8 +1,10 @@
 // A schedule that's being worked on, with what's needed to compare changes to it quickly.
 
+part draft_proofs
+
 import ./cost { Cost, Load }
 import ./promises
-import ./request { Assignment }
+import ./request { Assignment, Person, Request }
 import ./schedule { Schedule, only_eligible_fit }
 
 pub type Draft {
@@ -19,39 +21,77 @@ pub type Draft {
   changes: List<Change> = [],
   pub readonly cost_of_changes: Cost = Cost {},
 }
-  claim @candidates.size == @schedule.request.shifts.size
+  // The other fields agree with the schedule.
+  claim @loads.size == @schedule.request.staff.size
+  claim @candidates.size == @schedule.request.shifts.size and @movable.size == @candidates.size
+  claim every person in 0..@loads.size {
+    is_load(@schedule.request, @schedule.listed, person, @loads[person])
+  }
   claim every shift in 0..@candidates.size {
-    every person in 0..@schedule.eligible.size {
-      if @schedule.eligible[person][shift] { @candidates[shift].has(person) }
+    every person: Size {
+      @candidates[shift].has(person)
+        == (person < @schedule.eligible.size and @schedule.eligible[person][shift])
     }
+  }
+  claim every shift in 0..@movable.size {
+    every person: Size {
+      @movable[shift].count_of(person) == Int(@schedule.is_movable(person, shift))
+    }
+  }
+  claim every shift: Size {
+    @open_shifts.count_of(shift) == Int(
+      shift < @candidates.size
+        and @schedule.staffed[shift] < @schedule.request.shifts[shift].people_needed
+        and @candidates[shift].size > 0
+    )
   }
 
 type Change = added(Assignment) | removed(Assignment)
 
-// All of the schedule's assignments have to be fixed ones.
 pub fn Draft.new(take schedule: Schedule) -> Draft {
-  loads = List.filled_by(schedule.weeks.size, person => load_of(schedule, person))
+  proved require schedule.is_all_fixed()
+
+  loads = loads_of(schedule)
   candidates = List.filled_by(schedule.staffed.size, shift => candidates_for(schedule, shift))
   movable = List.filled(schedule.staffed.size, List<Size>())
   var open_shifts = List<Size>()
   for shift, people in candidates {
+    invariant every each: Size {
+      open_shifts.count_of(each) == Int(
+        each < shift
+          and schedule.staffed[each] < schedule.request.shifts[each].people_needed
+          and candidates[each].size > 0
+      )
+    }
+
     if schedule.open_places(shift) > 0 and not people.is_empty() { open_shifts.push(shift) }
   }
 
   Draft { schedule, loads, candidates, movable, open_shifts }
 }
 
-fn load_of(schedule: Schedule, person: Size) -> Load {
-  var load = Load { points: schedule.request.staff[person].history.sum(past => past.unpopularity) }
-  for shift in schedule.weeks[person] { load = load.plus(Load.of(schedule.request.shifts[shift])) }
-  load
+fn loads_of(schedule: Schedule) -> List<Load> {
+  claim result.size == schedule.request.staff.size
+  claim every person, load in result { is_load(schedule.request, schedule.listed, person, load) }
+
+  var loads = schedule.request.staff.map(person => Load.of_history(person))
+  assignments = schedule.assignments()
+  for at, each in assignments {
+    invariant loads.size == schedule.request.staff.size
+    invariant every person, load in loads {
+      is_load(schedule.request, assignments[..at], person, load)
+    }
+
+    loads[each.person] = loads[each.person].plus(Load.of(schedule.request.shifts[each.shift]))
+  }
+
+  loads
 }
 
 fn candidates_for(schedule: Schedule, shift: Size) -> List<Size> {
-  claim every person in 0..schedule.eligible.size {
-    if shift < schedule.request.shifts.size and schedule.eligible[person][shift] {
-      result.has(person)
-    }
+  proved require shift < schedule.request.shifts.size
+  claim every person: Size {
+    result.has(person) == (person < schedule.eligible.size and schedule.eligible[person][shift])
   }
 
   var people = List<Size>()
@@ -71,9 +111,17 @@ pub fn Draft.cost_of(self, person: Size, change: Load) -> Cost {
 
 // Puts the person on the shift, unless that would break a rule. Returns whether it did.
 pub fn Draft.add(edit self, person: Size, shift: Size) -> Bool {
+  spec extended = old @schedule.listed + [Assignment { shift, person }]
+
+  claim result == promises.keeps_rules(@schedule.request, extended)
+  claim if result { @schedule.listed == extended } else { identical(self, old self) }
+
   if not @schedule.add(person, shift) { return false }
 
-  @change_load(person, @shift_load(shift))
+  prove not (old @schedule).listed.has(Assignment { shift, person })
+  prove @schedule.is_movable(person, shift)
+  change = Load.of(@schedule.request.shifts[shift])
+  change_load(@schedule.request.staff[person], change, edit @loads[person], edit @cost_of_changes)
   if @schedule.open_places(shift) == 0 { @open_shifts.retain(other => other != shift) }
   @movable[shift].push(person)
   @changes.push(:added(Assignment { shift, person }))
@@ -83,18 +131,28 @@ pub fn Draft.add(edit self, person: Size, shift: Size) -> Bool {
 // Takes the person off the shift, unless they're fixed there or aren't on it. Returns whether it
 // did.
 pub fn Draft.remove(edit self, person: Size, shift: Size) -> Bool {
+  claim result == (old @schedule).is_movable(person, shift)
+  claim if result {
+    is_permutation(old @schedule.listed, @schedule.listed + [Assignment { shift, person }])
+  } else {
+    identical(self, old self)
+  }
+
   if not @schedule.remove(person, shift) { return false }
 
-  @change_load(person, @shift_load(shift).negated())
+  change = Load.of(@schedule.request.shifts[shift]).negated()
+  change_load(@schedule.request.staff[person], change, edit @loads[person], edit @cost_of_changes)
   if @schedule.open_places(shift) == 1 { @open_shifts.push(shift) }
   @movable[shift].retain(other => other != person)
   @changes.push(:removed(Assignment { shift, person }))
   true
 }
 
-fn Draft.change_load(edit self, person: Size, change: Load) {
-  @cost_of_changes = @cost_of_changes.plus(@cost_of(person, change))
-  @loads[person] = @loads[person].plus(change)
+// Adds `change` to the person's load, and what that costs to `total`.
+fn change_load(person: Person, change: Load, edit load: Load, edit total: Cost) {
+  changed = load.plus(change)
+  total = total.plus(cost.of_change(person, load, changed))
+  load = changed
 }
 
 // Makes the changes so far final, so that `undo` leaves them alone.

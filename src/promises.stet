@@ -42,6 +42,22 @@ pub spec fn minutes_worked(request: Request, assignments: [Assignment], person: 
   assignments.sum(each => if each.person == person { length_of(request, each.shift) } else { 0 })
 }
 
+pub spec fn unpopularity_of(request: Request, shift: Int) -> Int {
+  claim result >= 0
+
+  if request.shifts.get(shift) is some(found) { found.unpopularity } else { 0 }
+}
+
+// The unpopularity of the person's shifts, both past and present.
+pub spec fn points_of(request: Request, assignments: [Assignment], person: Int) -> Int {
+  worker = request.staff.get(person) else return 0
+  worker.history.sum(past => past.unpopularity) + assignments.sum(each => if each.person == person {
+    unpopularity_of(request, each.shift)
+  } else {
+    0
+  })
+}
+
 pub spec fn people_on(assignments: [Assignment], shift: Int) -> Int {
   assignments.count(each => each.shift == shift)
 }

@@ -124,9 +124,27 @@ pub fn Schedule.add_fixed(edit self, person: Size, shift: Size) -> Bool {
   true
 }
 
+// Whether the person is on the shift, and isn't fixed there.
+pub spec fn Schedule.is_movable(self, person: Size, shift: Size) -> Bool {
+  person < @fixed.size
+    and @listed.has(Assignment { shift, person })
+    and not @fixed[person].has(shift)
+}
+
+pub spec fn Schedule.is_all_fixed(self) -> Bool {
+  every each in @listed { not @is_movable(each.person, each.shift) }
+}
+
 // Takes the person off the shift, unless they're fixed there or aren't on it. Returns whether it
 // did.
 pub fn Schedule.remove(edit self, person: Size, shift: Size) -> Bool {
+  claim result == (old self).is_movable(person, shift)
+  claim if result {
+    is_permutation(old @listed, @listed + [Assignment { shift, person }])
+  } else {
+    identical(self, old self)
+  }
+
   if @fixed[person].has(shift) { return false }
   at = @weeks[person].find(shift) else return false
 

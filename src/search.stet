@@ -8,6 +8,7 @@ import ./swaps
 
 // Fills the schedule's open places, as well as it can.
 pub fn complete(take schedule: Schedule) -> Schedule {
+  proved require schedule.is_all_fixed()
   claim result.request == old schedule.request and result.fixed == old schedule.fixed
   claim promises.nobody_can_be_added(result.request, result.listed)
 
