@@ -5,7 +5,7 @@ part draft_proofs
 import ./cost { Cost, Load }
 import ./promises
 import ./request { Assignment, Person, Request }
-import ./schedule { Schedule, only_eligible_fit }
+import ./schedule { Schedule, only_eligible_fit, reordering }
 
 pub type Draft {
   pub readonly schedule: Schedule,
@@ -20,6 +20,8 @@ pub type Draft {
   // What has changed since the last `keep` or `undo`, oldest first.
   changes: List<Change> = [],
   pub readonly cost_of_changes: Cost = Cost {},
+  // The schedule's assignments before each of those changes, and then as they are now.
+  pub readonly versions: ProofOnly<List<List<Assignment>>>,
 }
   // The other fields agree with the schedule.
   claim @loads.size == @schedule.request.staff.size
@@ -45,6 +47,11 @@ pub type Draft {
         and @candidates[shift].size > 0
     )
   }
+  // The changes lead from what was kept to the schedule.
+  claim @versions.size == @changes.size + 1 and @versions[@changes.size] == @schedule.listed
+  claim every at, change in @changes {
+    is_reversible(@schedule.request, @schedule.fixed, change, @versions[at], @versions[at + 1])
+  }
 
 type Change = added(Assignment) | removed(Assignment)
 
@@ -67,8 +74,18 @@ pub fn Draft.new(take schedule: Schedule) -> Draft {
     if schedule.open_places(shift) > 0 and not people.is_empty() { open_shifts.push(shift) }
   }
 
-  Draft { schedule, loads, candidates, movable, open_shifts }
+  Draft {
+    schedule,
+    loads,
+    candidates,
+    movable,
+    open_shifts,
+    versions: proof_only([schedule.listed]),
+  }
 }
+
+// The assignments that `undo` goes back to.
+pub spec fn Draft.kept(self) -> [Assignment] { @versions[0] }
 
 fn loads_of(schedule: Schedule) -> List<Load> {
   claim result.size == schedule.request.staff.size
@@ -115,6 +132,7 @@ pub fn Draft.add(edit self, person: Size, shift: Size) -> Bool {
 
   claim result == promises.keeps_rules(@schedule.request, extended)
   claim if result { @schedule.listed == extended } else { identical(self, old self) }
+  claim @kept() == (old self).kept()
 
   if not @schedule.add(person, shift) { return false }
 
@@ -125,6 +143,7 @@ pub fn Draft.add(edit self, person: Size, shift: Size) -> Bool {
   if @schedule.open_places(shift) == 0 { @open_shifts.retain(other => other != shift) }
   @movable[shift].push(person)
   @changes.push(:added(Assignment { shift, person }))
+  @versions = proof_only(@versions + [@schedule.listed])
   true
 }
 
@@ -138,13 +157,18 @@ pub fn Draft.remove(edit self, person: Size, shift: Size) -> Bool {
     identical(self, old self)
   }
 
+  claim @kept() == (old self).kept()
+
   if not @schedule.remove(person, shift) { return false }
 
+  proof one_apart(@schedule.listed, old @schedule.listed, Assignment { shift, person })
+  prove not @schedule.is_movable(person, shift)
   change = Load.of(@schedule.request.shifts[shift]).negated()
   change_load(@schedule.request.staff[person], change, edit @loads[person], edit @cost_of_changes)
   if @schedule.open_places(shift) == 1 { @open_shifts.push(shift) }
   @movable[shift].retain(other => other != person)
   @changes.push(:removed(Assignment { shift, person }))
+  @versions = proof_only(@versions + [@schedule.listed])
   true
 }
 
@@ -157,18 +181,34 @@ fn change_load(person: Person, change: Load, edit load: Load, edit total: Cost) 
 
 // Makes the changes so far final, so that `undo` leaves them alone.
 pub fn Draft.keep(edit self) {
+  claim @kept() == @schedule.listed
+
   @changes.clear()
+  @versions = proof_only([@schedule.listed])
   @cost_of_changes = Cost {}
 }
 
 // Takes back every change since the last `keep`.
 pub fn Draft.undo(edit self) {
+  claim is_permutation(@schedule.listed, (old self).kept())
+
+  // Taking a change back is a change too, so the list grows while this goes through its old part.
   for at in reverse 0..@changes.size {
+    invariant (old @changes).is_prefix_of(@changes)
+    invariant is_permutation(@schedule.listed, (old @versions)[at])
+
+    spec change = @changes[at]
+    spec before = (old @versions)[at]
+    spec after = (old @versions)[at + 1]
+    prove change == (old @changes)[at]
+    prove is_reversible(@schedule.request, @schedule.fixed, change, before, after)
+    proof reversing(@schedule, change, before, after)
     is_undone = match @changes[at] {
       :added(assignment) => @remove(assignment.person, assignment.shift)
       :removed(assignment) => @add(assignment.person, assignment.shift)
     }
 
+    prove is_undone
     if not is_undone { panic("an earlier schedule kept the rules") }
   }
 

@@ -8,3 +8,39 @@ spec fn is_load(request: Request, listed: [Assignment], person: Int, load: Load)
     and load.minutes == promises.minutes_worked(request, listed, person)
     and load.points == promises.points_of(request, listed, person)
 }
+
+// Whether `change` leads from `before` to `after`, and nothing stands in the way of taking it back.
+spec fn is_reversible(
+  request: Request,
+  fixed: [List<Size>],
+  change: Change,
+  before: [Assignment],
+  after: [Assignment],
+) -> Bool {
+  match change {
+    :added(added) => is_permutation(after, before + [added])
+      and added.person < fixed.size
+      and not fixed[added.person].has(added.shift)
+    :removed(removed) =>
+      is_permutation(before, after + [removed]) and promises.keeps_rules(request, before)
+  }
+}
+
+proof fn one_apart(shorter: [Assignment], longer: [Assignment], extra: Assignment) {
+  require is_permutation(longer, shorter + [extra]), promises.none_repeated(longer)
+  claim every each: Assignment { shorter.has(each) == (longer.has(each) and each != extra) }
+}
+
+// A change can be taken back, even if the assignments have been reordered since.
+proof fn reversing(schedule: Schedule, change: Change, before: [Assignment], after: [Assignment]) {
+  require is_reversible(schedule.request, schedule.fixed, change, before, after)
+  require is_permutation(schedule.listed, after)
+  claim match change {
+    :added(added) => schedule.is_movable(added.person, added.shift)
+    :removed(removed) => promises.keeps_rules(schedule.request, schedule.listed + [removed])
+  }
+
+  if change is :removed(removed) {
+    reordering(schedule.request, before, schedule.listed + [removed])
+  }
+}
