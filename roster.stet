@@ -1,5 +1,7 @@
 // Fills a week's shifts from the staff's skills, availability and contracted hours.
 
+import ./src/chains
+import ./src/cost { Cost, Load }
 import ./src/gaps { Gap, Obstacles }
 import ./src/promises
 import ./src/request { Request, Assignment, Person, Shift }
@@ -38,6 +40,10 @@ pub data BadFixedAssignment {
 
 // Builds the week's roster. The same request always gives the same roster.
 export fn build(request: Request) -> Roster fails BadFixedAssignment {
+  // The only internal error that's left is an overflow in one of the sums that guide the search,
+  // which would take billions of shifts.
+  claim never panics except [Load.plus, Cost.plus, chains.step_count]
+
   // A request is only refused if its fixed assignments break a rule by themselves.
   claim succeeds == promises.keeps_rules(request, request.fixed)
   claim if fails refused { promises.is_justified(request, refused) }
@@ -73,8 +79,7 @@ export fn build(request: Request) -> Roster fails BadFixedAssignment {
   proof reordering(request, schedule.listed, assignments)
   proof reordering_leaves_no_room(request, schedule.listed, assignments)
 
-  hours =
-    List.filled_by(request.staff.size, at => hours_of(request.staff[at], schedule.minutes[at]))
+  hours = all_hours(schedule)
   found = gaps.find(schedule)
   proof gaps.reordering_keeps_gaps(request, schedule.listed, assignments, found)
   Roster { assignments, hours, gaps: found }
@@ -144,6 +149,17 @@ fn find_fault(schedule: Schedule, fixed: Assignment) -> (FixedFault, Text) {
 
   exclusion = gaps.exclusion(schedule, fixed.person, fixed.shift)
   (:ruled_out(exclusion.obstacles), "\"{shift.name}\" can't be fixed: {exclusion.explanation}")
+}
+
+fn all_hours(schedule: Schedule) -> List<Hours> {
+  claim result.size == schedule.request.staff.size
+  claim every person, hours in result {
+    promises.are_the_hours(schedule.request, schedule.listed, person, hours)
+  }
+
+  var hours = List<Hours>()
+  for at, person in schedule.request.staff { hours.push(hours_of(person, schedule.minutes[at])) }
+  hours
 }
 
 fn hours_of(person: Person, scheduled_minutes: Int) -> Hours {

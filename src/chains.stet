@@ -28,7 +28,7 @@ pub fn improve(edit draft: Draft) {
   if draft.candidates.is_empty() { return }
 
   var rng = random.new(0)
-  steps = least_steps + steps_per_assignment * draft.movable.sum(people => people.size)
+  steps = step_count(draft)
   for goal in Goal.all {
     for _ in 0..steps {
       if goal is :cover and draft.open_shifts.is_empty() { break }
@@ -41,8 +41,17 @@ pub fn improve(edit draft: Draft) {
   }
 }
 
+// Returns how many steps to spend on each goal.
+pub fn step_count(draft: Draft) -> Int {
+  var steps = least_steps
+  for people in draft.movable { steps += steps_per_assignment * people.size }
+  steps
+}
+
 // Returns false if it had to give up partway.
 fn step(edit draft: Draft, edit rng: Rng) -> Bool {
+  proved require draft.candidates.size > 0
+
   shift = pick_shift(draft, edit rng)
   person = rng.choice(draft.candidates[shift]) else return false
   if draft.schedule.weeks[person].has(shift) { return false }
@@ -65,6 +74,9 @@ fn step(edit draft: Draft, edit rng: Rng) -> Bool {
 
 // Half of the steps start from a gap, if there is one.
 fn pick_shift(draft: Draft, edit rng: Rng) -> Size {
+  proved require draft.candidates.size > 0
+  claim result < draft.candidates.size
+
   if rng.chance(0.5) and rng.choice(draft.open_shifts) is some(shift) { return shift }
   rng.below(draft.candidates.size)
 }
@@ -72,9 +84,23 @@ fn pick_shift(draft: Draft, edit rng: Rng) -> Size {
 // Takes the person off other shifts until they could work this one, and returns those shifts.
 // Returns none if their fixed ones are in the way.
 fn make_room(edit draft: Draft, edit rng: Rng, person: Size, shift: Size) -> List<Size>? {
+  proved require draft.schedule.has_pair(person, shift)
+  proved require draft.schedule.eligible[person][shift]
+  proved require draft.schedule.open_places(shift) > 0
+  claim if result is some(vacated) {
+    draft.schedule.can_add(person, shift)
+      and every other in vacated { other < draft.candidates.size }
+  }
+
   var week = copy draft.schedule.weeks[person], vacated = List<Size>()
   rng.shuffle(edit week)
-  for other in week {
+  for at, other in week {
+    invariant draft.schedule.staffed[shift] <= (old draft).schedule.staffed[shift]
+    invariant every each in vacated { each < draft.candidates.size }
+    invariant every each in draft.schedule.weeks[person] {
+      week[at..].has(each) or not draft.schedule.clash(person, each, shift)
+    }
+
     if draft.schedule.clash(person, other, shift) {
       if not draft.remove(person, other) { return none }
       vacated.push(other)
@@ -84,6 +110,12 @@ fn make_room(edit draft: Draft, edit rng: Rng, person: Size, shift: Size) -> Lis
   // Sometimes they give up one more than they have to, which makes the step a trade.
   var is_trading = rng.chance(0.5)
   for other in week {
+    invariant draft.schedule.staffed[shift] <= (old draft).schedule.staffed[shift]
+    invariant every each in vacated { each < draft.candidates.size }
+    invariant every each in draft.schedule.weeks[person] {
+      not draft.schedule.clash(person, each, shift)
+    }
+
     if not is_trading and draft.schedule.minutes_over_max(person, shift) == 0 { break }
     if draft.remove(person, other) {
       vacated.push(other)
@@ -95,9 +127,15 @@ fn make_room(edit draft: Draft, edit rng: Rng, person: Size, shift: Size) -> Lis
 }
 
 fn offer_open_shifts(edit draft: Draft, edit rng: Rng, person: Size) {
+  proved require person < draft.schedule.request.staff.size
+
   count = min(draft.open_shifts.size, offers_per_step)
   first = rng.between(0, draft.open_shifts.size - count)
 
   // Filling a shift takes it off the list, which leaves the earlier ones where they were.
-  for at in reverse first..first + count { _ = draft.add(person, draft.open_shifts[at]) }
+  for at in reverse first..first + count {
+    invariant at <= draft.open_shifts.size
+
+    _ = draft.add(person, draft.open_shifts[at])
+  }
 }

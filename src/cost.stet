@@ -31,13 +31,25 @@ pub fn Cost.plus(self, other: Cost) -> Cost {
 // An amount of work, or a change in one. `points` is its unpopularity.
 pub data Load { places: Int = 0, minutes: Int = 0, points: Int = 0 }
 
+// Whether its places and minutes are no more than `count` of the longest spans could have. That
+// shows that they can be subtracted without overflow.
+pub spec fn Load.is_within_spans(self, count: Int) -> Bool {
+  limit = count * (1 << 32)
+  -limit <= @places <= limit and -limit <= @minutes <= limit
+}
+
 pub fn Load.of(shift: Shift) -> Load {
   Load { places: 1, minutes: shift.time.minutes(), points: shift.unpopularity }
 }
 
 // Past shifts count toward a person's points, and nothing else.
 pub fn Load.of_history(person: Person) -> Load {
-  Load { points: person.history.sum(past => past.unpopularity) }
+  claim result.places == 0 and result.minutes == 0
+  claim result.points == person.history.sum(past => past.unpopularity)
+
+  var load = Load {}
+  for past in person.history { load = load.plus(Load { points: past.unpopularity }) }
+  load
 }
 
 pub fn Load.plus(self, other: Load) -> Load {
@@ -54,6 +66,8 @@ pub fn Load.negated(self) -> Load {
 
 // Returns the cost of changing a person's load from `before` to `after`.
 pub fn of_change(person: Person, before: Load, after: Load) -> Cost {
+  proved require before.is_within_spans(1), after.is_within_spans(2)
+
   was_under = person.contracted_minutes - before.minutes
   is_under = person.contracted_minutes - after.minutes
   Cost {

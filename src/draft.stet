@@ -123,23 +123,30 @@ pub fn Draft.shift_load(self, shift: Size) -> Load { Load.of(@schedule.request.s
 
 // Returns what it would cost to add `change` to the person's load.
 pub fn Draft.cost_of(self, person: Size, change: Load) -> Cost {
+  proved require person < @loads.size, change.is_within_spans(1)
+
+  proof load_is_in_range(@schedule, person, @loads[person])
   cost.of_change(@schedule.request.staff[person], @loads[person], @loads[person].plus(change))
 }
 
 // Puts the person on the shift, unless that would break a rule. Returns whether it did.
 pub fn Draft.add(edit self, person: Size, shift: Size) -> Bool {
+  proved require @schedule.has_pair(person, shift)
   spec extended = old @schedule.listed + [Assignment { shift, person }]
 
   claim result == promises.keeps_rules(@schedule.request, extended)
   claim if result { @schedule.listed == extended } else { identical(self, old self) }
   claim @kept() == (old self).kept()
+  claim @open_shifts.size >= (old @open_shifts).size - 1
 
   if not @schedule.add(person, shift) { return false }
 
   prove not (old @schedule).listed.has(Assignment { shift, person })
   prove @schedule.is_movable(person, shift)
+  proof load_is_in_range(old @schedule, person, @loads[person])
   change = Load.of(@schedule.request.shifts[shift])
   change_load(@schedule.request.staff[person], change, edit @loads[person], edit @cost_of_changes)
+  proof dropping(@open_shifts, shift)
   if @schedule.open_places(shift) == 0 { @open_shifts.retain(other => other != shift) }
   @movable[shift].push(person)
   @changes.push(:added(Assignment { shift, person }))
@@ -150,6 +157,7 @@ pub fn Draft.add(edit self, person: Size, shift: Size) -> Bool {
 // Takes the person off the shift, unless they're fixed there or aren't on it. Returns whether it
 // did.
 pub fn Draft.remove(edit self, person: Size, shift: Size) -> Bool {
+  proved require @schedule.has_pair(person, shift)
   claim result == (old @schedule).is_movable(person, shift)
   claim if result {
     is_permutation(old @schedule.listed, @schedule.listed + [Assignment { shift, person }])
@@ -158,11 +166,19 @@ pub fn Draft.remove(edit self, person: Size, shift: Size) -> Bool {
   }
 
   claim @kept() == (old self).kept()
+  claim every other in 0..@candidates.size {
+    @schedule.staffed[other] == (old @schedule).staffed[other] - Int(result and other == shift)
+  }
+
+  claim every other in @schedule.weeks[person] {
+    (old @schedule).weeks[person].has(other) and not (result and other == shift)
+  }
 
   if not @schedule.remove(person, shift) { return false }
 
   proof one_apart(@schedule.listed, old @schedule.listed, Assignment { shift, person })
   prove not @schedule.is_movable(person, shift)
+  proof load_is_in_range(old @schedule, person, @loads[person])
   change = Load.of(@schedule.request.shifts[shift]).negated()
   change_load(@schedule.request.staff[person], change, edit @loads[person], edit @cost_of_changes)
   if @schedule.open_places(shift) == 1 { @open_shifts.push(shift) }
@@ -174,6 +190,8 @@ pub fn Draft.remove(edit self, person: Size, shift: Size) -> Bool {
 
 // Adds `change` to the person's load, and what that costs to `total`.
 fn change_load(person: Person, change: Load, edit load: Load, edit total: Cost) {
+  proved require load.is_within_spans(1), change.is_within_spans(1)
+
   changed = load.plus(change)
   total = total.plus(cost.of_change(person, load, changed))
   load = changed
@@ -208,7 +226,6 @@ pub fn Draft.undo(edit self) {
       :removed(assignment) => @add(assignment.person, assignment.shift)
     }
 
-    prove is_undone
     if not is_undone { panic("an earlier schedule kept the rules") }
   }
 
@@ -217,10 +234,24 @@ pub fn Draft.undo(edit self) {
 
 // Returns the best person to add to the shift, or none if nobody can be added.
 pub fn Draft.best_candidate(self, shift: Size) -> Size? {
+  proved require shift < @candidates.size
+  claim if result is some(person) {
+    @schedule.has_pair(person, shift)
+      and promises.keeps_rules(@schedule.request, @schedule.listed + [Assignment { shift, person }])
+  }
+
   claim if result is none { @schedule.is_saturated(shift) }
 
   var best: Size? = none, least = Cost {}
   for at, person in @candidates[shift] {
+    invariant if best is some(chosen) {
+      @schedule.has_pair(chosen, shift)
+        and promises.keeps_rules(
+          @schedule.request,
+          @schedule.listed + [Assignment { shift, person: chosen }],
+        )
+    }
+
     invariant best is not none or every earlier in @candidates[shift][..at] {
       not promises.keeps_rules(
         @schedule.request,
@@ -241,6 +272,7 @@ pub fn Draft.best_candidate(self, shift: Size) -> Size? {
 // Adds the best people to the shift until it's full or nobody else can work it. Returns whether it
 // added anyone.
 pub fn Draft.fill(edit self, shift: Size) -> Bool {
+  proved require shift < @candidates.size
   claim result or (identical(@schedule, old @schedule) and @schedule.is_saturated(shift))
 
   var has_added = false

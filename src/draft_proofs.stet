@@ -44,3 +44,16 @@ proof fn reversing(schedule: Schedule, change: Change, before: [Assignment], aft
     reordering(schedule.request, before, schedule.listed + [removed])
   }
 }
+
+proof fn dropping(shifts: [Size], shift: Size) {
+  claim shifts.filter(other => other != shift).size == shifts.size - shifts.count_of(shift)
+}
+
+// Nobody works more than their maximum, and every shift takes at least a minute.
+proof fn load_is_in_range(schedule: Schedule, person: Size, load: Load) {
+  require person < schedule.request.staff.size
+  require is_load(schedule.request, schedule.listed, person, load)
+  claim load.is_within_spans(1)
+
+  prove 0 <= load.places <= load.minutes
+}

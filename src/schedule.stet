@@ -32,6 +32,9 @@ pub type Schedule {
       @weeks[person].count_of(shift) == @listed.count_of(Assignment { shift, person })
     }
   }
+  claim every person in 0..@weeks.size {
+    every shift in @weeks[person] { shift < @request.shifts.size }
+  }
   claim every person in 0..@minutes.size {
     @minutes[person] == promises.minutes_worked(@request, @listed, person)
   }
@@ -61,6 +64,11 @@ pub fn Schedule.new(request: Request) -> Schedule {
   }
 }
 
+// Whether the request has such a person and such a shift.
+pub spec fn Schedule.has_pair(self, person: Size, shift: Size) -> Bool {
+  person < @request.staff.size and shift < @request.shifts.size
+}
+
 // Returns how many more people the shift needs.
 pub fn Schedule.open_places(self, shift: Size) -> Int {
   @request.shifts[shift].people_needed - @staffed[shift]
@@ -79,6 +87,7 @@ pub fn Schedule.minutes_over_max(self, person: Size, shift: Size) -> Int {
 
 // Returns whether the person could join the shift without breaking a rule.
 pub fn Schedule.can_add(self, person: Size, shift: Size) -> Bool {
+  proved require @has_pair(person, shift)
   claim result == promises.keeps_rules(@request, @listed + [Assignment { shift, person }])
 
   proof adding(@request, @listed, Assignment { shift, person })
@@ -97,6 +106,7 @@ pub spec fn Schedule.is_saturated(self, shift: Size) -> Bool {
 
 // Puts the person on the shift, unless that would break a rule. Returns whether it did.
 pub fn Schedule.add(edit self, person: Size, shift: Size) -> Bool {
+  proved require @has_pair(person, shift)
   spec extended = old @listed + [Assignment { shift, person }]
 
   claim result == promises.keeps_rules(@request, extended)
@@ -113,6 +123,7 @@ pub fn Schedule.add(edit self, person: Size, shift: Size) -> Bool {
 
 // Like `add`, but the person can then never be taken off the shift.
 pub fn Schedule.add_fixed(edit self, person: Size, shift: Size) -> Bool {
+  proved require @has_pair(person, shift)
   spec extended = old @listed + [Assignment { shift, person }]
 
   claim result == promises.keeps_rules(@request, extended)
@@ -138,6 +149,7 @@ pub spec fn Schedule.is_all_fixed(self) -> Bool {
 // Takes the person off the shift, unless they're fixed there or aren't on it. Returns whether it
 // did.
 pub fn Schedule.remove(edit self, person: Size, shift: Size) -> Bool {
+  proved require @has_pair(person, shift)
   claim result == (old self).is_movable(person, shift)
   claim if result {
     is_permutation(old @listed, @listed + [Assignment { shift, person }])

@@ -19,6 +19,8 @@ pub fn make_all(edit draft: Draft) -> Bool {
 }
 
 fn swap_with_colleague(edit draft: Draft, person: Size, shift: Size) -> Bool {
+  proved require draft.schedule.has_pair(person, shift)
+
   for at in 0..draft.candidates[shift].size {
     colleague = draft.candidates[shift][at]
     if colleague == person { continue }
@@ -34,6 +36,9 @@ fn swap_with_colleague(edit draft: Draft, person: Size, shift: Size) -> Bool {
 }
 
 fn hand_over(edit draft: Draft, person: Size, shift: Size, colleague: Size) -> Bool {
+  proved require draft.schedule.has_pair(person, shift)
+  proved require draft.schedule.has_pair(colleague, shift)
+
   load = draft.shift_load(shift)
   price = draft.cost_of(person, load.negated()).plus(draft.cost_of(colleague, load))
   price.is_gain()
@@ -44,6 +49,9 @@ fn hand_over(edit draft: Draft, person: Size, shift: Size, colleague: Size) -> B
 }
 
 fn trade(edit draft: Draft, person: Size, shift: Size, colleague: Size, other: Size) -> Bool {
+  proved require draft.schedule.has_pair(person, shift)
+  proved require draft.schedule.has_pair(colleague, other)
+
   if not draft.schedule.eligible[person][other] { return false }
 
   change = draft.shift_load(other).plus(draft.shift_load(shift).negated())
@@ -57,6 +65,8 @@ fn trade(edit draft: Draft, person: Size, shift: Size, colleague: Size, other: S
 }
 
 fn leave_for_open_shift(edit draft: Draft, person: Size, shift: Size) -> Bool {
+  proved require draft.schedule.has_pair(person, shift)
+
   for other in copy draft.open_shifts {
     if not draft.schedule.eligible[person][other] { continue }
 
