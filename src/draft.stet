@@ -2,6 +2,7 @@
 
 part draft_proofs
 
+import ./badness { Badness }
 import ./cost { Cost, Load }
 import ./promises
 import ./request { Assignment, Person, Request }
@@ -52,6 +53,9 @@ pub type Draft {
   claim every at, change in @changes {
     is_reversible(@schedule.request, @schedule.fixed, change, @versions[at], @versions[at + 1])
   }
+  // Their cost is the real difference that they've made.
+  claim Badness.of_cost(@cost_of_changes) == badness.of(@schedule.request, @schedule.listed)
+    .minus(badness.of(@schedule.request, @versions[0]))
 
 type Change = added(Assignment) | removed(Assignment)
 
@@ -132,7 +136,8 @@ pub fn Draft.cost_of(self, person: Size, change: Load) -> Cost {
 // Puts the person on the shift, unless that would break a rule. Returns whether it did.
 pub fn Draft.add(edit self, person: Size, shift: Size) -> Bool {
   proved require @schedule.has_pair(person, shift)
-  spec extended = old @schedule.listed + [Assignment { shift, person }]
+  spec added = Assignment { shift, person }
+  spec extended = old @schedule.listed + [added]
 
   claim result == promises.keeps_rules(@schedule.request, extended)
   claim if result { @schedule.listed == extended } else { identical(self, old self) }
@@ -141,11 +146,19 @@ pub fn Draft.add(edit self, person: Size, shift: Size) -> Bool {
 
   if not @schedule.add(person, shift) { return false }
 
-  prove not (old @schedule).listed.has(Assignment { shift, person })
+  prove not (old @schedule).listed.has(added)
   prove @schedule.is_movable(person, shift)
   proof load_is_in_range(old @schedule, person, @loads[person])
   change = Load.of(@schedule.request.shifts[shift])
   change_load(@schedule.request.staff[person], change, edit @loads[person], edit @cost_of_changes)
+  proof pricing(
+    @schedule.request,
+    old @schedule.listed,
+    extended,
+    added,
+    (old @loads)[person],
+    @loads[person],
+  )
   proof dropping(@open_shifts, shift)
   if @schedule.open_places(shift) == 0 { @open_shifts.retain(other => other != shift) }
   @movable[shift].push(person)
@@ -158,9 +171,11 @@ pub fn Draft.add(edit self, person: Size, shift: Size) -> Bool {
 // did.
 pub fn Draft.remove(edit self, person: Size, shift: Size) -> Bool {
   proved require @schedule.has_pair(person, shift)
+  spec removed = Assignment { shift, person }
+
   claim result == (old @schedule).is_movable(person, shift)
   claim if result {
-    is_permutation(old @schedule.listed, @schedule.listed + [Assignment { shift, person }])
+    is_permutation(old @schedule.listed, @schedule.listed + [removed])
   } else {
     identical(self, old self)
   }
@@ -176,11 +191,19 @@ pub fn Draft.remove(edit self, person: Size, shift: Size) -> Bool {
 
   if not @schedule.remove(person, shift) { return false }
 
-  proof one_apart(@schedule.listed, old @schedule.listed, Assignment { shift, person })
+  proof one_apart(@schedule.request, @schedule.listed, old @schedule.listed, removed)
   prove not @schedule.is_movable(person, shift)
   proof load_is_in_range(old @schedule, person, @loads[person])
   change = Load.of(@schedule.request.shifts[shift]).negated()
   change_load(@schedule.request.staff[person], change, edit @loads[person], edit @cost_of_changes)
+  proof pricing(
+    @schedule.request,
+    @schedule.listed,
+    old @schedule.listed,
+    removed,
+    @loads[person],
+    (old @loads)[person],
+  )
   if @schedule.open_places(shift) == 1 { @open_shifts.push(shift) }
   @movable[shift].retain(other => other != person)
   @changes.push(:removed(Assignment { shift, person }))
@@ -191,6 +214,11 @@ pub fn Draft.remove(edit self, person: Size, shift: Size) -> Bool {
 // Adds `change` to the person's load, and what that costs to `total`.
 fn change_load(person: Person, change: Load, edit load: Load, edit total: Cost) {
   proved require load.is_within_spans(1), change.is_within_spans(1)
+  claim load.places == old load.places + change.places
+  claim load.minutes == old load.minutes + change.minutes
+  claim load.points == old load.points + change.points
+  claim Badness.of_cost(total).minus(Badness.of_cost(old total))
+    == share_of(person, load).minus(share_of(person, old load))
 
   changed = load.plus(change)
   total = total.plus(cost.of_change(person, load, changed))

@@ -2,9 +2,13 @@
 
 part of draft
 
+spec fn places_of(listed: [Assignment], person: Int) -> Int {
+  listed.count(each => each.person == person)
+}
+
 // Whether `load` is the person's work in `listed`, with their history's points.
 spec fn is_load(request: Request, listed: [Assignment], person: Int, load: Load) -> Bool {
-  load.places == listed.count(each => each.person == person)
+  load.places == places_of(listed, person)
     and load.minutes == promises.minutes_worked(request, listed, person)
     and load.points == promises.points_of(request, listed, person)
 }
@@ -26,9 +30,29 @@ spec fn is_reversible(
   }
 }
 
-proof fn one_apart(shorter: [Assignment], longer: [Assignment], extra: Assignment) {
+proof fn one_apart(
+  request: Request,
+  shorter: [Assignment],
+  longer: [Assignment],
+  extra: Assignment,
+) {
   require is_permutation(longer, shorter + [extra]), promises.none_repeated(longer)
   claim every each: Assignment { shorter.has(each) == (longer.has(each) and each != extra) }
+  claim every person in 0..request.staff.size {
+    places_of(longer, person) == places_of(shorter, person) + Int(person == extra.person)
+  }
+
+  claim every person in 0..request.staff.size {
+    promises.minutes_worked(request, longer, person)
+      == promises.minutes_worked(request, shorter, person)
+        + if person == extra.person { promises.length_of(request, extra.shift) } else { 0 }
+  }
+
+  claim every person in 0..request.staff.size {
+    promises.points_of(request, longer, person)
+      == promises.points_of(request, shorter, person)
+        + if person == extra.person { promises.unpopularity_of(request, extra.shift) } else { 0 }
+  }
 }
 
 // A change can be taken back, even if the assignments have been reordered since.
@@ -56,4 +80,38 @@ proof fn load_is_in_range(schedule: Schedule, person: Size, load: Load) {
   claim load.is_within_spans(1)
 
   prove 0 <= load.places <= load.minutes
+}
+
+// What one person's load adds to a roster's badness.
+spec fn share_of(person: Person, load: Load) -> Badness {
+  opaque
+
+  Badness {
+    open_places: -load.places,
+    open_minutes: -load.minutes,
+    minutes_under_contract: max(person.contracted_minutes - load.minutes, 0),
+    uneven_points: badness.squared(load.points),
+    uneven_hours: badness.squared(person.contracted_minutes - load.minutes),
+  }
+}
+
+// One more assignment changes a roster's badness by as much as it changes its person's share.
+proof fn pricing(
+  request: Request,
+  shorter: [Assignment],
+  longer: [Assignment],
+  extra: Assignment,
+  lighter: Load,
+  heavier: Load,
+) {
+  require promises.exists(request, extra), is_permutation(longer, shorter + [extra])
+  require is_load(request, shorter, extra.person, lighter)
+  require is_load(request, longer, extra.person, heavier)
+
+  spec person = request.staff[extra.person]
+
+  claim badness.of(request, longer).minus(badness.of(request, shorter))
+    == share_of(person, heavier).minus(share_of(person, lighter))
+
+  badness.of_one_more(request, shorter, longer, extra)
 }

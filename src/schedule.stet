@@ -157,6 +157,14 @@ pub fn Schedule.remove(edit self, person: Size, shift: Size) -> Bool {
     identical(self, old self)
   }
 
+  claim every other in 0..@staffed.size {
+    @staffed[other] == (old @staffed)[other] - Int(result and other == shift)
+  }
+
+  claim every other in @weeks[person] {
+    (old @weeks)[person].has(other) and not (result and other == shift)
+  }
+
   if @fixed[person].has(shift) { return false }
   at = @weeks[person].find(shift) else return false
 
