@@ -20,6 +20,7 @@
 6. A shift is left open only if nobody could be added to it without breaking a rule.
 7. Every gap is reported, with what ruled each person out, and the reported hours are the real ones.
 8. A refusal blames the first fixed assignment that breaks a rule, and its reason is true.
+9. Every valid request gets an answer: a roster, or a refusal of a fixed assignment.
 
 ## Other rules
 - A shift's whole length counts toward the hours of the request that it's in, even if it runs past

@@ -79,7 +79,7 @@ These hold for every roster that the library returns. The claims are on `build` 
 - `BadFixedAssignment` is raised exactly when the fixed assignments break a rule by themselves, or
   name a shift or a person that doesn't exist. It blames the first one that does, and its fault is
   true of that one, given those before it. Its obstacles are as exact as a gap's.
-- A call has no internal error, such as a bad index. The one exception is an overflow in the sums
+- Every call ends, and has no internal error, such as a bad index. The one exception is an overflow in the sums
   that guide the search, which would take billions of shifts and throw `std::runtime_error`.
 
 ## What's only tested
@@ -92,7 +92,6 @@ These hold for every roster that the library returns. The claims are on `build` 
 - The English of the explanations. On hundreds of random stores, each gap's and each refusal's is
   read back, and has to name just the true obstacles, with the right shifts and amounts.
 - The C++ layer, which copies values in and out.
-- That a call ends.
 
 Numbers, spans and text are checked on every call, and a bad one throws `std::invalid_argument`.
 The C++ tests are in [tests.cpp](hosts/cpp/tests.cpp), which `test/hosts.sh` builds and runs.

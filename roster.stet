@@ -40,6 +40,8 @@ pub data BadFixedAssignment {
 
 // Builds the week's roster. The same request always gives the same roster.
 export fn build(request: Request) -> Roster fails BadFixedAssignment {
+  claim terminates
+
   // The only internal error that's left is an overflow in one of the sums that guide the search,
   // which would take billions of shifts.
   claim never panics except [Load.plus, Cost.plus, chains.step_count]

@@ -88,6 +88,8 @@ pub fn Draft.new(take schedule: Schedule) -> Draft {
   }
 }
 
+pub spec fn Draft.badness(self) -> Badness { badness.of(@schedule.request, @schedule.listed) }
+
 // The assignments that `undo` goes back to.
 pub spec fn Draft.kept(self) -> [Assignment] { @versions[0] }
 
@@ -142,6 +144,7 @@ pub fn Draft.add(edit self, person: Size, shift: Size) -> Bool {
   claim result == promises.keeps_rules(@schedule.request, extended)
   claim if result { @schedule.listed == extended } else { identical(self, old self) }
   claim @kept() == (old self).kept()
+  claim @badness().open_places == (old self).badness().open_places - Int(result)
   claim @open_shifts.size >= (old @open_shifts).size - 1
 
   if not @schedule.add(person, shift) { return false }
@@ -237,6 +240,7 @@ pub fn Draft.keep(edit self) {
 // Takes back every change since the last `keep`.
 pub fn Draft.undo(edit self) {
   claim is_permutation(@schedule.listed, (old self).kept())
+  claim @badness() == badness.of(@schedule.request, (old self).kept())
 
   // Taking a change back is a change too, so the list grows while this goes through its old part.
   for at in reverse 0..@changes.size {
@@ -257,6 +261,7 @@ pub fn Draft.undo(edit self) {
     if not is_undone { panic("an earlier schedule kept the rules") }
   }
 
+  proof badness.ignores_order(@schedule.request, @schedule.listed, (old self).kept())
   @keep()
 }
 
@@ -302,13 +307,26 @@ pub fn Draft.best_candidate(self, shift: Size) -> Size? {
 pub fn Draft.fill(edit self, shift: Size) -> Bool {
   proved require shift < @candidates.size
   claim result or (identical(@schedule, old @schedule) and @schedule.is_saturated(shift))
+  claim if result { @badness().open_places < (old self).badness().open_places }
 
   var has_added = false
   while @schedule.open_places(shift) > 0 {
+    invariant @badness().open_places <= (old self).badness().open_places - Int(has_added)
+    decreases @schedule.open_places(shift)
+
     person = @best_candidate(shift) else break
     if not @add(person, shift) { panic("the best candidate can be added") }
     has_added = true
   }
 
   has_added
+}
+
+// Whether the draft got better, if `has_changed`, and otherwise is just as good as it was.
+pub spec fn is_progress(before: Draft, after: Draft, has_changed: Bool) -> Bool {
+  if has_changed {
+    after.badness().is_less_than(before.badness())
+  } else {
+    after.badness() == before.badness()
+  }
 }

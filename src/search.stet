@@ -1,7 +1,8 @@
 // Looks for a good roster.
 
+import ./badness
 import ./chains
-import ./draft { Draft }
+import ./draft { Draft, is_progress }
 import ./promises
 import ./schedule { Schedule, all_saturated }
 import ./swaps
@@ -25,8 +26,18 @@ fn settle(edit draft: Draft) {
   claim promises.nobody_can_be_added(draft.schedule.request, draft.schedule.listed)
 
   loop {
+    decreases (
+      draft.badness().open_places,
+      draft.badness().open_minutes,
+      draft.badness().minutes_under_contract,
+      draft.badness().uneven_points,
+      draft.badness().uneven_hours,
+    )
+
+    proof badness.is_never_negative(draft.schedule.request, draft.schedule.listed)
     has_swapped = swaps.make_all(edit draft)
     has_filled = fill_all(edit draft)
+    proof badness.is_never_negative(draft.schedule.request, draft.schedule.listed)
     if not has_swapped and not has_filled { return }
   }
 }
@@ -34,9 +45,11 @@ fn settle(edit draft: Draft) {
 // Returns whether it added anyone.
 fn fill_all(edit draft: Draft) -> Bool {
   claim result or promises.nobody_can_be_added(draft.schedule.request, draft.schedule.listed)
+  claim is_progress(old draft, draft, result)
 
   var has_added = false
   for shift in 0..draft.candidates.size {
+    invariant is_progress(old draft, draft, has_added)
     invariant has_added or every earlier in 0..shift { draft.schedule.is_saturated(earlier) }
 
     if draft.fill(shift) { has_added = true }

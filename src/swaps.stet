@@ -1,13 +1,20 @@
 // The swaps that a manager would think of: giving a shift to someone else, trading two shifts, and
 // leaving one shift for another that's open.
 
-import ./draft { Draft }
+import ./badness
+import ./draft { Draft, is_progress }
 
 // Makes one swap for each assignment that has a good one. Returns whether it made any.
 pub fn make_all(edit draft: Draft) -> Bool {
+  claim is_progress(old draft, draft, result)
+
   var has_swapped = false
   for shift in 0..draft.movable.size {
+    invariant is_progress(old draft, draft, has_swapped)
+
     for person in copy draft.movable[shift] {
+      invariant is_progress(old draft, draft, has_swapped)
+
       if swap_with_colleague(edit draft, person, shift)
           or leave_for_open_shift(edit draft, person, shift) {
         has_swapped = true
@@ -20,14 +27,19 @@ pub fn make_all(edit draft: Draft) -> Bool {
 
 fn swap_with_colleague(edit draft: Draft, person: Size, shift: Size) -> Bool {
   proved require draft.schedule.has_pair(person, shift)
+  claim is_progress(old draft, draft, result)
 
   for at in 0..draft.candidates[shift].size {
+    invariant is_progress(old draft, draft, false)
+
     colleague = draft.candidates[shift][at]
     if colleague == person { continue }
     if hand_over(edit draft, person, shift, colleague) { return true }
 
     // A trade that's undone reorders the colleague's week, so this goes through a copy.
     for other in copy draft.schedule.weeks[colleague] {
+      invariant is_progress(old draft, draft, false)
+
       if trade(edit draft, person, shift, colleague, other) { return true }
     }
   }
@@ -38,55 +50,66 @@ fn swap_with_colleague(edit draft: Draft, person: Size, shift: Size) -> Bool {
 fn hand_over(edit draft: Draft, person: Size, shift: Size, colleague: Size) -> Bool {
   proved require draft.schedule.has_pair(person, shift)
   proved require draft.schedule.has_pair(colleague, shift)
+  claim is_progress(old draft, draft, result)
 
   load = draft.shift_load(shift)
   price = draft.cost_of(person, load.negated()).plus(draft.cost_of(colleague, load))
-  price.is_gain()
-    and all_or_nothing(
-      edit draft,
-      (edit trial) => trial.remove(person, shift) and trial.add(colleague, shift),
-    )
+  if not price.is_gain() { return false }
+
+  draft.keep()
+  is_done = draft.remove(person, shift) and draft.add(colleague, shift)
+  finish_swap(edit draft, is_done)
 }
 
 fn trade(edit draft: Draft, person: Size, shift: Size, colleague: Size, other: Size) -> Bool {
   proved require draft.schedule.has_pair(person, shift)
   proved require draft.schedule.has_pair(colleague, other)
+  claim is_progress(old draft, draft, result)
 
   if not draft.schedule.eligible[person][other] { return false }
 
   change = draft.shift_load(other).plus(draft.shift_load(shift).negated())
   price = draft.cost_of(person, change).plus(draft.cost_of(colleague, change.negated()))
-  price.is_gain() and all_or_nothing(edit draft, (edit trial) => {
-    trial.remove(person, shift)
-      and trial.remove(colleague, other)
-      and trial.add(person, other)
-      and trial.add(colleague, shift)
-  })
+  if not price.is_gain() { return false }
+
+  draft.keep()
+  is_done = draft.remove(person, shift)
+    and draft.remove(colleague, other)
+    and draft.add(person, other)
+    and draft.add(colleague, shift)
+  finish_swap(edit draft, is_done)
 }
 
 fn leave_for_open_shift(edit draft: Draft, person: Size, shift: Size) -> Bool {
   proved require draft.schedule.has_pair(person, shift)
+  claim is_progress(old draft, draft, result)
 
   for other in copy draft.open_shifts {
+    invariant is_progress(old draft, draft, false)
+
     if not draft.schedule.eligible[person][other] { continue }
 
     change = draft.shift_load(other).plus(draft.shift_load(shift).negated())
-    if draft.cost_of(person, change).is_gain()
-        and all_or_nothing(
-          edit draft,
-          (edit trial) => trial.remove(person, shift) and trial.add(person, other),
-        ) {
-      return true
-    }
+    if not draft.cost_of(person, change).is_gain() { continue }
+
+    draft.keep()
+    is_done = draft.remove(person, shift) and draft.add(person, other)
+    if finish_swap(edit draft, is_done) { return true }
   }
 
   false
 }
 
-// Runs `steps`, and undoes what they did if they return false.
-fn all_or_nothing(edit draft: Draft, steps: fn(edit Draft) -> Bool) -> Bool {
-  draft.keep()
-  is_done = steps(edit draft)
-  if not is_done { draft.undo() }
-  is_done
+// Undoes the changes since the last `keep`, unless they're a whole swap and a gain. Returns whether
+// they stay. Only a swap that looks like a gain is tried, but it's this test that makes sure that
+// swapping ends.
+fn finish_swap(edit draft: Draft, is_done: Bool) -> Bool {
+  spec before = badness.of((old draft).schedule.request, (old draft).kept())
+
+  claim if result { draft.badness().is_less_than(before) } else { draft.badness() == before }
+
+  if is_done and draft.cost_of_changes.is_gain() { return true }
+
+  draft.undo()
+  false
 }
