@@ -89,6 +89,8 @@ These hold for every roster that the library returns. The claims are on `build` 
   - With 30 or 100 people, 99.5% of contracted hours are worked, and nobody is more than 2 h short.
   - In the same stores, 75% of people get exactly their share of unpopular shifts, 98% are within
     one point of it, and everyone is within three.
+- A store of 500 people, through the C++ layer. Every contract is met, and when there are enough
+  staff, 96% of them have points that are within one of each other.
 - The English of the explanations. On hundreds of random stores, each gap's and each refusal's is
   read back, and has to name just the true obstacles, with the right shifts and amounts.
 - The C++ layer, which copies values in and out.

@@ -1,4 +1,7 @@
-// Times a big store, and checks that its roster adds up. Usage: large PEOPLE SHIFTS
+// Times a big store, and checks its roster as a caller would. Usage: large PEOPLE SHIFTS
+// There have to be enough shifts to meet every contract, which is a little over four per person.
+#include <algorithm>
+#include <cstdlib>
 #include <iostream>
 #include <random>
 
@@ -32,6 +35,55 @@ roster::Request big_store(int people, int shifts) {
   return request;
 }
 
+void expect(bool is_true, const char *what) {
+  if (is_true) return;
+  std::cerr << "failed: " << what << "\n";
+  std::exit(1);
+}
+
+// One person's shifts, in order of time.
+using Week = std::vector<roster::Shift>;
+
+std::vector<Week> weeks_of(const roster::Request &request, const roster::Roster &result) {
+  std::vector<Week> weeks(request.staff.size());
+  for (auto [shift, person] : result.assignments) weeks[person].push_back(request.shifts[shift]);
+  for (Week &week : weeks) {
+    std::sort(week.begin(), week.end(),
+              [](const auto &a, const auto &b) { return a.time.start < b.time.start; });
+  }
+  return weeks;
+}
+
+void check_rules(const roster::Person &person, const Week &week, const roster::Hours &hours) {
+  roster::Minutes worked = 0h, last_end = person.history[0].time.end;
+  for (const roster::Shift &shift : week) {
+    expect(std::count(person.skills.begin(), person.skills.end(), shift.skills[0]) > 0,
+           "everyone has the skill for their shifts");
+    expect(shift.time.start - last_end >= person.rest, "everyone gets their rest");
+    worked += shift.time.end - shift.time.start;
+    last_end = shift.time.end;
+  }
+
+  expect(worked <= person.maximum, "nobody is over their maximum");
+  expect(hours.scheduled == worked &&
+             hours.over_contract - hours.under_contract == worked - person.contracted,
+         "the reported hours are the real ones");
+}
+
+void check_fairness(const roster::Request &request, const std::vector<Week> &weeks) {
+  std::vector<std::int64_t> points;
+  for (std::size_t person = 0; person < weeks.size(); person++) {
+    points.push_back(request.staff[person].history[0].unpopularity);
+    for (const roster::Shift &shift : weeks[person]) points.back() += shift.unpopularity;
+  }
+
+  // The luckiest and the unluckiest 2% are left out of the tighter test.
+  std::sort(points.begin(), points.end());
+  std::size_t few = points.size() / 50;
+  expect(points.back() - points.front() <= 3, "everyone's points are within three of each other");
+  expect(points[points.size() - 1 - few] - points[few] <= 1, "nearly everyone's are within one");
+}
+
 }  // namespace
 
 int main(int argc, char **argv) {
@@ -47,12 +99,18 @@ int main(int argc, char **argv) {
   std::cout << request.staff.size() << " people, " << request.shifts.size() << " shifts: "
             << result.gaps.size() << " gaps, in " << elapsed / 1ms << " ms\n";
 
-  bool is_right = result.assignments.size() + result.gaps.size() == request.shifts.size();
-  for (std::size_t person = 0; person < request.staff.size(); person++) {
-    is_right = is_right && result.hours[person].scheduled <= request.staff[person].maximum;
-  }
+  expect(result.assignments.size() + result.gaps.size() == request.shifts.size(),
+         "each shift is filled or is a gap");
   for (const roster::Gap &gap : result.gaps) {
-    is_right = is_right && gap.exclusions.size() == request.staff.size();
+    expect(gap.exclusions.size() == request.staff.size(), "a gap explains everyone");
   }
-  return is_right ? 0 : 1;
+
+  std::vector<Week> weeks = weeks_of(request, result);
+  for (std::size_t person = 0; person < weeks.size(); person++) {
+    check_rules(request.staff[person], weeks[person], result.hours[person]);
+    expect(result.hours[person].under_contract == 0h, "every contract is met");
+  }
+
+  // In a store that's short of staff, cover decides who works what.
+  if (result.gaps.empty()) check_fairness(request, weeks);
 }
