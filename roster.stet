@@ -83,7 +83,6 @@ export fn build(request: Request) -> Roster fails BadFixedAssignment {
 
   hours = all_hours(schedule)
   found = gaps.find(schedule)
-  proof gaps.reordering_keeps_gaps(request, schedule.listed, assignments, found)
   Roster { assignments, hours, gaps: found }
 }
 
@@ -107,9 +106,6 @@ fn schedule_fixed(request: Request) -> Schedule fails BadFixedAssignment {
   var schedule = Schedule(request)
   for position, fixed in request.fixed {
     invariant schedule.listed == request.fixed[..position]
-    invariant every earlier in request.fixed[..position] {
-      earlier.person < schedule.fixed.size and schedule.fixed[earlier.person].has(earlier.shift)
-    }
 
     prove if promises.keeps_rules(request, request.fixed) {
       promises.keeps_rules(request, request.fixed[..position] + [fixed])

@@ -134,6 +134,7 @@ fn offer_open_shifts(edit draft: Draft, edit rng: Rng, person: Size) {
 
   // Filling a shift takes it off the list, which leaves the earlier ones where they were.
   for at in reverse first..first + count {
+    // Each pass shortens the list by one at most, so the next position is still in it.
     invariant at <= draft.open_shifts.size
 
     _ = draft.add(person, draft.open_shifts[at])

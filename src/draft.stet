@@ -6,7 +6,7 @@ import ./badness { Badness }
 import ./cost { Cost, Load }
 import ./promises
 import ./request { Assignment, Person, Request }
-import ./schedule { Schedule, only_eligible_fit, reordering }
+import ./schedule { Schedule, reordering }
 
 pub type Draft {
   pub readonly schedule: Schedule,
@@ -195,7 +195,6 @@ pub fn Draft.remove(edit self, person: Size, shift: Size) -> Bool {
   if not @schedule.remove(person, shift) { return false }
 
   proof one_apart(@schedule.request, @schedule.listed, old @schedule.listed, removed)
-  prove not @schedule.is_movable(person, shift)
   proof load_is_in_range(old @schedule, person, @loads[person])
   change = Load.of(@schedule.request.shifts[shift]).negated()
   change_load(@schedule.request.staff[person], change, edit @loads[person], edit @cost_of_changes)
@@ -277,14 +276,6 @@ pub fn Draft.best_candidate(self, shift: Size) -> Size? {
 
   var best: Size? = none, least = Cost {}
   for at, person in @candidates[shift] {
-    invariant if best is some(chosen) {
-      @schedule.has_pair(chosen, shift)
-        and promises.keeps_rules(
-          @schedule.request,
-          @schedule.listed + [Assignment { shift, person: chosen }],
-        )
-    }
-
     invariant best is not none or every earlier in @candidates[shift][..at] {
       not promises.keeps_rules(
         @schedule.request,
@@ -298,7 +289,6 @@ pub fn Draft.best_candidate(self, shift: Size) -> Size? {
     if best is none or price < least { (best, least) = (person, price) }
   }
 
-  proof only_eligible_fit(@schedule, shift)
   best
 }
 
@@ -311,7 +301,6 @@ pub fn Draft.fill(edit self, shift: Size) -> Bool {
 
   var has_added = false
   while @schedule.open_places(shift) > 0 {
-    invariant @badness().open_places <= (old self).badness().open_places - Int(has_added)
     decreases @schedule.open_places(shift)
 
     person = @best_candidate(shift) else break

@@ -78,8 +78,6 @@ proof fn load_is_in_range(schedule: Schedule, person: Size, load: Load) {
   require person < schedule.request.staff.size
   require is_load(schedule.request, schedule.listed, person, load)
   claim load.is_within_spans(1)
-
-  prove 0 <= load.places <= load.minutes
 }
 
 // What one person's load adds to a roster's badness.

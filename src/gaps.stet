@@ -3,7 +3,7 @@
 import ./promises
 import ./request { Assignment, Request, Span }
 import ./rules
-import ./schedule { Schedule, reordering }
+import ./schedule { Schedule }
 
 // Everything that rules one person out of one shift.
 pub data Obstacles {
@@ -44,9 +44,6 @@ pub fn find(schedule: Schedule) -> List<Gap> {
   var gaps = List<Gap>()
   for shift in 0..schedule.request.shifts.size {
     invariant promises.gaps_are_in_order(gaps) and every gap in gaps { gap.shift < shift }
-    invariant every each in 0..schedule.request.shifts.size {
-      gaps.count(gap => gap.shift == each) == Int(each < shift and schedule.open_places(each) > 0)
-    }
 
     if schedule.open_places(shift) > 0 { gaps.push(gap_at(schedule, shift)) }
   }
@@ -131,17 +128,4 @@ fn describe_clash(wanted: Span, other: Span, other_name: Str, rest_minutes: Int)
 fn duration(minutes: Int) -> Text {
   if minutes % 60 == 0 { return "{minutes / 60}h" }
   if minutes < 60 { "{minutes}m" } else { "{minutes / 60}h {minutes % 60}m" }
-}
-
-// The order of the assignments makes no difference to their gaps.
-pub proof fn reordering_keeps_gaps(
-  request: Request,
-  a: [Assignment],
-  b: [Assignment],
-  gaps: [Gap],
-) {
-  require is_permutation(a, b), promises.are_the_gaps(request, a, gaps)
-  claim promises.are_the_gaps(request, b, gaps)
-
-  reordering(request, a, b)
 }

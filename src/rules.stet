@@ -16,6 +16,7 @@ pub fn is_available(person: Person, time: Span) -> Bool {
 
   var reached = time.start
   while reached < time.end {
+    // They're free for all of the time that's been covered so far.
     invariant every minute in time.start..reached { promises.is_free_at(person, minute) }
 
     span =

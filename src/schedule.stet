@@ -169,8 +169,6 @@ pub fn Schedule.remove(edit self, person: Size, shift: Size) -> Bool {
   at = @weeks[person].find(shift) else return false
 
   spec listed_at = @listed.find(Assignment { shift, person }) else 0
-  proof removing(@request, @listed, listed_at)
-  proof removing_totals(@request, @listed, listed_at)
   @listed = proof_only(@listed.without(listed_at))
   _ = @weeks[person].remove(at)
   @minutes[person] -= @request.shifts[shift].time.minutes()

@@ -37,28 +37,6 @@ proof fn adding_totals(request: Request, listed: [Assignment], added: Assignment
   }
 }
 
-proof fn removing_totals(request: Request, listed: [Assignment], at: Int) {
-  require 0 <= at < listed.size
-  claim every person in 0..request.staff.size {
-    promises.minutes_worked(request, listed.without(at), person)
-      == promises.minutes_worked(request, listed, person)
-        - if person == listed[at].person {
-          promises.length_of(request, listed[at].shift)
-        } else {
-          0
-        }
-  }
-
-  claim every shift in 0..request.shifts.size {
-    promises.people_on(listed.without(at), shift)
-      == promises.people_on(listed, shift) - Int(shift == listed[at].shift)
-  }
-
-  claim every each: Assignment {
-    listed.without(at).count_of(each) == listed.count_of(each) - Int(each == listed[at])
-  }
-}
-
 pub proof fn adding(request: Request, listed: [Assignment], added: Assignment) {
   require promises.keeps_rules(request, listed)
   claim promises.keeps_rules(request, listed + [added]) == fits(request, listed, added)
@@ -105,16 +83,6 @@ pub proof fn reordering_leaves_no_room(request: Request, a: [Assignment], b: [As
 
   prove every added: Assignment { not promises.keeps_rules(request, b + [added]) } by {
     reordering(request, b + [added], a + [added])
-  }
-}
-
-pub proof fn only_eligible_fit(schedule: Schedule, shift: Size) {
-  claim every person: Size {
-    if promises.keeps_rules(schedule.request, schedule.listed + [Assignment { shift, person }]) {
-      person < schedule.eligible.size
-        and schedule.eligible[person][shift]
-        and schedule.staffed[shift] < schedule.request.shifts[shift].people_needed
-    }
   }
 }
 

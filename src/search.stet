@@ -21,7 +21,7 @@ pub fn complete(take schedule: Schedule) -> Schedule {
 }
 
 // Makes swaps until none helps and nobody can be added. A swap can free someone for an open place,
-// so filling comes last. This ends because each change is a gain.
+// so filling comes last. This ends because each change lowers the roster's badness.
 fn settle(edit draft: Draft) {
   claim promises.nobody_can_be_added(draft.schedule.request, draft.schedule.listed)
 
@@ -37,7 +37,6 @@ fn settle(edit draft: Draft) {
     proof badness.is_never_negative(draft.schedule.request, draft.schedule.listed)
     has_swapped = swaps.make_all(edit draft)
     has_filled = fill_all(edit draft)
-    proof badness.is_never_negative(draft.schedule.request, draft.schedule.listed)
     if not has_swapped and not has_filled { return }
   }
 }
@@ -49,7 +48,6 @@ fn fill_all(edit draft: Draft) -> Bool {
 
   var has_added = false
   for shift in 0..draft.candidates.size {
-    invariant is_progress(old draft, draft, has_added)
     invariant has_added or every earlier in 0..shift { draft.schedule.is_saturated(earlier) }
 
     if draft.fill(shift) { has_added = true }

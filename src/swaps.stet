@@ -13,8 +13,6 @@ pub fn make_all(edit draft: Draft) -> Bool {
     invariant is_progress(old draft, draft, has_swapped)
 
     for person in copy draft.movable[shift] {
-      invariant is_progress(old draft, draft, has_swapped)
-
       if swap_with_colleague(edit draft, person, shift)
           or leave_for_open_shift(edit draft, person, shift) {
         has_swapped = true
@@ -38,8 +36,6 @@ fn swap_with_colleague(edit draft: Draft, person: Size, shift: Size) -> Bool {
 
     // A trade that's undone reorders the colleague's week, so this goes through a copy.
     for other in copy draft.schedule.weeks[colleague] {
-      invariant is_progress(old draft, draft, false)
-
       if trade(edit draft, person, shift, colleague, other) { return true }
     }
   }
