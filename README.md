@@ -64,7 +64,7 @@ request always gives the same roster. A store of 50 people takes about 0.2 s, an
 7 s. With 500 people and 2,000 gaps it takes 10 to 15 s, and 600 MB for the million explanations.
 
 ## What's proved
-These hold for every roster that the library returns. The claims are on `build` in
+These hold for every request that the library is given. The claims are on `build` in
 [roster.stet](roster.stet), in the terms of [src/promises.stet](src/promises.stet).
 - Nobody is scheduled while unavailable, without a required skill, beyond their maximum hours, or
   without their required rest, including rest from the shifts in their history.
@@ -79,12 +79,22 @@ These hold for every roster that the library returns. The claims are on `build` 
 - `BadFixedAssignment` is raised exactly when the fixed assignments break a rule by themselves, or
   name a shift or a person that doesn't exist. It blames the first one that does, and its fault is
   true of that one, given those before it. Its obstacles are as exact as a gap's.
-- Every call ends, and has no internal error, such as a bad index. The one exception is an overflow in the sums
-  that guide the search, which would take billions of shifts and throw `std::runtime_error`.
+- Every call ends, with a roster or that refusal, and never with an internal error such as a bad
+  index. There's one exception, below.
+
+The proofs stop here:
+- The sums that guide the search aren't proved free of overflow, and are checked as they run. It
+  would take billions of shifts or assignments, counting the history, to overflow one. That would
+  throw `std::runtime_error`.
+- They don't limit a call's time or memory. Running out of memory throws `std::bad_alloc`.
+- They cover a gap's obstacles and a refusal's fault, but not the English that goes with them.
+- They show that the search scores its changes correctly, but not that it finds a good roster.
+- They take Stet's own libraries as given, and don't reach the C++ layer.
 
 ## What's only tested
 - How good the roster is. In tiny stores no single swap improves it, and it has the fewest gaps that
-  trying every roster can find. Larger stores are built around a hidden roster that's perfect:
+  trying every roster can find. Larger stores are built around a hidden roster that's perfect,
+  and these figures are over several such stores:
   - With 30 people and no hour to spare, 99% of the places are filled.
   - With 30 or 100 people, 99.5% of contracted hours are worked, and nobody is more than 2 h short.
   - In the same stores, 75% of people get exactly their share of unpopular shifts, 98% are within

@@ -43,7 +43,7 @@ export fn build(request: Request) -> Roster fails BadFixedAssignment {
   claim terminates
 
   // The only internal error that's left is an overflow in one of the sums that guide the search,
-  // which would take billions of shifts.
+  // which would take billions of shifts or assignments.
   claim never panics except [Load.plus, Cost.plus, chains.step_count]
 
   // A request is only refused if its fixed assignments break a rule by themselves.
