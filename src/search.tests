@@ -95,3 +95,18 @@ test "the one bad shift goes round the team, when each week becomes the next one
 
   expect unlucky[..3].sorted() == [0, 1, 2] and unlucky[3..].sorted() == [0, 1, 2]
 }
+
+test "a shop that's short of staff still opens at the weekend" {
+  var shifts = List<Shift>()
+  for day in 0..7 {
+    for start in [day * 24 + 6, day * 24 + 14] {
+      shifts.push(Shift { ..shift_at(start, start + 8), people_needed: 3, unpopularity: day / 5 })
+    }
+  }
+
+  // Seven people can fill 28 of the 42 places.
+  assignments = assign(shifts, List.filled(7, Person { ..worker("Ann"), max_minutes: 32 * 60 }))
+  expect assignments.size == 28
+  day = each(5, 6)
+  expect assignments.any(each => each.shift / 2 == day)
+}
