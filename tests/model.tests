@@ -30,6 +30,16 @@ pub fn open_places(request: Request, assignments: [Assignment], shift: Int) -> I
   request.shifts[shift].people_needed - assignments.count(each => each.shift == shift)
 }
 
+// Returns the unpopularity of all the open places.
+pub fn open_points(request: Request, assignments: [Assignment]) -> Int {
+  var points = 0
+  for at, shift in request.shifts {
+    points += open_places(request, assignments, at) * shift.unpopularity
+  }
+
+  points
+}
+
 pub fn obstacles(request: Request, assignments: [Assignment], added: Assignment) -> Obstacles {
   if assignments.has(added) { return Obstacles { is_already_on_it: true } }
 

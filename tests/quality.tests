@@ -90,3 +90,33 @@ test "if unpopular shifts can be shared exactly, 75% get just their share, and 9
   expect errors.count(error => error <= 1) * 100 >= errors.size * 98
   expect errors.all(error => error <= 3)
 }
+
+// Returns a store of 30 with some of its staff away. Its points are drawn at random, so they have
+// nothing to do with how hard a shift is to fill.
+fn short_staffed_store(seed: Int, away: Size, most_points: Int) -> Request {
+  var rng = random.new(seed), request = stores.fillable_store(seed, 30, 120)
+  request.staff.truncate(30 - away)
+  for edit shift in request.shifts { shift.unpopularity = rng.between(0, most_points) }
+  for edit person in request.staff { person.history[0].unpopularity = rng.below(4 * most_points) }
+  request
+}
+
+fn without_points(take request: Request) -> Request {
+  for edit shift in request.shifts { shift.unpopularity = 0 }
+  for edit person in request.staff { person.history[0].unpopularity = 0 }
+  request
+}
+
+test "the gaps are as unpopular as if the search knew nothing of points, to within 20%" {
+  set_time_limit(120s)
+  (away, most_points) = each((5, 1), (5, 100), (10, 1), (10, 100))
+  var found = 0, blind = 0
+  for seed in 0..20 {
+    request = short_staffed_store(seed, away, most_points)
+    found += model.open_points(request, roster.build(request).assignments)
+    blind += model.open_points(request, roster.build(without_points(request)).assignments)
+  }
+
+  expect blind > 0
+  expect blind * 80 <= found * 100 <= blind * 120
+}
