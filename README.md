@@ -59,6 +59,9 @@ rosters that keep the rules, it prefers these, in order:
 3. Unpopular shifts shared more evenly, counting each person's history.
 4. Any extra or missing hours shared more evenly.
 
+The last two only compare rosters that cover the same amount of unpopular work. So unpopularity
+decides who works a shift, and the search doesn't leave one open to make the sharing look better.
+
 The search may miss the best roster, so a gap doesn't mean that no roster could fill it. The same
 request always gives the same roster. A store of 50 people takes about 0.2 s, and one of 500 about
 7 s. With 500 people and 2,000 gaps it takes 10 to 15 s, and 600 MB for the million explanations.
@@ -99,6 +102,8 @@ The proofs stop here:
   - With 30 or 100 people, 99.5% of contracted hours are worked, and nobody is more than 2 h short.
   - In the same stores, 75% of people get exactly their share of unpopular shifts, 98% are within
     one point of it, and everyone is within three.
+- That gaps aren't steered toward unpopular shifts, or away from them. In short-staffed stores of
+  20 or 25 people, they're as unpopular as when the search is given no points, to within 20%.
 - A store of 500 people, through the C++ layer. Every contract is met, and when there are enough
   staff, 96% of them have points that are within one of each other.
 - The English of the explanations. On hundreds of random stores, each gap's and each refusal's is

@@ -6,11 +6,12 @@ import ./promises
 import ./request { Assignment, Request }
 import ./schedule { reordering }
 
-// The fields are those of a Cost, and are compared in the same order.
+// The fields are those of a Cost, and all but `open_points` are compared in the same order.
 pub spec data Badness {
   open_places: Int,
   open_minutes: Int,
   minutes_under_contract: Int,
+  open_points: Int,
   uneven_points: Int,
   uneven_hours: Int,
 }
@@ -26,6 +27,7 @@ pub spec fn Badness.minus(self, other: Badness) -> Badness {
     open_places: @open_places - other.open_places,
     open_minutes: @open_minutes - other.open_minutes,
     minutes_under_contract: @minutes_under_contract - other.minutes_under_contract,
+    open_points: @open_points - other.open_points,
     uneven_points: @uneven_points - other.uneven_points,
     uneven_hours: @uneven_hours - other.uneven_hours,
   }
@@ -36,6 +38,7 @@ pub spec fn Badness.of_cost(price: Cost) -> Badness {
     open_places: price.open_places,
     open_minutes: price.open_minutes,
     minutes_under_contract: price.minutes_under_contract,
+    open_points: price.open_points,
     uneven_points: price.uneven_points,
     uneven_hours: price.uneven_hours,
   }
@@ -50,6 +53,7 @@ pub spec fn of(request: Request, listed: [Assignment]) -> Badness {
     open_places: shifts.sum(shift => open_places(request, listed, shift)),
     open_minutes: shifts.sum(shift => open_minutes(request, listed, shift)),
     minutes_under_contract: staff.sum(person => max(shortfall(request, listed, person), 0)),
+    open_points: shifts.sum(shift => open_points(request, listed, shift)),
     uneven_points: staff.sum(person => squared(promises.points_of(request, listed, person))),
     uneven_hours: staff.sum(person => squared(shortfall(request, listed, person))),
   }
@@ -62,6 +66,10 @@ spec fn open_places(request: Request, listed: [Assignment], shift: Int) -> Int {
 
 spec fn open_minutes(request: Request, listed: [Assignment], shift: Int) -> Int {
   open_places(request, listed, shift) * promises.length_of(request, shift)
+}
+
+spec fn open_points(request: Request, listed: [Assignment], shift: Int) -> Int {
+  open_places(request, listed, shift) * promises.unpopularity_of(request, shift)
 }
 
 // How far the person is under their contract, which is negative if they're over it.
@@ -106,6 +114,7 @@ pub proof fn of_one_more(
   claim after.open_minutes == before.open_minutes - length
   claim after.minutes_under_contract
     == before.minutes_under_contract + max(under - length, 0) - max(under, 0)
+  claim after.open_points == before.open_points - promises.unpopularity_of(request, added.shift)
   claim after.uneven_points
     == before.uneven_points
       + squared(points + promises.unpopularity_of(request, added.shift))
@@ -127,6 +136,12 @@ pub proof fn of_one_more(
     added.shift,
     shift => open_minutes(request, listed, shift),
     shift => open_minutes(request, extended, shift),
+  )
+  sum_differs_at(
+    shifts,
+    added.shift,
+    shift => open_points(request, listed, shift),
+    shift => open_points(request, extended, shift),
   )
   sum_differs_at(
     staff,

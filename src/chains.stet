@@ -19,7 +19,7 @@ type Goal = cover | contracts | fairness | everything
 
 table Goal.part_of(self, price: Cost) -> Cost {
   :cover      | _ => Cost { open_places: price.open_places }
-  :contracts  | _ => Cost { ..price, uneven_points: 0, uneven_hours: 0 }
+  :contracts  | _ => Cost { ..price, open_points: 0, uneven_points: 0, uneven_hours: 0 }
   :fairness   | _ => Cost { ..price, uneven_hours: 0 }
   :everything | _ => price
 }
@@ -34,7 +34,7 @@ pub fn improve(edit draft: Draft) {
       if goal is :cover and draft.open_shifts.is_empty() { break }
 
       draft.keep()
-      if not step(edit draft, edit rng) or goal.part_of(draft.cost_of_changes) > Cost {} {
+      if not step(edit draft, edit rng) or goal.part_of(draft.cost_of_changes).is_loss() {
         draft.undo()
       }
     }

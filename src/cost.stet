@@ -8,7 +8,11 @@ pub data Cost {
   open_places: Int = 0,
   open_minutes: Int = 0,
   minutes_under_contract: Int = 0,
-  // The sum of the squares of people's points, which is least when they're shared evenly.
+  // The unpopularity of the open places. Neither more nor less is better, so judge a change by
+  // `is_gain` and `is_loss`.
+  open_points: i128 = 0,
+  // The sum of the squares of people's points. For a given total, it's least when they're shared
+  // evenly.
   uneven_points: i128 = 0,
   // The same for how far people are from their contracts.
   uneven_hours: i128 = 0,
@@ -16,13 +20,22 @@ pub data Cost {
 
 pub Cost is Ordered
 
-pub fn Cost.is_gain(self) -> Bool { self < Cost {} }
+pub fn Cost.is_gain(self) -> Bool { self < Cost {} and not @moves_gaps_for_sharing() }
+
+pub fn Cost.is_loss(self) -> Bool { self > Cost {} or @moves_gaps_for_sharing() }
+
+// Whether it changes how much unpopular work is covered, and does nothing for cover or contracts.
+// That's never worth it, or the search would share an unpopular shift out by giving it to nobody.
+fn Cost.moves_gaps_for_sharing(self) -> Bool {
+  (@open_places, @open_minutes, @minutes_under_contract) == (0, 0, 0) and @open_points != 0
+}
 
 pub fn Cost.plus(self, other: Cost) -> Cost {
   Cost {
     open_places: @open_places + other.open_places,
     open_minutes: @open_minutes + other.open_minutes,
     minutes_under_contract: @minutes_under_contract + other.minutes_under_contract,
+    open_points: @open_points + other.open_points,
     uneven_points: @uneven_points + other.uneven_points,
     uneven_hours: @uneven_hours + other.uneven_hours,
   }
@@ -74,6 +87,7 @@ pub fn of_change(person: Person, before: Load, after: Load) -> Cost {
     open_places: before.places - after.places,
     open_minutes: before.minutes - after.minutes,
     minutes_under_contract: max(is_under, 0) - max(was_under, 0),
+    open_points: i128(before.points) - i128(after.points),
     uneven_points: square(after.points) - square(before.points),
     uneven_hours: square(is_under) - square(was_under),
   }

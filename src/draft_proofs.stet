@@ -88,6 +88,7 @@ spec fn share_of(person: Person, load: Load) -> Badness {
     open_places: -load.places,
     open_minutes: -load.minutes,
     minutes_under_contract: max(person.contracted_minutes - load.minutes, 0),
+    open_points: -load.points,
     uneven_points: badness.squared(load.points),
     uneven_hours: badness.squared(person.contracted_minutes - load.minutes),
   }

@@ -99,9 +99,9 @@ test "no single swap would improve a finished roster" {
     var rng = random.new(seed)
     request = model.random_request(edit rng, 10, 6)
     assignments = roster.build(request).assignments
-    badness = model.badness(request, assignments)
     for other in neighbors(request, assignments) {
-      if model.badness(request, other) < badness and request.fixed.all(fixed => other.has(fixed)) {
+      if model.is_better(request, other, assignments)
+          and request.fixed.all(fixed => other.has(fixed)) {
         expect model.first_breach(request, other) is not none
       }
     }

@@ -91,7 +91,7 @@ pub fn first_breach(request: Request, assignments: [Assignment]) -> Int? {
 }
 
 // How bad a roster is, with what matters most first.
-pub fn badness(request: Request, assignments: [Assignment]) -> List<Int> {
+fn badness(request: Request, assignments: [Assignment]) -> List<Int> {
   var places = 0, minutes = 0, under_contract = 0, uneven_points = 0, uneven_hours = 0
   for at, shift in request.shifts {
     places += open_places(request, assignments, at)
@@ -107,6 +107,13 @@ pub fn badness(request: Request, assignments: [Assignment]) -> List<Int> {
   }
 
   [places, minutes, under_contract, uneven_points, uneven_hours]
+}
+
+// Returns whether roster `a` is better than `b`. Sharing can only be compared between rosters that
+// cover the same amount of unpopular work.
+pub fn is_better(request: Request, a: [Assignment], b: [Assignment]) -> Bool {
+  compared = if open_points(request, a) == open_points(request, b) { 5 } else { 3 }
+  badness(request, a)[..compared] < badness(request, b)[..compared]
 }
 
 // Returns a request whose fixed assignments keep the rules. Its week is only 40 minutes long, so

@@ -6,19 +6,18 @@ import /src/request { Assignment, Request }
 import ./model
 import ./stores
 
-// Returns the least badness of any roster that adds to `assignments`, by trying them all. The pairs
-// of a shift and a person are numbered, and those before `from` have been decided.
-fn least_badness(request: Request, assignments: [Assignment], from: Int) -> List<Int> {
-  var least = model.badness(request, assignments)
+// Returns `assignments`, and every roster that adds to it. The pairs of a shift and a person are
+// numbered, and those before `from` have been decided.
+fn all_rosters(request: Request, assignments: [Assignment], from: Int) -> List<List<Assignment>> {
+  var rosters: List<List<Assignment>> = [assignments]
   for pair in from..request.shifts.size * request.staff.size {
     added = Assignment { shift: pair / request.staff.size, person: pair % request.staff.size }
     if model.can_add(request, assignments, added) {
-      badness = least_badness(request, assignments + [added], pair + 1)
-      if badness < least { least = badness }
+      rosters.append(all_rosters(request, assignments + [added], pair + 1))
     }
   }
 
-  least
+  rosters
 }
 
 test "tiny stores get the best cover there is, and nearly always the best roster" {
@@ -27,10 +26,10 @@ test "tiny stores get the best cover there is, and nearly always the best roster
   for seed in 0..200 {
     var rng = random.new(seed)
     request = model.random_request(edit rng, 7, 4)
-    found = model.badness(request, roster.build(request).assignments)
-    best = least_badness(request, request.fixed, 0)
-    expect found[0] == best[0]
-    if found == best { best_count += 1 }
+    found = roster.build(request).assignments
+    others = all_rosters(request, request.fixed, 0)
+    expect others.map(other => other.size).max() == found.size
+    if not others.any(other => model.is_better(request, other, found)) { best_count += 1 }
   }
 
   expect best_count >= 198
