@@ -106,3 +106,11 @@ test "the largest numbers that a request can hold don't overflow" {
   expect roster.assignments == [on(2, 0), on(2, 1)]
   expect roster.gaps.map(gap => Int.max_value() - gap.open_places) == [0, 0, 2]
 }
+
+test "a store's availability can be sent a minute at a time" {
+  minutes = List.filled_by(7 * 24 * 60, start => Span { start, end: start + 1 })
+  shifts = List.filled_by(160, start => shift_at(start, start + 8))
+  staff = List.filled(50, worker("Ann"))
+  by_minute = staff.map(person => Person { ..person, availability: minutes })
+  expect build(Request { shifts, staff: by_minute }) == build(Request { shifts, staff })
+}
