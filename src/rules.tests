@@ -1,3 +1,4 @@
+import random
 import ./request { PastShift }
 import ./samples { hours, shift_at, worker }
 
@@ -23,6 +24,28 @@ test "a night shift can run across spans that touch or overlap, in any order" {
   expect is_available(available_during([hours(24, 48), hours(0, 24)]), hours(22, 30))
   expect is_available(available_during([hours(23, 30), hours(1, 2), hours(20, 25)]), hours(22, 30))
   expect not is_available(available_during([hours(0, 24), hours(25, 48)]), hours(22, 30))
+}
+
+// This runs out of steps if the work grows with the square of the number of spans.
+test "any number of spans cover a shift, in any order, unless they leave out one minute" {
+  var rng = random.new(0)
+  longest = each(1, 5)
+  shift = Span { start: 0, end: 300_000 }
+  hole = rng.below(shift.end)
+  var spans = List<Span>()
+  for start in 0..shift.end {
+    end = start + rng.between(1, longest)
+    if start < hole { spans.push(Span { start, end: min(end, hole) }) }
+    if start > hole { spans.push(Span { start, end }) }
+  }
+
+  order = each("forward", "backward", "shuffled")
+  if order == "backward" { spans.reverse() }
+  if order == "shuffled" { rng.shuffle(edit spans) }
+  expect not is_available(available_during(spans), shift)
+
+  spans.insert(rng.below(spans.size), Span { start: hole, end: hole + 1 })
+  expect is_available(available_during(spans), shift)
 }
 
 test "exactly the required rest is enough, before a shift or after it" {
