@@ -14,17 +14,29 @@ pub fn missing_skills(person: Person, shift: Shift) -> List<Text> {
 pub fn is_available(person: Person, time: Span) -> Bool {
   claim result == promises.is_free_during(person, time)
 
-  var reached = time.start
-  while reached < time.end {
-    // They're free for all of the time that's been covered so far.
-    invariant every minute in time.start..reached { promises.is_free_at(person, minute) }
+  var spans = person.availability.filter(span => span.start < time.end and time.start < span.end)
+  spans.sort_by(span => span.start)
 
-    span =
-      person.availability.first_where(each => each.start <= reached < each.end) else return false
-    reached = span.end
+  var reached = time.start
+  for at, span in spans {
+    // They're free for all of the time that's been covered so far, and no earlier span goes
+    // further.
+    invariant every minute in time.start..reached { promises.is_free_at(person, minute) }
+    invariant reached >= time.start and every earlier in spans[..at] { earlier.end <= reached }
+
+    if span.start > reached { break }
+    reached = max(reached, span.end)
   }
 
-  true
+  prove every span in spans { span.end <= reached or reached < span.start }
+  prove if reached < time.end {
+    every span in person.availability {
+      if span.start <= reached < span.end { spans.has(span) }
+    }
+  }
+
+  prove reached >= time.end or not promises.is_free_at(person, reached)
+  reached >= time.end
 }
 
 // Returns whether two shifts overlap, or leave the person too little rest between them.
