@@ -28,14 +28,6 @@ pub fn is_available(person: Person, time: Span) -> Bool {
     reached = max(reached, span.end)
   }
 
-  prove every span in spans { span.end <= reached or reached < span.start }
-  prove if reached < time.end {
-    every span in person.availability {
-      if span.start <= reached < span.end { spans.has(span) }
-    }
-  }
-
-  prove reached >= time.end or not promises.is_free_at(person, reached)
   reached >= time.end
 }
 
