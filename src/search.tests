@@ -1,4 +1,6 @@
+import random
 import /roster
+import /tests/model
 import ./request { Assignment, PastShift, Person, Request, Shift }
 import ./samples { hours, on, shift_at, worker }
 
@@ -109,4 +111,18 @@ test "a shop that's short of staff still opens at the weekend" {
   expect assignments.size == 28
   day = each(5, 6)
   expect assignments.any(each => each.shift / 2 == day)
+}
+
+// In a small store, the chains leave nothing for the swaps to do, so this goes without them.
+test "swaps alone reach a roster that no single swap would improve" {
+  for seed in 0..300 {
+    var rng = random.new(seed)
+    request = model.random_request(edit rng, 10, 6)
+    var schedule = Schedule(request)
+    for fixed in request.fixed { expect schedule.add_fixed(fixed.person, fixed.shift) }
+
+    var draft = Draft(schedule)
+    settle(edit draft)
+    expect model.better_neighbor(request, draft.schedule.assignments()) is none
+  }
 }

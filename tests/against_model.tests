@@ -69,41 +69,10 @@ fn refused_at(request: Request) -> Int? {
   none
 }
 
-// Returns every roster that's one swap away, whether or not it keeps the rules.
-fn neighbors(request: Request, assignments: [Assignment]) -> List<List<Assignment>> {
-  var found = List<List<Assignment>>()
-  for at, one in assignments {
-    for person in 0..request.staff.size {
-      found.push(replaced(assignments, at, Assignment { ..one, person }))
-    }
-
-    for shift in 0..request.shifts.size {
-      found.push(replaced(assignments, at, Assignment { ..one, shift }))
-    }
-
-    for other_at, other in assignments[..at] {
-      half = replaced(assignments, at, Assignment { ..one, person: other.person })
-      found.push(replaced(half, other_at, Assignment { ..other, person: one.person }))
-    }
-  }
-
-  found
-}
-
-fn replaced(assignments: [Assignment], at: Int, assignment: Assignment) -> List<Assignment> {
-  assignments[..at] + [assignment] + assignments[at + 1..]
-}
-
 test "no single swap would improve a finished roster" {
   for seed in 0..100 {
     var rng = random.new(seed)
     request = model.random_request(edit rng, 10, 6)
-    assignments = roster.build(request).assignments
-    for other in neighbors(request, assignments) {
-      if model.is_better(request, other, assignments)
-          and request.fixed.all(fixed => other.has(fixed)) {
-        expect model.first_breach(request, other) is not none
-      }
-    }
+    expect model.better_neighbor(request, roster.build(request).assignments) is none
   }
 }

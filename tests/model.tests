@@ -116,6 +116,44 @@ pub fn is_better(request: Request, a: [Assignment], b: [Assignment]) -> Bool {
   badness(request, a)[..compared] < badness(request, b)[..compared]
 }
 
+// Returns a better roster that's one swap away and keeps the rules, if there is one.
+pub fn better_neighbor(request: Request, assignments: [Assignment]) -> List<Assignment>? {
+  for other in neighbors(request, assignments) {
+    if is_better(request, other, assignments)
+        and request.fixed.all(fixed => other.has(fixed))
+        and first_breach(request, other) is none {
+      return other
+    }
+  }
+
+  none
+}
+
+// Returns every roster that's one swap away, whether or not it keeps the rules.
+fn neighbors(request: Request, assignments: [Assignment]) -> List<List<Assignment>> {
+  var found = List<List<Assignment>>()
+  for at, one in assignments {
+    for person in 0..request.staff.size {
+      found.push(replaced(assignments, at, Assignment { ..one, person }))
+    }
+
+    for shift in 0..request.shifts.size {
+      found.push(replaced(assignments, at, Assignment { ..one, shift }))
+    }
+
+    for other_at, other in assignments[..at] {
+      half = replaced(assignments, at, Assignment { ..one, person: other.person })
+      found.push(replaced(half, other_at, Assignment { ..other, person: one.person }))
+    }
+  }
+
+  found
+}
+
+fn replaced(assignments: [Assignment], at: Int, assignment: Assignment) -> List<Assignment> {
+  assignments[..at] + [assignment] + assignments[at + 1..]
+}
+
 // Returns a request whose fixed assignments keep the rules. Its week is only 40 minutes long, so
 // times often tie, or miss each other by one.
 pub fn random_request(edit rng: Rng, shift_count: Size, staff_count: Size) -> Request {
