@@ -104,8 +104,8 @@ The proofs stop here:
     one point of it, and everyone is within three.
 - That gaps aren't steered toward unpopular shifts, or away from them. In short-staffed stores of
   20 or 25 people, they're as unpopular as when the search is given no points, to within 20%.
-- A store of 500 people, through the C++ layer. Every contract is met, and when there are enough
-  staff, 96% of them have points that are within one of each other.
+- A store of 500 people, through the C++ layer. Every contract is met, and everyone's points are
+  within three of each other. When there are enough staff, 96% of them are within one.
 - The English of the explanations. On hundreds of random stores, each gap's and each refusal's is
   read back, and has to name just the true obstacles, with the right shifts and amounts.
 - The C++ layer, which copies values in and out.

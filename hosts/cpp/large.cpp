@@ -70,17 +70,21 @@ void check_rules(const roster::Person &person, const Week &week, const roster::H
          "the reported hours are the real ones");
 }
 
-void check_fairness(const roster::Request &request, const std::vector<Week> &weeks) {
+void check_fairness(const roster::Request &request, const std::vector<Week> &weeks, bool has_gaps) {
   std::vector<std::int64_t> points;
   for (std::size_t person = 0; person < weeks.size(); person++) {
     points.push_back(request.staff[person].history[0].unpopularity);
     for (const roster::Shift &shift : weeks[person]) points.back() += shift.unpopularity;
   }
 
-  // The luckiest and the unluckiest 2% are left out of the tighter test.
   std::sort(points.begin(), points.end());
-  std::size_t few = points.size() / 50;
   expect(points.back() - points.front() <= 3, "everyone's points are within three of each other");
+
+  // In a store that's short of staff, cover leaves less choice of who works what.
+  if (has_gaps) return;
+
+  // The luckiest and the unluckiest 2% are left out of the tighter test.
+  std::size_t few = points.size() / 50;
   expect(points[points.size() - 1 - few] - points[few] <= 1, "nearly everyone's are within one");
 }
 
@@ -111,6 +115,5 @@ int main(int argc, char **argv) {
     expect(result.hours[person].under_contract == 0h, "every contract is met");
   }
 
-  // In a store that's short of staff, cover decides who works what.
-  if (result.gaps.empty()) check_fairness(request, weeks);
+  check_fairness(request, weeks, !result.gaps.empty());
 }
