@@ -1,6 +1,10 @@
 # Notes
 
 ## Open questions about the spec
+- **Which shifts are left open when there aren't enough staff?** It fills as many places as it can,
+  so long shifts are left open before short ones. Unpopularity has no say, and gaps aren't spread
+  out, so one shift can have nobody while another has all three of its people. It could instead get
+  one person onto every shift first, or cover the unpopular ones first.
 - **What if a fixed assignment breaks a rule?** It can't both stay and obey the rule, so the whole
   request is refused, with the assignment and the reasons. That includes a missing skill, so a
   manager can't fix a trainee on a shift that they aren't yet qualified for.
@@ -30,6 +34,9 @@
 - If a contract is above the person's maximum, the maximum wins, and the rest shows as hours under
   contract.
 - Every shift in a history counts in full, whenever it was, so the caller decides what's recent.
+- A shift in a history never counts toward the maximum, even if it's in this week. To plan the rest
+  of a week again, the caller sends the shifts that were already worked as fixed ones.
 - A fixed assignment that's listed twice is refused, as it may have been meant for a second person.
   The reason given is that they're already on the shift, even if it's also full.
-- Times, lengths and unpopularity can't be beyond 2,147,483,647, and only times can be negative.
+- Times, contracts, maximums, rests and unpopularity can't be beyond 2,147,483,647, and only times
+  can be negative.

@@ -63,11 +63,12 @@ The last two only compare rosters that cover the same amount of unpopular work. 
 decides who works a shift, and the search doesn't leave one open to make the sharing look better.
 
 The search may miss the best roster, so a gap doesn't mean that no roster could fill it. The same
-request always gives the same roster. A store of 50 people takes about 0.2 s, and one of 500 about
-7 s. With 500 people and 2,000 gaps it takes 10 to 15 s, and 600 MB for the million explanations.
+request always gives the same roster. A store of 50 people takes about 0.2 s, one of 500 about 7 s,
+and one of 1,000 about 35 s. With 500 people and 2,000 gaps it takes 10 to 20 s, and 600 MB for the
+million explanations.
 
 ## What's proved
-These hold for every request that the library is given. The claims are on `build` in
+These hold for every request whose numbers, spans and text are valid. The claims are on `build` in
 [roster.stet](roster.stet), in the terms of [src/promises.stet](src/promises.stet).
 - Nobody is scheduled while unavailable, without a required skill, beyond their maximum hours, or
   without their required rest, including rest from the shifts in their history.
@@ -91,7 +92,8 @@ The proofs stop here:
   throw `std::runtime_error`.
 - They don't limit a call's time or memory. Running out of memory throws `std::bad_alloc`.
 - They cover a gap's obstacles and a refusal's fault, but not the English that goes with them.
-- They show that the search scores its changes correctly, but not that it finds a good roster.
+- They show that the search adds up its own score correctly. They don't show that the score is the
+  right one, or that the search finds a good roster, and they'd hold if it made no swaps at all.
 - They take Stet's own libraries as given, and don't reach the C++ layer.
 
 ## What's only tested
@@ -110,5 +112,6 @@ The proofs stop here:
   read back, and has to name just the true obstacles, with the right shifts and amounts.
 - The C++ layer, which copies values in and out.
 
-Numbers, spans and text are checked on every call, and a bad one throws `std::invalid_argument`.
+Numbers, spans and text are checked first on every call, and a bad one throws a plain
+`std::invalid_argument`. That includes a fixed assignment's position above 2^56, such as -1.
 The C++ tests are in [tests.cpp](hosts/cpp/tests.cpp), which `test/hosts.sh` builds and runs.
