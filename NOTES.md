@@ -1,19 +1,7 @@
 # Notes
 
 ## Open questions about the spec
-- **Which shifts are left open when there aren't enough staff?** It fills as many places as it can,
-  so long shifts are left open before short ones. Unpopularity has no say, and gaps aren't spread
-  out, so one shift can have nobody while another has all three of its people. It could instead get
-  one person onto every shift first, or cover the unpopular ones first.
-- **What if a fixed assignment breaks a rule?** It can't both stay and obey the rule, so the whole
-  request is refused, with the assignment and the reasons. That includes a missing skill, so a
-  manager can't fix a trainee on a shift that they aren't yet qualified for.
-- **What is the required rest?** Each person has a least number of minutes between any two of their
-  shifts. There's no weekly day off, no exception for split shifts, and no unpaid break.
-- **Are contracted hours a rule?** They're a target. Only the maximum is a rule.
-- **What's a fair share of unpopular shifts?** The same number of points for everyone, over the
-  history and this week together, whatever their contract. So a new starter, who has no history,
-  gets more of them until they've caught up.
+None.
 
 ## Rules that must always hold
 1. Nobody is scheduled while they're unavailable, or for a shift that they lack a skill for.
@@ -25,8 +13,26 @@
 7. Every gap is reported, with what ruled each person out, and the reported hours are the real ones.
 8. A refusal blames the first fixed assignment that breaks a rule, and its reason is true.
 9. Every valid request gets an answer: a roster, or a refusal of a fixed assignment.
+10. A shift is empty only if nobody could move to it, without breaking a rule, by giving up one
+    shift that isn't fixed for them and that has someone else on it. A shift is empty if it needs at
+    least one person and has nobody. A fixed person counts as somebody.
 
 ## Other rules
+- Fewer empty shifts matter more than anything else that the search prefers, even if more places are
+  then open in all. Spreading the open places comes after cover and contracts, and before sharing
+  unpopular shifts. Unpopularity has no say in which shifts are left open.
+- Open places are best spread when the sum over the shifts of (open places)² / (people needed) is
+  least. To be exact, a shift's kth open place counts (2k − 1) / (people needed), rounded down to a
+  multiple of 1 / 219,060,189,739,591,200. Nothing is rounded for a shift that needs up to 42.
+- A fixed assignment that breaks a rule refuses the request, even for a missing skill. A position
+  such as -1 is an invalid number.
+- Rest is the least time between two of a person's shifts. There's no weekly day off, no exception
+  for split shifts, and no unpaid break.
+- Contracted hours are a target. Only the maximum is a rule.
+- A fair share of unpopular shifts is the same points for everyone, over the history and this week
+  together, whatever their contract.
+- Stores of over 1,000 people, a time limit on a call, and a proof against overflow in the search's
+  sums aren't needed.
 - A shift's whole length counts toward the hours of the request that it's in, even if it runs past
   the end of the week. The library has no calendar, so the week is whatever shifts it's sent.
 - Someone with no availability is never scheduled.
