@@ -13,12 +13,17 @@ const least_steps = 2_000
 // later, when the roster is settled.
 const offers_per_step = 64
 
+// A store with this few gaps gets a second try at filling them, of at most this many steps. A large
+// store has so many ways to fill a gap that it gains little from more.
+const few_gaps = 3
+const most_steps_for_last_gaps = 30_000
+
 // The search works on one goal at a time, in this order. A step is kept unless it's a loss for that
 // goal or an earlier one, so the roster can wander until it finds a way forward.
 type Goal = cover | contracts | fairness | everything
 
 table Goal.part_of(self, price: Cost) -> Cost {
-  :cover      | _ => Cost { open_places: price.open_places }
+  :cover      | _ => Cost { empty_shifts: price.empty_shifts, open_places: price.open_places }
   :contracts  | _ => Cost { ..price, open_points: 0, uneven_points: 0, uneven_hours: 0 }
   :fairness   | _ => Cost { ..price, uneven_hours: 0 }
   :everything | _ => price
@@ -38,7 +43,51 @@ pub fn improve(edit draft: Draft) {
         draft.undo()
       }
     }
+
+    if goal is :cover and 1 <= draft.open_shifts.size <= few_gaps {
+      fill_last_gaps(edit draft, edit rng, 2 * min(steps, most_steps_for_last_gaps / 2))
+    }
   }
+}
+
+// On its way to someone who can fill it, a gap may have to pass through a shift that needs only one
+// person. No goal allows that, since it empties the shift. So this lets a copy of the draft wander
+// with only its open hours to judge it, and takes the copy only if it ends up with no gaps.
+fn fill_last_gaps(edit draft: Draft, edit rng: Rng, steps: Int) {
+  proved require draft.candidates.size > 0
+
+  var attempt = copy draft
+  for _ in 0..steps {
+    shift = pick_shift(attempt, edit rng, gap_chance: 0.25)
+    var person = rng.choice(attempt.candidates[shift]) else continue
+    if rng.chance(0.5) { person = with_most_room(attempt, shift, person) }
+
+    attempt.keep()
+    if not force(edit attempt, edit rng, person, shift)
+        or attempt.cost_of_changes.open_minutes > 0 {
+      attempt.undo()
+    }
+
+    if attempt.open_shifts.is_empty() {
+      draft = attempt
+      return
+    }
+  }
+}
+
+// Returns the candidate whom the shift would take least far over their maximum, or `person` in a
+// tie. Few people have hours to spare in a roster that's nearly full, so chance seldom picks them.
+fn with_most_room(draft: Draft, shift: Size, person: Size) -> Size {
+  proved require shift < draft.candidates.size, draft.candidates[shift].has(person)
+  claim draft.candidates[shift].has(result)
+
+  var best = person, least = draft.schedule.minutes_over_max(person, shift)
+  for other in draft.candidates[shift] {
+    excess = draft.schedule.minutes_over_max(other, shift)
+    if excess < least { (best, least) = (other, excess) }
+  }
+
+  best
 }
 
 // Returns how many steps to spend on each goal.
@@ -52,8 +101,15 @@ pub fn step_count(draft: Draft) -> Int {
 fn step(edit draft: Draft, edit rng: Rng) -> Bool {
   proved require draft.candidates.size > 0
 
-  shift = pick_shift(draft, edit rng)
+  shift = pick_shift(draft, edit rng, gap_chance: 0.5)
   person = rng.choice(draft.candidates[shift]) else return false
+  force(edit draft, edit rng, person, shift)
+}
+
+// Puts the person on the shift, whatever is in the way. Returns false if it had to give up partway.
+fn force(edit draft: Draft, edit rng: Rng, person: Size, shift: Size) -> Bool {
+  proved require shift < draft.candidates.size, draft.candidates[shift].has(person)
+
   if draft.schedule.weeks[person].has(shift) { return false }
 
   var displaced: Size? = none
@@ -72,12 +128,12 @@ fn step(edit draft: Draft, edit rng: Rng) -> Bool {
   true
 }
 
-// Half of the steps start from a gap, if there is one.
-fn pick_shift(draft: Draft, edit rng: Rng) -> Size {
+// With a chance of `gap_chance` this picks a gap, if there is one. Otherwise it picks any shift.
+fn pick_shift(draft: Draft, edit rng: Rng, gap_chance: F64) -> Size {
   proved require draft.candidates.size > 0
   claim result < draft.candidates.size
 
-  if rng.chance(0.5) and rng.choice(draft.open_shifts) is some(shift) { return shift }
+  if rng.chance(gap_chance) and rng.choice(draft.open_shifts) is some(shift) { return shift }
   rng.below(draft.candidates.size)
 }
 

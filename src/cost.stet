@@ -5,6 +5,8 @@ import ./request { Person, Shift }
 // How much worse a change makes the roster. Costs are compared a field at a time, so no gain in a
 // later field makes up for a loss in an earlier one.
 pub data Cost {
+  // The shifts that need someone and have nobody.
+  empty_shifts: Int = 0,
   open_places: Int = 0,
   open_minutes: Int = 0,
   minutes_under_contract: Int = 0,
@@ -27,11 +29,13 @@ pub fn Cost.is_loss(self) -> Bool { self > Cost {} or @moves_gaps_for_sharing() 
 // Whether it changes how much unpopular work is covered, and does nothing for cover or contracts.
 // That's never worth it, or the search would share an unpopular shift out by giving it to nobody.
 fn Cost.moves_gaps_for_sharing(self) -> Bool {
-  (@open_places, @open_minutes, @minutes_under_contract) == (0, 0, 0) and @open_points != 0
+  (@empty_shifts, @open_places, @open_minutes, @minutes_under_contract) == (0, 0, 0, 0)
+    and @open_points != 0
 }
 
 pub fn Cost.plus(self, other: Cost) -> Cost {
   Cost {
+    empty_shifts: @empty_shifts + other.empty_shifts,
     open_places: @open_places + other.open_places,
     open_minutes: @open_minutes + other.open_minutes,
     minutes_under_contract: @minutes_under_contract + other.minutes_under_contract,
@@ -77,7 +81,8 @@ pub fn Load.negated(self) -> Load {
   Load { places: -@places, minutes: -@minutes, points: -@points }
 }
 
-// Returns the cost of changing a person's load from `before` to `after`.
+// Returns the cost of changing a person's load from `before` to `after`. If that changes how many
+// people a shift has, there's also a cost to the shift.
 pub fn of_change(person: Person, before: Load, after: Load) -> Cost {
   proved require before.is_within_spans(1), after.is_within_spans(2)
 
@@ -92,5 +97,11 @@ pub fn of_change(person: Person, before: Load, after: Load) -> Cost {
     uneven_hours: square(is_under) - square(was_under),
   }
 }
+
+// Returns the cost to a shift of someone joining `others` people on it.
+pub fn of_joining(others: Int) -> Cost { Cost { empty_shifts: -Int(others == 0) } }
+
+// Returns the cost to a shift of someone leaving `others` people on it.
+pub fn of_leaving(others: Int) -> Cost { Cost { empty_shifts: Int(others == 0) } }
 
 fn square(n: Int) -> i128 { i128(n) * i128(n) }

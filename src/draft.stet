@@ -135,6 +135,13 @@ pub fn Draft.cost_of(self, person: Size, change: Load) -> Cost {
   cost.of_change(@schedule.request.staff[person], @loads[person], @loads[person].plus(change))
 }
 
+// Returns what it would cost the two shifts if someone left one for the other.
+pub fn Draft.cost_of_moving(self, from: Size, to: Size) -> Cost {
+  proved require from < @candidates.size, to < @candidates.size
+
+  cost.of_leaving(@schedule.staffed[from] - 1).plus(cost.of_joining(@schedule.staffed[to]))
+}
+
 // Puts the person on the shift, unless that would break a rule. Returns whether it did.
 pub fn Draft.add(edit self, person: Size, shift: Size) -> Bool {
   proved require @schedule.has_pair(person, shift)
@@ -154,6 +161,7 @@ pub fn Draft.add(edit self, person: Size, shift: Size) -> Bool {
   proof load_is_in_range(old @schedule, person, @loads[person])
   change = Load.of(@schedule.request.shifts[shift])
   change_load(@schedule.request.staff[person], change, edit @loads[person], edit @cost_of_changes)
+  @cost_of_changes = @cost_of_changes.plus(cost.of_joining(@schedule.staffed[shift] - 1))
   proof pricing(
     @schedule.request,
     old @schedule.listed,
@@ -198,6 +206,7 @@ pub fn Draft.remove(edit self, person: Size, shift: Size) -> Bool {
   proof load_is_in_range(old @schedule, person, @loads[person])
   change = Load.of(@schedule.request.shifts[shift]).negated()
   change_load(@schedule.request.staff[person], change, edit @loads[person], edit @cost_of_changes)
+  @cost_of_changes = @cost_of_changes.plus(cost.of_leaving(@schedule.staffed[shift]))
   proof pricing(
     @schedule.request,
     @schedule.listed,

@@ -86,7 +86,8 @@ fn leave_for_open_shift(edit draft: Draft, person: Size, shift: Size) -> Bool {
     if not draft.schedule.eligible[person][other] { continue }
 
     change = draft.shift_load(other).plus(draft.shift_load(shift).negated())
-    if not draft.cost_of(person, change).is_gain() { continue }
+    price = draft.cost_of(person, change).plus(draft.cost_of_moving(shift, other))
+    if not price.is_gain() { continue }
 
     draft.keep()
     is_done = draft.remove(person, shift) and draft.add(person, other)

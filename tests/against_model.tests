@@ -26,6 +26,10 @@ fn check_against_model(request: Request) {
   expect built.gaps.map(gap => Int(gap.shift)) == open_shifts
   for gap in built.gaps {
     expect gap.open_places == model.open_places(request, assignments, gap.shift)
+    if model.is_empty(request, assignments, gap.shift) {
+      expect not model.can_spare_someone(request, assignments, gap.shift)
+    }
+
     expect gap.exclusions.size == request.staff.size
     for person, exclusion in gap.exclusions {
       added = Assignment { shift: gap.shift, person }

@@ -30,6 +30,10 @@ pub fn open_places(request: Request, assignments: [Assignment], shift: Int) -> I
   request.shifts[shift].people_needed - assignments.count(each => each.shift == shift)
 }
 
+pub fn is_empty(request: Request, assignments: [Assignment], shift: Int) -> Bool {
+  request.shifts[shift].people_needed > 0 and not assignments.any(each => each.shift == shift)
+}
+
 // Returns the unpopularity of all the open places.
 pub fn open_points(request: Request, assignments: [Assignment]) -> Int {
   var points = 0
@@ -90,10 +94,22 @@ pub fn first_breach(request: Request, assignments: [Assignment]) -> Int? {
   none
 }
 
+// Returns whether anyone could move to the shift, by giving up one that isn't fixed for them and
+// that has someone else on it.
+pub fn can_spare_someone(request: Request, assignments: [Assignment], shift: Size) -> Bool {
+  assignments.any(given_up => {
+    rest = assignments.filter(each => each != given_up)
+    not request.fixed.has(given_up)
+      and rest.any(each => each.shift == given_up.shift)
+      and can_add(request, rest, Assignment { ..given_up, shift })
+  })
+}
+
 // How bad a roster is, with what matters most first.
 fn badness(request: Request, assignments: [Assignment]) -> List<Int> {
-  var places = 0, minutes = 0, under_contract = 0, uneven_points = 0, uneven_hours = 0
+  var empty = 0, places = 0, minutes = 0, under_contract = 0, uneven_points = 0, uneven_hours = 0
   for at, shift in request.shifts {
+    empty += Int(is_empty(request, assignments, at))
     places += open_places(request, assignments, at)
     minutes += open_places(request, assignments, at) * length(shift.time)
   }
@@ -106,13 +122,13 @@ fn badness(request: Request, assignments: [Assignment]) -> List<Int> {
     uneven_hours += under * under
   }
 
-  [places, minutes, under_contract, uneven_points, uneven_hours]
+  [empty, places, minutes, under_contract, uneven_points, uneven_hours]
 }
 
 // Returns whether roster `a` is better than `b`. Sharing can only be compared between rosters that
 // cover the same amount of unpopular work.
 pub fn is_better(request: Request, a: [Assignment], b: [Assignment]) -> Bool {
-  compared = if open_points(request, a) == open_points(request, b) { 5 } else { 3 }
+  compared = if open_points(request, a) == open_points(request, b) { 6 } else { 4 }
   badness(request, a)[..compared] < badness(request, b)[..compared]
 }
 

@@ -20,6 +20,15 @@ fn all_rosters(request: Request, assignments: [Assignment], from: Int) -> List<L
   rosters
 }
 
+// Returns how many shifts are empty, and how many places are open.
+fn lack_of_cover(request: Request, assignments: [Assignment]) -> (Int, Int) {
+  shifts = List.filled_by(request.shifts.size, shift => shift)
+  (
+    shifts.count(shift => model.is_empty(request, assignments, shift)),
+    shifts.sum(shift => model.open_places(request, assignments, shift)),
+  )
+}
+
 test "tiny stores get the best cover there is, and nearly always the best roster" {
   set_time_limit(120s)
   var best_count = 0
@@ -28,7 +37,7 @@ test "tiny stores get the best cover there is, and nearly always the best roster
     request = model.random_request(edit rng, 7, 4)
     found = roster.build(request).assignments
     others = all_rosters(request, request.fixed, 0)
-    expect others.map(other => other.size).max() == found.size
+    expect others.map(other => lack_of_cover(request, other)).min() == lack_of_cover(request, found)
     if not others.any(other => model.is_better(request, other, found)) { best_count += 1 }
   }
 

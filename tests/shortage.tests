@@ -1,0 +1,93 @@
+// Which shifts are left open when there aren't enough staff.
+
+import /roster
+import /src/gaps { Obstacles }
+import /src/request { PastShift, Person, Request, Shift }
+import /src/samples { hours, on, shift_at, worker }
+
+// Returns someone whose contract and maximum are the same.
+fn working(name: Str, weekly_hours: Int = 8) -> Person {
+  Person { ..worker(name), contracted_minutes: weekly_hours * 60, max_minutes: weekly_hours * 60 }
+}
+
+fn on_monday(name: Str, people_needed: Int) -> Shift {
+  Shift { ..shift_at(9, 17), name, people_needed }
+}
+
+// Returns a shop with an early and a late shift each day, which each need three people.
+fn shop(staff_count: Size) -> Request {
+  var shifts = List<Shift>()
+  for day in 0..7 {
+    for lateness, start in [day * 24 + 6, day * 24 + 14] {
+      unpopularity = lateness + Int(day >= 5)
+      shifts.push(Shift { ..shift_at(start, start + 8), people_needed: 3, unpopularity })
+    }
+  }
+
+  Request { shifts, staff: List.filled(staff_count, working("Ann", 32)) }
+}
+
+// Returns how many people each shift gets.
+fn headcounts(request: Request) -> List<Int> {
+  var counts = List.filled(request.shifts.size, 0)
+  for each in roster.build(request).assignments { counts[each.shift] += 1 }
+  counts
+}
+
+test "a shop with enough staff for one on every shift has no empty shift" {
+  expect not headcounts(shop(each(4, 7))).has(0)
+}
+
+test "an empty shift is covered, even if more places are then open in all" {
+  built = roster.build(Request {
+    shifts: [
+      Shift { ..shift_at(9, 13), people_needed: 2 },
+      Shift { ..shift_at(33, 37), people_needed: 2 },
+      shift_at(57, 65),
+    ],
+    staff: [working("Ann"), working("Bo")],
+    fixed: [on(0, 1), on(1, 1)],
+  })
+
+  expect built.assignments == [on(0, 1), on(1, 1), on(2, 0)]
+  expect built.gaps.map(gap => (gap.shift, gap.open_places)) == [(0, 1), (1, 1)]
+  for gap in built.gaps {
+    expect gap.exclusions.map(exclusion => exclusion.obstacles)
+      == [Obstacles { minutes_over_max: 4 * 60 }, Obstacles { is_already_on_it: true }]
+  }
+}
+
+test "fixed people stay together, even if that leaves a shift empty" {
+  built = roster.build(Request {
+    shifts: [on_monday("Tills", 2), on_monday("Floor", 2)],
+    staff: [working("Ann"), working("Bo")],
+    fixed: [on(0, 0), on(0, 1)],
+  })
+
+  expect built.assignments == [on(0, 0), on(0, 1)]
+  expect built.gaps.map(gap => (gap.shift, gap.open_places)) == [(1, 2)]
+  expect built.gaps[0].exclusions.map(exclusion => exclusion.obstacles)
+    == List.filled(2, Obstacles { clashing_shifts: [0], minutes_over_max: 8 * 60 })
+}
+
+test "each shift gets someone, and history decides who has the unpopular one" {
+  shifts = [on_monday("Tills", 2), Shift { ..on_monday("Freezer", 2), unpopularity: 5 }]
+  ann = Person {
+    ..working("Ann"),
+    history: [PastShift { time: hours(-159, -151), unpopularity: 5 }],
+  }
+
+  expect roster.build(Request { shifts, staff: [ann, working("Bo")] }).assignments
+    == [on(0, 0), on(1, 1)]
+}
+
+test "nobody is held back for a shift that they can't work, or that needs nobody" {
+  bakery = Shift { ..on_monday("Bakery", 1), skills: ["bake"] }
+  built = roster.build(Request {
+    shifts: [on_monday("Tills", 2), bakery, on_monday("Spare", 0)],
+    staff: [working("Ann"), working("Bo")],
+  })
+
+  expect built.assignments == [on(0, 0), on(0, 1)]
+  expect built.gaps.map(gap => gap.shift) == [1]
+}
