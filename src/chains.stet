@@ -19,12 +19,13 @@ const few_gaps = 3
 const most_steps_for_last_gaps = 30_000
 
 // The search works on one goal at a time, in this order. A step is kept unless it's a loss for that
-// goal or an earlier one, so the roster can wander until it finds a way forward.
+// goal or an earlier one, so the roster can wander until it finds a way forward. Fairness is to
+// the shifts, in spreading the gaps, and then to the people.
 type Goal = cover | contracts | fairness | everything
 
 table Goal.part_of(self, price: Cost) -> Cost {
   :cover      | _ => Cost { empty_shifts: price.empty_shifts, open_places: price.open_places }
-  :contracts  | _ => Cost { ..price, open_points: 0, uneven_points: 0, uneven_hours: 0 }
+  :contracts  | _ => price.without_fairness()
   :fairness   | _ => Cost { ..price, uneven_hours: 0 }
   :everything | _ => price
 }

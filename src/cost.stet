@@ -2,6 +2,9 @@
 
 import ./request { Person, Shift }
 
+// What `uneven_gaps` is multiplied by, to keep it whole. Every number up to 42 divides this.
+pub const gap_scale = 219_060_189_739_591_200
+
 // How much worse a change makes the roster. Costs are compared a field at a time, so no gain in a
 // later field makes up for a loss in an earlier one.
 pub data Cost {
@@ -10,6 +13,9 @@ pub data Cost {
   open_places: Int = 0,
   open_minutes: Int = 0,
   minutes_under_contract: Int = 0,
+  // The sum over the shifts of their open places squared, divided by the people that they need. For
+  // a given total, it's least when the open places are in proportion to those needs.
+  uneven_gaps: i128 = 0,
   // The unpopularity of the open places. Neither more nor less is better, so judge a change by
   // `is_gain` and `is_loss`.
   open_points: i128 = 0,
@@ -26,11 +32,17 @@ pub fn Cost.is_gain(self) -> Bool { self < Cost {} and not @moves_gaps_for_shari
 
 pub fn Cost.is_loss(self) -> Bool { self > Cost {} or @moves_gaps_for_sharing() }
 
-// Whether it changes how much unpopular work is covered, and does nothing for cover or contracts.
-// That's never worth it, or the search would share an unpopular shift out by giving it to nobody.
+// Whether it changes how much unpopular work is covered, and does nothing for cover, contracts or
+// the spread of the gaps. That's never worth it, or the search would share an unpopular shift out
+// by giving it to nobody.
 fn Cost.moves_gaps_for_sharing(self) -> Bool {
   (@empty_shifts, @open_places, @open_minutes, @minutes_under_contract) == (0, 0, 0, 0)
+    and @uneven_gaps == 0
     and @open_points != 0
+}
+
+pub fn Cost.without_fairness(self) -> Cost {
+  Cost { ..self, uneven_gaps: 0, open_points: 0, uneven_points: 0, uneven_hours: 0 }
 }
 
 pub fn Cost.plus(self, other: Cost) -> Cost {
@@ -39,6 +51,7 @@ pub fn Cost.plus(self, other: Cost) -> Cost {
     open_places: @open_places + other.open_places,
     open_minutes: @open_minutes + other.open_minutes,
     minutes_under_contract: @minutes_under_contract + other.minutes_under_contract,
+    uneven_gaps: @uneven_gaps + other.uneven_gaps,
     open_points: @open_points + other.open_points,
     uneven_points: @uneven_points + other.uneven_points,
     uneven_hours: @uneven_hours + other.uneven_hours,
@@ -99,9 +112,26 @@ pub fn of_change(person: Person, before: Load, after: Load) -> Cost {
 }
 
 // Returns the cost to a shift of someone joining `others` people on it.
-pub fn of_joining(others: Int) -> Cost { Cost { empty_shifts: -Int(others == 0) } }
+pub fn of_joining(shift: Shift, others: Int) -> Cost {
+  proved require 0 <= others < shift.people_needed
+
+  Cost { empty_shifts: -Int(others == 0), uneven_gaps: -weight_of_place(shift, others) }
+}
 
 // Returns the cost to a shift of someone leaving `others` people on it.
-pub fn of_leaving(others: Int) -> Cost { Cost { empty_shifts: Int(others == 0) } }
+pub fn of_leaving(shift: Shift, others: Int) -> Cost {
+  proved require 0 <= others < shift.people_needed
+
+  Cost { empty_shifts: Int(others == 0), uneven_gaps: weight_of_place(shift, others) }
+}
+
+// Returns what it adds to `uneven_gaps` to leave the next place open, on a shift that has `staffed`
+// people. Each place is rounded by itself, so two that should weigh the same always do.
+fn weight_of_place(shift: Shift, staffed: Int) -> i128 {
+  proved require 0 <= staffed < shift.people_needed
+
+  open = i128(shift.people_needed - staffed)
+  (2 * open - 1) * gap_scale / i128(shift.people_needed)
+}
 
 fn square(n: Int) -> i128 { i128(n) * i128(n) }

@@ -138,8 +138,10 @@ pub fn Draft.cost_of(self, person: Size, change: Load) -> Cost {
 // Returns what it would cost the two shifts if someone left one for the other.
 pub fn Draft.cost_of_moving(self, from: Size, to: Size) -> Cost {
   proved require from < @candidates.size, to < @candidates.size
+  proved require @schedule.staffed[from] > 0, @schedule.open_places(to) > 0
 
-  cost.of_leaving(@schedule.staffed[from] - 1).plus(cost.of_joining(@schedule.staffed[to]))
+  leaving = cost.of_leaving(@schedule.request.shifts[from], @schedule.staffed[from] - 1)
+  leaving.plus(cost.of_joining(@schedule.request.shifts[to], @schedule.staffed[to]))
 }
 
 // Puts the person on the shift, unless that would break a rule. Returns whether it did.
@@ -161,7 +163,8 @@ pub fn Draft.add(edit self, person: Size, shift: Size) -> Bool {
   proof load_is_in_range(old @schedule, person, @loads[person])
   change = Load.of(@schedule.request.shifts[shift])
   change_load(@schedule.request.staff[person], change, edit @loads[person], edit @cost_of_changes)
-  @cost_of_changes = @cost_of_changes.plus(cost.of_joining(@schedule.staffed[shift] - 1))
+  joining = cost.of_joining(@schedule.request.shifts[shift], @schedule.staffed[shift] - 1)
+  @cost_of_changes = @cost_of_changes.plus(joining)
   proof pricing(
     @schedule.request,
     old @schedule.listed,
@@ -206,7 +209,8 @@ pub fn Draft.remove(edit self, person: Size, shift: Size) -> Bool {
   proof load_is_in_range(old @schedule, person, @loads[person])
   change = Load.of(@schedule.request.shifts[shift]).negated()
   change_load(@schedule.request.staff[person], change, edit @loads[person], edit @cost_of_changes)
-  @cost_of_changes = @cost_of_changes.plus(cost.of_leaving(@schedule.staffed[shift]))
+  leaving = cost.of_leaving(@schedule.request.shifts[shift], @schedule.staffed[shift])
+  @cost_of_changes = @cost_of_changes.plus(leaving)
   proof pricing(
     @schedule.request,
     @schedule.listed,

@@ -74,9 +74,13 @@ fn refused_at(request: Request) -> Int? {
 }
 
 test "no single swap would improve a finished roster" {
+  needs_more = each(false, true)
   for seed in 0..100 {
-    var rng = random.new(seed)
-    request = model.random_request(edit rng, 10, 6)
+    var rng = random.new(seed), request = model.random_request(edit rng, 10, 6)
+    if needs_more {
+      for edit shift in request.shifts { shift.people_needed += rng.below(8) }
+    }
+
     expect model.better_neighbor(request, roster.build(request).assignments) is none
   }
 }

@@ -107,13 +107,22 @@ pub fn can_spare_someone(request: Request, assignments: [Assignment], shift: Siz
 
 // How bad a roster is, with what matters most first.
 fn badness(request: Request, assignments: [Assignment]) -> List<Int> {
-  var empty = 0, places = 0, minutes = 0, under_contract = 0, uneven_points = 0, uneven_hours = 0
+  // Multiplying by this keeps the fractions exact.
+  var denominator = 1
+  for shift in request.shifts { denominator *= max(shift.people_needed, 1) }
+
+  var empty = 0, places = 0, minutes = 0, uneven_gaps = 0
   for at, shift in request.shifts {
+    open = open_places(request, assignments, at)
     empty += Int(is_empty(request, assignments, at))
-    places += open_places(request, assignments, at)
-    minutes += open_places(request, assignments, at) * length(shift.time)
+    places += open
+    minutes += open * length(shift.time)
+    if open != 0 {
+      uneven_gaps += open * open * denominator / max(shift.people_needed, 1)
+    }
   }
 
+  var under_contract = 0, uneven_points = 0, uneven_hours = 0
   for at, person in request.staff {
     under = person.contracted_minutes - minutes_of(request, assignments, at)
     points = points_of(request, assignments, at)
@@ -122,13 +131,13 @@ fn badness(request: Request, assignments: [Assignment]) -> List<Int> {
     uneven_hours += under * under
   }
 
-  [empty, places, minutes, under_contract, uneven_points, uneven_hours]
+  [empty, places, minutes, under_contract, uneven_gaps, uneven_points, uneven_hours]
 }
 
 // Returns whether roster `a` is better than `b`. Sharing can only be compared between rosters that
 // cover the same amount of unpopular work.
 pub fn is_better(request: Request, a: [Assignment], b: [Assignment]) -> Bool {
-  compared = if open_points(request, a) == open_points(request, b) { 6 } else { 4 }
+  compared = if open_points(request, a) == open_points(request, b) { 7 } else { 5 }
   badness(request, a)[..compared] < badness(request, b)[..compared]
 }
 

@@ -99,6 +99,18 @@ test "if unpopular shifts can be shared exactly, 75% get just their share, and 9
   expect errors.all(error => error <= 3)
 }
 
+test "a store with half of the staff that it needs has no empty shift, if none has to be" {
+  set_time_limit(120s)
+  spare_minutes = each(0, 120)
+  for seed in 0..10 {
+    var request = stores.fillable_store(seed, 30, spare_minutes)
+    for edit shift in request.shifts { shift.people_needed *= 2 }
+    for gap in roster.build(request).gaps {
+      expect gap.open_places < request.shifts[gap.shift].people_needed
+    }
+  }
+}
+
 // Returns a store of 30 with some of its staff away. Its points are drawn at random, so they have
 // nothing to do with how hard a shift is to fill.
 fn short_staffed_store(seed: Int, away: Size, most_points: Int) -> Request {

@@ -1,5 +1,6 @@
 // Which shifts are left open when there aren't enough staff.
 
+import random
 import /roster
 import /src/gaps { Obstacles }
 import /src/request { PastShift, Person, Request, Shift }
@@ -34,8 +35,38 @@ fn headcounts(request: Request) -> List<Int> {
   counts
 }
 
-test "a shop with enough staff for one on every shift has no empty shift" {
-  expect not headcounts(shop(each(4, 7))).has(0)
+test "a shop with enough staff for two on every shift gets two on every shift" {
+  expect headcounts(shop(7)) == List.filled(14, 2)
+  expect roster.build(shop(7)).hours.all(worked => worked.scheduled_minutes == 32 * 60)
+}
+
+test "a shop with just over enough for one on every shift has no empty shift" {
+  expect headcounts(shop(4)).sorted() == List.filled(12, 1) + [2, 2]
+}
+
+test "the shop's shifts are within one person of each other, whatever their order or its staff" {
+  var rng = random.new(each(0..5)), request = shop(each(0..12))
+  rng.shuffle(edit request.shifts)
+  counts = headcounts(request).sorted()
+  expect counts.sum() == min(4 * request.staff.size, 42)
+  expect counts[13] - counts[0] <= 1
+}
+
+test "open places are in proportion to what each shift needs" {
+  shifts = [on_monday("Tills", 8), on_monday("Floor", 4)]
+  expect headcounts(Request { shifts, staff: List.filled(6, working("Ann")) }) == [4, 2]
+}
+
+test "so are those of large shifts, however unpopular" {
+  tills = Shift { ..on_monday("Tills", 94), unpopularity: each(0, 100) }
+  floor = Shift { ..on_monday("Floor", 47), unpopularity: each(0, 100) }
+  staff = List.filled(30, working("Ann"))
+  expect headcounts(Request { shifts: [tills, floor], staff }) == [20, 10]
+}
+
+test "fewer open hours come before spreading the open places" {
+  shifts = [on_monday("Tills", 3), Shift { ..shift_at(9, 13), people_needed: 3 }]
+  expect headcounts(Request { shifts, staff: List.filled(4, worker("Ann")) }) == [3, 1]
 }
 
 test "an empty shift is covered, even if more places are then open in all" {
