@@ -1,32 +1,44 @@
 // How bad a whole roster is. The search only works out differences in this, as Costs, so nothing
 // here runs.
 
-import ./cost { Cost }
+import ./cost { Cost, gap_scale }
 import ./promises
 import ./request { Assignment, Request }
 import ./schedule { reordering }
 
 // The fields are those of a Cost, and all but `open_points` are compared in the same order.
 pub spec data Badness {
+  empty_shifts: Int,
   open_places: Int,
   open_minutes: Int,
   minutes_under_contract: Int,
+  uneven_gaps: Int,
   open_points: Int,
   uneven_points: Int,
   uneven_hours: Int,
 }
 
-pub spec fn Badness.in_order(self) -> (Int, Int, Int, Int, Int) {
-  (@open_places, @open_minutes, @minutes_under_contract, @uneven_points, @uneven_hours)
+pub spec fn Badness.in_order(self) -> (Int, Int, Int, Int, Int, Int, Int) {
+  (
+    @empty_shifts,
+    @open_places,
+    @open_minutes,
+    @minutes_under_contract,
+    @uneven_gaps,
+    @uneven_points,
+    @uneven_hours,
+  )
 }
 
 pub spec fn Badness.is_less_than(self, other: Badness) -> Bool { @in_order() < other.in_order() }
 
 pub spec fn Badness.minus(self, other: Badness) -> Badness {
   Badness {
+    empty_shifts: @empty_shifts - other.empty_shifts,
     open_places: @open_places - other.open_places,
     open_minutes: @open_minutes - other.open_minutes,
     minutes_under_contract: @minutes_under_contract - other.minutes_under_contract,
+    uneven_gaps: @uneven_gaps - other.uneven_gaps,
     open_points: @open_points - other.open_points,
     uneven_points: @uneven_points - other.uneven_points,
     uneven_hours: @uneven_hours - other.uneven_hours,
@@ -35,9 +47,11 @@ pub spec fn Badness.minus(self, other: Badness) -> Badness {
 
 pub spec fn Badness.of_cost(price: Cost) -> Badness {
   Badness {
+    empty_shifts: price.empty_shifts,
     open_places: price.open_places,
     open_minutes: price.open_minutes,
     minutes_under_contract: price.minutes_under_contract,
+    uneven_gaps: price.uneven_gaps,
     open_points: price.open_points,
     uneven_points: price.uneven_points,
     uneven_hours: price.uneven_hours,
@@ -50,9 +64,11 @@ pub spec fn of(request: Request, listed: [Assignment]) -> Badness {
   shifts = range_list(0, request.shifts.size)
   staff = range_list(0, request.staff.size)
   Badness {
+    empty_shifts: shifts.sum(shift => Int(promises.is_empty(request, listed, shift))),
     open_places: shifts.sum(shift => open_places(request, listed, shift)),
     open_minutes: shifts.sum(shift => open_minutes(request, listed, shift)),
     minutes_under_contract: staff.sum(person => max(shortfall(request, listed, person), 0)),
+    uneven_gaps: shifts.sum(shift => gap_weight(request, listed, shift)),
     open_points: shifts.sum(shift => open_points(request, listed, shift)),
     uneven_points: staff.sum(person => squared(promises.points_of(request, listed, person))),
     uneven_hours: staff.sum(person => squared(shortfall(request, listed, person))),
@@ -66,6 +82,21 @@ spec fn open_places(request: Request, listed: [Assignment], shift: Int) -> Int {
 
 spec fn open_minutes(request: Request, listed: [Assignment], shift: Int) -> Int {
   open_places(request, listed, shift) * promises.length_of(request, shift)
+}
+
+spec fn gap_weight(request: Request, listed: [Assignment], shift: Int) -> Int {
+  claim result >= 0
+
+  found = request.shifts.get(shift) else return 0
+  weight_of_places(found.people_needed, open_places(request, listed, shift))
+}
+
+// What `open` places weigh on a shift that needs `needed` people, by the measure in NOTES.md.
+pub spec fn weight_of_places(needed: Int, open: Int) -> Int {
+  claim result >= 0
+
+  if needed <= 0 or open <= 0 { return 0 }
+  weight_of_places(needed, open - 1) + (2 * open - 1) * gap_scale / needed
 }
 
 spec fn open_points(request: Request, listed: [Assignment], shift: Int) -> Int {
@@ -90,6 +121,13 @@ pub proof fn ignores_order(request: Request, a: [Assignment], b: [Assignment]) {
   claim of(request, a) == of(request, b)
 
   reordering(request, a, b)
+  shifts = range_list(0, request.shifts.size)
+  sum_same(shifts, shift => gap_weight(request, a, shift), shift => gap_weight(request, b, shift))
+  sum_same(
+    shifts,
+    shift => Int(promises.is_empty(request, a, shift)),
+    shift => Int(promises.is_empty(request, b, shift)),
+  )
   prove every person in 0..request.staff.size {
     promises.points_of(request, a, person) == promises.points_of(request, b, person)
   }
@@ -109,11 +147,18 @@ pub proof fn of_one_more(
   spec length = promises.length_of(request, added.shift)
   spec under = shortfall(request, listed, added.person)
   spec points = promises.points_of(request, listed, added.person)
+  spec needed = request.shifts[added.shift].people_needed
+  spec others = promises.people_on(listed, added.shift)
 
+  claim after.empty_shifts == before.empty_shifts - Int(needed > 0 and others == 0)
   claim after.open_places == before.open_places - 1
   claim after.open_minutes == before.open_minutes - length
   claim after.minutes_under_contract
     == before.minutes_under_contract + max(under - length, 0) - max(under, 0)
+  claim after.uneven_gaps
+    == before.uneven_gaps
+      + weight_of_places(needed, needed - others - 1)
+      - weight_of_places(needed, needed - others)
   claim after.open_points == before.open_points - promises.unpopularity_of(request, added.shift)
   claim after.uneven_points
     == before.uneven_points
@@ -125,6 +170,18 @@ pub proof fn of_one_more(
   ignores_order(request, longer, extended)
   shifts = range_list(0, request.shifts.size)
   staff = range_list(0, request.staff.size)
+  sum_differs_at(
+    shifts,
+    added.shift,
+    shift => Int(promises.is_empty(request, listed, shift)),
+    shift => Int(promises.is_empty(request, extended, shift)),
+  )
+  sum_differs_at(
+    shifts,
+    added.shift,
+    shift => gap_weight(request, listed, shift),
+    shift => gap_weight(request, extended, shift),
+  )
   sum_differs_at(
     shifts,
     added.shift,
@@ -169,6 +226,7 @@ pub proof fn is_never_negative(request: Request, listed: [Assignment]) {
 
   spec badness = of(request, listed)
 
+  claim badness.empty_shifts >= 0 and badness.uneven_gaps >= 0
   claim badness.open_places >= 0 and badness.open_minutes >= 0
   claim badness.minutes_under_contract >= 0
   claim badness.uneven_points >= 0 and badness.uneven_hours >= 0

@@ -5,7 +5,7 @@ part draft_proofs
 import ./badness { Badness }
 import ./cost { Cost, Load }
 import ./promises
-import ./request { Assignment, Person, Request }
+import ./request { Assignment, Person, Request, Shift }
 import ./schedule { Schedule, reordering }
 
 pub type Draft {
@@ -153,6 +153,7 @@ pub fn Draft.add(edit self, person: Size, shift: Size) -> Bool {
   claim result == promises.keeps_rules(@schedule.request, extended)
   claim if result { @schedule.listed == extended } else { identical(self, old self) }
   claim @kept() == (old self).kept()
+  claim @badness().empty_shifts <= (old self).badness().empty_shifts
   claim @badness().open_places == (old self).badness().open_places - Int(result)
   claim @open_shifts.size >= (old @open_shifts).size - 1
 
@@ -163,8 +164,11 @@ pub fn Draft.add(edit self, person: Size, shift: Size) -> Bool {
   proof load_is_in_range(old @schedule, person, @loads[person])
   change = Load.of(@schedule.request.shifts[shift])
   change_load(@schedule.request.staff[person], change, edit @loads[person], edit @cost_of_changes)
-  joining = cost.of_joining(@schedule.request.shifts[shift], @schedule.staffed[shift] - 1)
-  @cost_of_changes = @cost_of_changes.plus(joining)
+  count_joining(
+    @schedule.request.shifts[shift],
+    @schedule.staffed[shift] - 1,
+    edit @cost_of_changes,
+  )
   proof pricing(
     @schedule.request,
     old @schedule.listed,
@@ -209,8 +213,7 @@ pub fn Draft.remove(edit self, person: Size, shift: Size) -> Bool {
   proof load_is_in_range(old @schedule, person, @loads[person])
   change = Load.of(@schedule.request.shifts[shift]).negated()
   change_load(@schedule.request.staff[person], change, edit @loads[person], edit @cost_of_changes)
-  leaving = cost.of_leaving(@schedule.request.shifts[shift], @schedule.staffed[shift])
-  @cost_of_changes = @cost_of_changes.plus(leaving)
+  count_leaving(@schedule.request.shifts[shift], @schedule.staffed[shift], edit @cost_of_changes)
   proof pricing(
     @schedule.request,
     @schedule.listed,
@@ -238,6 +241,24 @@ fn change_load(person: Person, change: Load, edit load: Load, edit total: Cost) 
   changed = load.plus(change)
   total = total.plus(cost.of_change(person, load, changed))
   load = changed
+}
+
+// Adds to `total` what it costs the shift when someone joins `others` people on it.
+fn count_joining(shift: Shift, others: Int, edit total: Cost) {
+  proved require 0 <= others < shift.people_needed
+  claim Badness.of_cost(total).minus(Badness.of_cost(old total))
+    == shift_share_of(shift, others + 1).minus(shift_share_of(shift, others))
+
+  total = total.plus(cost.of_joining(shift, others))
+}
+
+// The same, when someone leaves `others` people on it.
+fn count_leaving(shift: Shift, others: Int, edit total: Cost) {
+  proved require 0 <= others < shift.people_needed
+  claim Badness.of_cost(total).minus(Badness.of_cost(old total))
+    == shift_share_of(shift, others).minus(shift_share_of(shift, others + 1))
+
+  total = total.plus(cost.of_leaving(shift, others))
 }
 
 // Makes the changes so far final, so that `undo` leaves them alone.
@@ -310,6 +331,7 @@ pub fn Draft.best_candidate(self, shift: Size) -> Size? {
 pub fn Draft.fill(edit self, shift: Size) -> Bool {
   proved require shift < @candidates.size
   claim result or (identical(@schedule, old @schedule) and @schedule.is_saturated(shift))
+  claim @badness().empty_shifts <= (old self).badness().empty_shifts
   claim if result { @badness().open_places < (old self).badness().open_places }
 
   var has_added = false
@@ -324,11 +346,12 @@ pub fn Draft.fill(edit self, shift: Size) -> Bool {
   has_added
 }
 
-// Whether the draft got better, if `has_changed`, and otherwise is just as good as it was.
+// Whether the draft got better, if `has_changed`, and otherwise has the same assignments.
 pub spec fn is_progress(before: Draft, after: Draft, has_changed: Bool) -> Bool {
   if has_changed {
     after.badness().is_less_than(before.badness())
   } else {
     after.badness() == before.badness()
+      and is_permutation(after.schedule.listed, before.schedule.listed)
   }
 }

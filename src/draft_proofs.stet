@@ -85,16 +85,30 @@ spec fn share_of(person: Person, load: Load) -> Badness {
   opaque
 
   Badness {
+    empty_shifts: 0,
     open_places: -load.places,
     open_minutes: -load.minutes,
     minutes_under_contract: max(person.contracted_minutes - load.minutes, 0),
+    uneven_gaps: 0,
     open_points: -load.points,
     uneven_points: badness.squared(load.points),
     uneven_hours: badness.squared(person.contracted_minutes - load.minutes),
   }
 }
 
-// One more assignment changes a roster's badness by as much as it changes its person's share.
+// What a shift that needs people, and has `staffed` of them, adds to a roster's badness.
+spec fn shift_share_of(shift: Shift, staffed: Int) -> Badness {
+  opaque
+
+  Badness {
+    ..Badness.of_cost(Cost {}),
+    empty_shifts: Int(staffed == 0),
+    uneven_gaps: badness.weight_of_places(shift.people_needed, shift.people_needed - staffed),
+  }
+}
+
+// One more assignment changes a roster's badness by as much as it changes its person's share and
+// its shift's.
 proof fn pricing(
   request: Request,
   shorter: [Assignment],
@@ -104,13 +118,18 @@ proof fn pricing(
   heavier: Load,
 ) {
   require promises.exists(request, extra), is_permutation(longer, shorter + [extra])
+  require request.shifts[extra.shift].people_needed > 0
   require is_load(request, shorter, extra.person, lighter)
   require is_load(request, longer, extra.person, heavier)
 
   spec person = request.staff[extra.person]
+  spec shift = request.shifts[extra.shift]
+  spec others = promises.people_on(shorter, extra.shift)
 
   claim badness.of(request, longer).minus(badness.of(request, shorter))
-    == share_of(person, heavier).minus(share_of(person, lighter))
+    == share_of(person, heavier)
+      .minus(share_of(person, lighter))
+      .minus(shift_share_of(shift, others).minus(shift_share_of(shift, others + 1)))
 
   badness.of_one_more(request, shorter, longer, extra)
 }

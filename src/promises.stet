@@ -113,6 +113,11 @@ pub spec fn nobody_can_be_added(request: Request, assignments: [Assignment]) -> 
   every added: Assignment { not keeps_rules(request, assignments + [added]) }
 }
 
+pub spec fn is_empty(request: Request, assignments: [Assignment], shift: Int) -> Bool {
+  found = request.shifts.get(shift) else return false
+  found.people_needed > 0 and people_on(assignments, shift) == 0
+}
+
 // The obstacles are all that rules the person out of the shift, and each of them is real.
 pub spec fn are_exact(
   request: Request,

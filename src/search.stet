@@ -27,9 +27,11 @@ fn settle(edit draft: Draft) {
 
   loop {
     decreases (
+      draft.badness().empty_shifts,
       draft.badness().open_places,
       draft.badness().open_minutes,
       draft.badness().minutes_under_contract,
+      draft.badness().uneven_gaps,
       draft.badness().uneven_points,
       draft.badness().uneven_hours,
     )

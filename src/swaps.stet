@@ -80,6 +80,8 @@ fn leave_for_open_shift(edit draft: Draft, person: Size, shift: Size) -> Bool {
   proved require draft.schedule.has_pair(person, shift)
   claim is_progress(old draft, draft, result)
 
+  if not draft.movable[shift].has(person) { return false }
+
   for other in copy draft.open_shifts {
     invariant is_progress(old draft, draft, false)
 
@@ -104,6 +106,7 @@ fn finish_swap(edit draft: Draft, is_done: Bool) -> Bool {
   spec before = badness.of((old draft).schedule.request, (old draft).kept())
 
   claim if result { draft.badness().is_less_than(before) } else { draft.badness() == before }
+  claim result or is_permutation(draft.schedule.listed, (old draft).kept())
 
   if is_done and draft.cost_of_changes.is_gain() { return true }
 
