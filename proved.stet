@@ -4,7 +4,7 @@
 import ./roster
 import ./src/promises
 import ./src/request { Assignment, Request }
-import ./src/schedule { adding }
+import ./src/schedule { adding, leaving }
 
 // Nobody is expected in two places at once, even if they need no rest.
 pub proof fn nobody_is_double_booked(request: Request, minute: Int, a: Assignment, b: Assignment) {
@@ -32,5 +32,37 @@ pub proof fn nobody_is_idle_beside_a_gap(request: Request, person: Size, shift: 
 
   if roster.build(request) returns built {
     adding(request, built.assignments, Assignment { shift, person })
+  }
+}
+
+// A shift isn't shut while someone who could have worked it spends their only shift of the week
+// beside a colleague, unless the manager put them there.
+pub proof fn no_shift_is_shut_beside_a_pair(request: Request, only: Assignment, shift: Size) {
+  require only.person < request.staff.size, shift < request.shifts.size
+  require request.shifts[shift].people_needed > 0, not request.fixed.has(only)
+  require promises.may_work(request.staff[only.person], request.shifts[shift])
+  require promises.length_of(request, shift) <= request.staff[only.person].max_minutes
+  claim if roster.build(request) returns built {
+    if built.assignments.has(only)
+        and (every each in built.assignments { each.person != only.person or each == only })
+        and promises.people_on(built.assignments, only.shift) > 1 {
+      promises.people_on(built.assignments, shift) > 0
+    }
+  }
+
+  if roster.build(request) returns built {
+    rest = built.assignments.filter(each => each != only)
+    leaving(request, built.assignments, only)
+    adding(request, rest, Assignment { shift, person: only.person })
+    prove if every each in built.assignments { each.person != only.person or each == only } {
+      promises.minutes_worked(request, rest, only.person) == 0
+        and every each in rest { each.person != only.person }
+    } by {
+      prove every each in rest { each.person != only.person }
+    }
+
+    prove if built.assignments.has(only) {
+      not promises.could_cover(request, built.assignments, only, shift)
+    }
   }
 }

@@ -6,7 +6,8 @@ import ./src/gaps { Gap, Obstacles }
 import ./src/promises
 import ./src/request { Request, Assignment, Person, Shift }
 import ./src/schedule {
-  Schedule, fixed_are_listed, reordering, reordering_leaves_no_room, shortening,
+  Schedule, are_requested, fixed_are_listed, reordering, reordering_leaves_no_room,
+  reordering_spares_nobody, shortening,
 }
 import ./src/search
 
@@ -69,6 +70,9 @@ export fn build(request: Request) -> Roster fails BadFixedAssignment {
     }
   }
 
+  // Rule 10.
+  claim if succeeds { promises.nobody_can_be_spared(request, result.assignments) }
+
   // The order that a Roster's fields promise.
   claim if succeeds { promises.are_in_order(result.assignments) }
   claim if succeeds { promises.gaps_are_in_order(result.gaps) }
@@ -80,6 +84,7 @@ export fn build(request: Request) -> Roster fails BadFixedAssignment {
   proof fixed_are_listed(schedule)
   proof reordering(request, schedule.listed, assignments)
   proof reordering_leaves_no_room(request, schedule.listed, assignments)
+  proof reordering_spares_nobody(schedule, assignments)
 
   hours = all_hours(schedule)
   found = gaps.find(schedule)
@@ -97,6 +102,7 @@ fn schedule_fixed(request: Request) -> Schedule fails BadFixedAssignment {
   claim succeeds == promises.keeps_rules(request, request.fixed)
   claim if fails refused { promises.is_justified(request, refused) }
   claim if succeeds { result.request == request and result.is_all_fixed() }
+  claim if succeeds { are_requested(request, result.fixed) }
   claim if succeeds {
     every fixed in request.fixed {
       fixed.person < result.fixed.size and result.fixed[fixed.person].has(fixed.shift)
@@ -106,6 +112,7 @@ fn schedule_fixed(request: Request) -> Schedule fails BadFixedAssignment {
   var schedule = Schedule(request)
   for position, fixed in request.fixed {
     invariant schedule.listed == request.fixed[..position]
+    invariant are_requested(request, schedule.fixed)
 
     prove if promises.keeps_rules(request, request.fixed) {
       promises.keeps_rules(request, request.fixed[..position] + [fixed])

@@ -153,7 +153,8 @@ pub fn Draft.add(edit self, person: Size, shift: Size) -> Bool {
   claim result == promises.keeps_rules(@schedule.request, extended)
   claim if result { @schedule.listed == extended } else { identical(self, old self) }
   claim @kept() == (old self).kept()
-  claim @badness().empty_shifts <= (old self).badness().empty_shifts
+  claim @badness().empty_shifts
+    == (old self).badness().empty_shifts - Int(result and (old @schedule).staffed[shift] == 0)
   claim @badness().open_places == (old self).badness().open_places - Int(result)
   claim @open_shifts.size >= (old @open_shifts).size - 1
 
@@ -199,6 +200,8 @@ pub fn Draft.remove(edit self, person: Size, shift: Size) -> Bool {
   }
 
   claim @kept() == (old self).kept()
+  claim @badness().empty_shifts
+    == (old self).badness().empty_shifts + Int(result and @schedule.staffed[shift] == 0)
   claim every other in 0..@candidates.size {
     @schedule.staffed[other] == (old @schedule).staffed[other] - Int(result and other == shift)
   }

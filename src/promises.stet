@@ -118,6 +118,37 @@ pub spec fn is_empty(request: Request, assignments: [Assignment], shift: Int) ->
   found.people_needed > 0 and people_on(assignments, shift) == 0
 }
 
+// The shift is empty, and a person could move to it without breaking a rule, by giving up an
+// assignment whose shift has someone else on it.
+pub spec fn could_cover(
+  request: Request,
+  assignments: [Assignment],
+  given_up: Assignment,
+  shift: Size,
+) -> Bool {
+  rest = assignments.filter(each => each != given_up)
+  is_empty(request, assignments, shift)
+    and assignments.has(given_up)
+    and people_on(assignments, given_up.shift) > 1
+    and keeps_rules(request, rest + [Assignment { shift, person: given_up.person }])
+}
+
+// Giving up the assignment couldn't cover any empty shift.
+pub spec fn covers_nothing(
+  request: Request,
+  assignments: [Assignment],
+  given_up: Assignment,
+) -> Bool {
+  every shift: Size { not could_cover(request, assignments, given_up, shift) }
+}
+
+// Nobody could move to an empty shift, unless they left one that's fixed for them.
+pub spec fn nobody_can_be_spared(request: Request, assignments: [Assignment]) -> Bool {
+  every given_up in assignments {
+    request.fixed.has(given_up) or covers_nothing(request, assignments, given_up)
+  }
+}
+
 // The obstacles are all that rules the person out of the shift, and each of them is real.
 pub spec fn are_exact(
   request: Request,

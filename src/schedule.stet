@@ -146,6 +146,23 @@ pub spec fn Schedule.is_all_fixed(self) -> Bool {
   every each in @listed { not @is_movable(each.person, each.shift) }
 }
 
+// Whether the request asks for each of these fixed shifts, which are listed by person.
+pub spec fn are_requested(request: Request, fixed: [List<Size>]) -> Bool {
+  every each: Assignment {
+    if each.person < fixed.size and fixed[each.person].has(each.shift) { request.fixed.has(each) }
+  }
+}
+
+// Whether the person could leave the shift to cover an empty one.
+pub spec fn Schedule.can_spare(self, person: Size, shift: Size) -> Bool {
+  @is_movable(person, shift)
+    and not promises.covers_nothing(@request, @listed, Assignment { shift, person })
+}
+
+pub spec fn Schedule.can_spare_nobody(self) -> Bool {
+  every each: Assignment { not @can_spare(each.person, each.shift) }
+}
+
 // Takes the person off the shift, unless they're fixed there or aren't on it. Returns whether it
 // did.
 pub fn Schedule.remove(edit self, person: Size, shift: Size) -> Bool {

@@ -49,6 +49,11 @@ proof fn removing(request: Request, listed: [Assignment], at: Int) {
   claim promises.keeps_rules(request, listed.without(at))
 }
 
+pub proof fn leaving(request: Request, listed: [Assignment], given_up: Assignment) {
+  require promises.keeps_rules(request, listed)
+  claim promises.keeps_rules(request, listed.filter(each => each != given_up))
+}
+
 // If a list keeps the rules, so does the start of it.
 pub proof fn shortening(request: Request, listed: [Assignment], size: Int) {
   require promises.keeps_rules(request, listed), 0 <= size <= listed.size
@@ -103,5 +108,90 @@ pub proof fn fixed_are_listed(schedule: Schedule) {
     if each.person < schedule.fixed.size and schedule.fixed[each.person].has(each.shift) {
       schedule.listed.has(each)
     }
+  }
+}
+
+// A move that covers an empty shift does so whatever the order of the assignments.
+pub proof fn reordering_keeps_move(
+  request: Request,
+  a: [Assignment],
+  b: [Assignment],
+  given_up: Assignment,
+  shift: Size,
+) {
+  require is_permutation(a, b)
+  claim if promises.could_cover(request, a, given_up, shift) {
+    promises.could_cover(request, b, given_up, shift)
+  }
+
+  added = Assignment { shift, person: given_up.person }
+  reordering(request, a, b)
+  permutation_filter(a, b, each => each != given_up)
+  reordering(
+    request,
+    a.filter(each => each != given_up) + [added],
+    b.filter(each => each != given_up) + [added],
+  )
+}
+
+pub proof fn reordering_adds_no_move(
+  request: Request,
+  a: [Assignment],
+  b: [Assignment],
+  given_up: Assignment,
+) {
+  claim if is_permutation(a, b) and promises.covers_nothing(request, a, given_up) {
+    promises.covers_nothing(request, b, given_up)
+  } by {
+    prove every shift: Size { not promises.could_cover(request, b, given_up, shift) } by {
+      reordering_keeps_move(request, b, a, given_up, shift)
+    }
+  }
+}
+
+pub proof fn reordering_spares_nobody(schedule: Schedule, reordered: [Assignment]) {
+  require is_permutation(schedule.listed, reordered)
+  require schedule.can_spare_nobody(), are_requested(schedule.request, schedule.fixed)
+  claim promises.nobody_can_be_spared(schedule.request, reordered)
+
+  prove every given_up in reordered {
+    schedule.request.fixed.has(given_up)
+      or promises.covers_nothing(schedule.request, reordered, given_up)
+  } by {
+    prove not schedule.can_spare(given_up.person, given_up.shift)
+    reordering_adds_no_move(schedule.request, schedule.listed, reordered, given_up)
+  }
+}
+
+// The same, between two schedules that differ only in their order.
+pub proof fn still_spares_nobody(before: Schedule, after: Schedule) {
+  require before.request == after.request, before.fixed == after.fixed
+  require is_permutation(before.listed, after.listed), before.can_spare_nobody()
+  claim after.can_spare_nobody()
+
+  prove every each: Assignment { not after.can_spare(each.person, each.shift) } by {
+    prove not before.can_spare(each.person, each.shift)
+    reordering_adds_no_move(before.request, before.listed, after.listed, each)
+  }
+}
+
+// Once the person has left their shift, nothing stops them from joining the empty one.
+pub proof fn covering(
+  request: Request,
+  listed: [Assignment],
+  rest: [Assignment],
+  given_up: Assignment,
+  shift: Size,
+) {
+  spec added = Assignment { shift, person: given_up.person }
+
+  require promises.none_repeated(listed)
+
+  claim if promises.could_cover(request, listed, given_up, shift)
+      and is_permutation(listed, rest + [given_up]) {
+    promises.keeps_rules(request, rest + [added])
+  } by {
+    prove is_permutation(listed.filter(each => each != given_up), rest)
+    reordering(request, listed.filter(each => each != given_up) + [added], rest + [added])
   }
 }

@@ -4,7 +4,7 @@ import ./badness
 import ./chains
 import ./draft { Draft, is_progress }
 import ./promises
-import ./schedule { Schedule, all_saturated }
+import ./schedule { Schedule, all_saturated, still_spares_nobody }
 import ./swaps
 
 // Fills the schedule's open places, as well as it can.
@@ -12,6 +12,7 @@ pub fn complete(take schedule: Schedule) -> Schedule {
   proved require schedule.is_all_fixed()
   claim result.request == old schedule.request and result.fixed == old schedule.fixed
   claim promises.nobody_can_be_added(result.request, result.listed)
+  claim result.can_spare_nobody()
 
   var draft = Draft(schedule)
   for shift in scarcest_first(draft) { _ = draft.fill(shift) }
@@ -24,6 +25,7 @@ pub fn complete(take schedule: Schedule) -> Schedule {
 // so filling comes last. This ends because each change lowers the roster's badness.
 fn settle(edit draft: Draft) {
   claim promises.nobody_can_be_added(draft.schedule.request, draft.schedule.listed)
+  claim draft.schedule.can_spare_nobody()
 
   loop {
     decreases (
@@ -37,9 +39,13 @@ fn settle(edit draft: Draft) {
     )
 
     proof badness.is_never_negative(draft.schedule.request, draft.schedule.listed)
+    spec before = draft.schedule
     has_swapped = swaps.make_all(edit draft)
     has_filled = fill_all(edit draft)
-    if not has_swapped and not has_filled { return }
+    if not has_swapped and not has_filled {
+      proof still_spares_nobody(before, draft.schedule)
+      return
+    }
   }
 }
 

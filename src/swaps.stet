@@ -3,24 +3,57 @@
 
 import ./badness
 import ./draft { Draft, is_progress }
+import ./promises
+import ./request { Assignment }
+import ./schedule { covering, reordering_adds_no_move, reordering_keeps_move }
 
 // Makes one swap for each assignment that has a good one. Returns whether it made any.
 pub fn make_all(edit draft: Draft) -> Bool {
+  spec before = (old draft).schedule
+
   claim is_progress(old draft, draft, result)
+  claim result or before.can_spare_nobody()
 
   var has_swapped = false
   for shift in 0..draft.movable.size {
     invariant is_progress(old draft, draft, has_swapped)
+    invariant has_swapped or every each: Assignment {
+      each.shift >= shift or not before.can_spare(each.person, each.shift)
+    }
 
-    for person in copy draft.movable[shift] {
-      if swap_with_colleague(edit draft, person, shift)
-          or leave_for_open_shift(edit draft, person, shift) {
-        has_swapped = true
-      }
+    people = copy draft.movable[shift]
+    for at, person in people {
+      invariant is_progress(old draft, draft, has_swapped)
+      invariant has_swapped or every tried in people[..at] { not before.can_spare(tried, shift) }
+
+      proof reordering_adds_no_move(
+        before.request,
+        draft.schedule.listed,
+        before.listed,
+        Assignment { shift, person },
+      )
+      if make_one(edit draft, person, shift) { has_swapped = true }
     }
   }
 
   has_swapped
+}
+
+fn make_one(edit draft: Draft, person: Size, shift: Size) -> Bool {
+  proved require draft.schedule.has_pair(person, shift)
+  spec before = (old draft).schedule
+
+  claim is_progress(old draft, draft, result)
+  claim result or not before.can_spare(person, shift)
+
+  if swap_with_colleague(edit draft, person, shift) { return true }
+
+  proof reordering_adds_no_move(before.request, draft.schedule.listed, before.listed, Assignment {
+    shift,
+    person,
+  })
+
+  leave_for_open_shift(edit draft, person, shift)
 }
 
 fn swap_with_colleague(edit draft: Draft, person: Size, shift: Size) -> Bool {
@@ -78,25 +111,54 @@ fn trade(edit draft: Draft, person: Size, shift: Size, colleague: Size, other: S
 
 fn leave_for_open_shift(edit draft: Draft, person: Size, shift: Size) -> Bool {
   proved require draft.schedule.has_pair(person, shift)
+  spec before = (old draft).schedule
+  spec given_up = Assignment { shift, person }
+
   claim is_progress(old draft, draft, result)
+  claim result or not before.can_spare(person, shift)
 
-  if not draft.movable[shift].has(person) { return false }
-
-  for other in copy draft.open_shifts {
+  open_shifts = copy draft.open_shifts
+  for at, other in open_shifts {
     invariant is_progress(old draft, draft, false)
+    invariant if before.is_movable(person, shift) {
+      every tried in open_shifts[..at] {
+        not promises.could_cover(before.request, before.listed, given_up, tried)
+      }
+    }
 
-    if not draft.schedule.eligible[person][other] { continue }
-
-    change = draft.shift_load(other).plus(draft.shift_load(shift).negated())
-    price = draft.cost_of(person, change).plus(draft.cost_of_moving(shift, other))
-    if not price.is_gain() { continue }
-
-    draft.keep()
-    is_done = draft.remove(person, shift) and draft.add(person, other)
-    if finish_swap(edit draft, is_done) { return true }
+    proof reordering_keeps_move(
+      before.request, before.listed, draft.schedule.listed, given_up, other,
+    )
+    if move(edit draft, person, shift, other) { return true }
   }
 
   false
+}
+
+fn move(edit draft: Draft, person: Size, shift: Size, other: Size) -> Bool {
+  proved require draft.schedule.has_pair(person, shift), draft.open_shifts.has(other)
+  spec before = (old draft).schedule
+  spec given_up = Assignment { shift, person }
+
+  claim is_progress(old draft, draft, result)
+  claim if before.is_movable(person, shift)
+      and promises.could_cover(before.request, before.listed, given_up, other) {
+    result
+  }
+
+  if not draft.schedule.eligible[person][other] or draft.schedule.staffed[shift] == 0 {
+    return false
+  }
+
+  change = draft.shift_load(other).plus(draft.shift_load(shift).negated())
+  price = draft.cost_of(person, change).plus(draft.cost_of_moving(shift, other))
+  if not price.is_gain() { return false }
+
+  draft.keep()
+  has_left = draft.remove(person, shift)
+  proof covering(before.request, before.listed, draft.schedule.listed, given_up, other)
+  is_done = has_left and draft.add(person, other)
+  finish_swap(edit draft, is_done)
 }
 
 // Undoes the changes since the last `keep`, unless they're a whole swap and a gain. Returns whether
@@ -105,6 +167,7 @@ fn leave_for_open_shift(edit draft: Draft, person: Size, shift: Size) -> Bool {
 fn finish_swap(edit draft: Draft, is_done: Bool) -> Bool {
   spec before = badness.of((old draft).schedule.request, (old draft).kept())
 
+  claim if is_done and (old draft).badness().empty_shifts < before.empty_shifts { result }
   claim if result { draft.badness().is_less_than(before) } else { draft.badness() == before }
   claim result or is_permutation(draft.schedule.listed, (old draft).kept())
 
