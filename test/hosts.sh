@@ -23,7 +23,9 @@ $out/demo >$out/demo.txt
 grep -q '^Wed open   Ann$' $out/demo.txt
 grep -Eq '^  Bo .*is working "Sun (open|close)", which overlaps it$' $out/demo.txt
 
-# A hypermarket with enough staff, and then with about half of what it needs.
+# A hypermarket with enough staff, and then with about half of what it needs, on shifts for one
+# person and on shifts for up to four.
 compile large -O2
-$out/large 500 2200
-$out/large 500 5000
+$out/large 500 2200 1
+$out/large 500 5000 1
+$out/large 500 2000 4

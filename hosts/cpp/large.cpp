@@ -1,5 +1,6 @@
-// Times a big store, and checks its roster as a caller would. Usage: large PEOPLE SHIFTS
-// There have to be enough shifts to meet every contract, which is a little over four per person.
+// Times a big store, and checks its roster as a caller would. Usage: large PEOPLE SHIFTS MOST
+// Each shift needs from one to MOST people. There have to be enough places to meet every contract,
+// which is a little over four per person.
 #include <algorithm>
 #include <cstdlib>
 #include <iostream>
@@ -12,7 +13,7 @@ using namespace std::chrono_literals;
 namespace {
 
 // Everyone is available all week and has half of the skills, which leaves a lot to search.
-roster::Request big_store(int people, int shifts) {
+roster::Request big_store(int people, int shifts, int most_needed) {
   const std::string skills[] = {"till", "bakery", "stock", "deli"};
   std::minstd_rand random;
   auto below = [&](int limit) { return static_cast<int>(random() % limit); };
@@ -29,8 +30,8 @@ roster::Request big_store(int people, int shifts) {
     roster::Minutes start = below(7) * 24h + 6h + below(32) * 15min;
     roster::Minutes end = start + 4h + below(11) * 30min;
     int unpopularity = (start >= 5 * 24h) + (end % 24h > 20h);
-    request.shifts.push_back({"Shift " + std::to_string(i), {start, end}, {skills[below(4)]}, 1,
-                              unpopularity});
+    request.shifts.push_back({"Shift " + std::to_string(i), {start, end}, {skills[below(4)]},
+                              1 + i % most_needed, unpopularity});
   }
   return request;
 }
@@ -39,6 +40,22 @@ void expect(bool is_true, const char *what) {
   if (is_true) return;
   std::cerr << "failed: " << what << "\n";
   std::exit(1);
+}
+
+void check_gaps(const roster::Request &request, const roster::Roster &result) {
+  bool can_cover_all = request.shifts.size() <= 4 * request.staff.size();
+  std::vector<std::int64_t> places(request.shifts.size());
+  for (roster::Assignment assignment : result.assignments) places[assignment.shift]++;
+  for (const roster::Gap &gap : result.gaps) {
+    expect(gap.exclusions.size() == request.staff.size(), "a gap explains everyone");
+    expect(gap.open_places > 0, "a gap has an open place");
+    if (can_cover_all) expect(places[gap.shift] > 0, "no shift is empty");
+    places[gap.shift] += gap.open_places;
+  }
+
+  for (std::size_t shift = 0; shift < places.size(); shift++) {
+    expect(places[shift] == request.shifts[shift].people_needed, "each place is filled or open");
+  }
 }
 
 // One person's shifts, in order of time.
@@ -91,23 +108,19 @@ void check_fairness(const roster::Request &request, const std::vector<Week> &wee
 }  // namespace
 
 int main(int argc, char **argv) {
-  if (argc != 3) {
-    std::cerr << "usage: large PEOPLE SHIFTS\n";
+  if (argc != 4) {
+    std::cerr << "usage: large PEOPLE SHIFTS MOST\n";
     return 2;
   }
 
-  roster::Request request = big_store(std::stoi(argv[1]), std::stoi(argv[2]));
+  roster::Request request = big_store(std::stoi(argv[1]), std::stoi(argv[2]), std::stoi(argv[3]));
   auto began = std::chrono::steady_clock::now();
   roster::Roster result = roster::build(request);
   auto elapsed = std::chrono::steady_clock::now() - began;
   std::cout << request.staff.size() << " people, " << request.shifts.size() << " shifts: "
             << result.gaps.size() << " gaps, in " << elapsed / 1ms << " ms\n";
 
-  expect(result.assignments.size() + result.gaps.size() == request.shifts.size(),
-         "each shift is filled or is a gap");
-  for (const roster::Gap &gap : result.gaps) {
-    expect(gap.exclusions.size() == request.staff.size(), "a gap explains everyone");
-  }
+  check_gaps(request, result);
 
   std::vector<Week> weeks = weeks_of(request, result);
   for (std::size_t person = 0; person < weeks.size(); person++) {
