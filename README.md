@@ -54,13 +54,23 @@ out/demo
 ## How it chooses
 It fills the hardest shifts first, and then improves the roster by swaps and chains of swaps. Among
 rosters that keep the rules, it prefers these, in order:
-1. Fewer open places, and then fewer open hours.
-2. Fewer contracted hours left unworked.
-3. Unpopular shifts shared more evenly, counting each person's history.
-4. Any extra or missing hours shared more evenly.
+1. Fewer empty shifts, even if more places are then open in all. A shift is empty if it needs
+   someone and has nobody.
+2. Fewer open places, and then fewer open hours.
+3. Fewer contracted hours left unworked.
+4. Open places spread over the shifts in proportion to what each needs. [NOTES.md](NOTES.md) has
+   the exact measure.
+5. Unpopular shifts shared more evenly, counting each person's history.
+6. Any extra or missing hours shared more evenly.
 
 The last two only compare rosters that cover the same amount of unpopular work. So unpopularity
 decides who works a shift, and the search doesn't leave one open to make the sharing look better.
+
+A fair share is the same points for everyone, whatever their contract. So a new starter, who has no
+history, gets more unpopular shifts until they've caught up. In an 18-person store with three weeks
+of history, one got 7 to 9 points where they'd otherwise have had 3 or 4. To start someone level,
+put one old shift in their history that carries the store's average total of points. With that, the
+same starter got 2 or 3. Date it well before this week, since they need their rest after it too.
 
 The search may miss the best roster, so a gap doesn't mean that no roster could fill it. The same
 request always gives the same roster. A store of 50 people takes about 0.2 s, one of 500 about 7 s,
@@ -74,6 +84,8 @@ These hold for every request whose numbers, spans and text are valid. The claims
   without their required rest, including rest from the shifts in their history.
 - Every fixed assignment is kept. No shift has more people than it needs, or anyone twice.
 - Nobody could be added to any shift without breaking one of those rules.
+- A shift is empty only if nobody could move to it, without breaking one of those rules, by giving
+  up one shift that isn't fixed for them and that has someone else on it.
 - Each shift that's short of people has one gap, and no other has. The gap gives at least one
   obstacle for each person. Each obstacle is real and none is left out, except that someone who's
   already on the shift gets only that one.
@@ -93,21 +105,26 @@ The proofs stop here:
 - They don't limit a call's time or memory. Running out of memory throws `std::bad_alloc`.
 - They cover a gap's obstacles and a refusal's fault, but not the English that goes with them.
 - They show that the search adds up its own score correctly. They don't show that the score is the
-  right one, or that the search finds a good roster, and they'd hold if it made no swaps at all.
+  right one, or that the search finds a good roster. They'd hold if its only swaps were those
+  moves to an empty shift.
 - They take Stet's own libraries as given, and don't reach the C++ layer.
 
 ## What's only tested
-- How good the roster is. In tiny stores no single swap improves it, and it has the fewest gaps that
-  trying every roster can find. Larger stores are built around a hidden roster that's perfect,
-  and these figures are over several such stores:
+- How good the roster is. In tiny stores no single swap improves it, and it has the fewest empty
+  shifts, and then open places, that trying every roster can find. Larger stores are built around a
+  hidden roster that's perfect, and these figures are over several such stores:
   - With 30 people and no hour to spare, 99% of the places are filled.
+  - With 30 people and every shift's need doubled, no shift is empty.
   - With 30 or 100 people, 99.5% of contracted hours are worked, and nobody is more than 2 h short.
   - In the same stores, 75% of people get exactly their share of unpopular shifts, 98% are within
     one point of it, and everyone is within three.
+- That open places are spread. In a shop with 14 shifts for three people, and a staff of up to 11,
+  the shifts are within one person of each other.
 - That gaps aren't steered toward unpopular shifts, or away from them. In short-staffed stores of
   20 or 25 people, they're as unpopular as when the search is given no points, to within 20%.
 - A store of 500 people, through the C++ layer. Every contract is met, and everyone's points are
-  within three of each other. When there are enough staff, 96% of them are within one.
+  within three of each other. When there are enough staff, 96% of them are within one. With
+  5,000 places on 2,000 shifts, and staff for just over half of them, no shift is empty.
 - The English of the explanations. On hundreds of random stores, each gap's and each refusal's is
   read back, and has to name just the true obstacles, with the right shifts and amounts.
 - The C++ layer, which copies values in and out.

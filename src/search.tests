@@ -98,6 +98,20 @@ test "the one bad shift goes round the team, when each week becomes the next one
   expect unlucky[..3].sorted() == [0, 1, 2] and unlucky[3..].sorted() == [0, 1, 2]
 }
 
+test "a new starter gets the unpopular shifts, unless an old shift gives them the average points" {
+  shifts =
+    List.filled_by(6, day => Shift { ..shift_at(day * 24 + 9, day * 24 + 17), unpopularity: 1 })
+  with_points = [7, 8, 9].map(points => Person {
+    ..worker("Ann"),
+    history: [PastShift { time: hours(-500, -492), unpopularity: points }],
+  })
+
+  // Five shifts are as many as anyone's maximum allows.
+  (new_starter, share) = each((worker("Bo"), 5), (with_points[1], 2))
+  assignments = assign(shifts, [with_points[0], with_points[2], new_starter])
+  expect assignments.count(each => each.person == 2) == share
+}
+
 test "a shop that's short of staff still opens at the weekend" {
   var shifts = List<Shift>()
   for day in 0..7 {
