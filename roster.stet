@@ -112,7 +112,6 @@ fn schedule_fixed(request: Request) -> Schedule fails BadFixedAssignment {
   var schedule = Schedule(request)
   for position, fixed in request.fixed {
     invariant schedule.listed == request.fixed[..position]
-    invariant are_requested(request, schedule.fixed)
 
     prove if promises.keeps_rules(request, request.fixed) {
       promises.keeps_rules(request, request.fixed[..position] + [fixed])

@@ -125,8 +125,6 @@ pub proof fn reordering_keeps_move(
   }
 
   added = Assignment { shift, person: given_up.person }
-  reordering(request, a, b)
-  permutation_filter(a, b, each => each != given_up)
   reordering(
     request,
     a.filter(each => each != given_up) + [added],
@@ -158,7 +156,6 @@ pub proof fn reordering_spares_nobody(schedule: Schedule, reordered: [Assignment
     schedule.request.fixed.has(given_up)
       or promises.covers_nothing(schedule.request, reordered, given_up)
   } by {
-    prove not schedule.can_spare(given_up.person, given_up.shift)
     reordering_adds_no_move(schedule.request, schedule.listed, reordered, given_up)
   }
 }
@@ -170,7 +167,6 @@ pub proof fn still_spares_nobody(before: Schedule, after: Schedule) {
   claim after.can_spare_nobody()
 
   prove every each: Assignment { not after.can_spare(each.person, each.shift) } by {
-    prove not before.can_spare(each.person, each.shift)
     reordering_adds_no_move(before.request, before.listed, after.listed, each)
   }
 }
@@ -191,7 +187,6 @@ pub proof fn covering(
       and is_permutation(listed, rest + [given_up]) {
     promises.keeps_rules(request, rest + [added])
   } by {
-    prove is_permutation(listed.filter(each => each != given_up), rest)
     reordering(request, listed.filter(each => each != given_up) + [added], rest + [added])
   }
 }

@@ -132,6 +132,15 @@ fn leave_for_open_shift(edit draft: Draft, person: Size, shift: Size) -> Bool {
     if move(edit draft, person, shift, other) { return true }
   }
 
+  // Any empty shift that the person could cover is open, and so it was tried.
+  prove every other: Size {
+    if promises.could_cover(before.request, before.listed, given_up, other) {
+      before.eligible[person][other]
+        and (old draft).candidates[other].has(person)
+        and open_shifts.has(other)
+    }
+  }
+
   false
 }
 
@@ -146,9 +155,8 @@ fn move(edit draft: Draft, person: Size, shift: Size, other: Size) -> Bool {
     result
   }
 
-  if not draft.schedule.eligible[person][other] or draft.schedule.staffed[shift] == 0 {
-    return false
-  }
+  if not draft.schedule.eligible[person][other] { return false }
+  if draft.schedule.staffed[shift] == 0 { return false }  // There's nobody to move.
 
   change = draft.shift_load(other).plus(draft.shift_load(shift).negated())
   price = draft.cost_of(person, change).plus(draft.cost_of_moving(shift, other))
