@@ -11,16 +11,33 @@ None.
 5. No shift gets more people than it needs, or the same person twice.
 6. A shift is left open only if nobody could be added to it without breaking a rule.
 7. Every gap is reported, with what ruled each person out, and the reported hours are the real ones.
-8. A refusal blames the first fixed assignment that breaks a rule, and its reason is true.
-9. Every valid request gets an answer: a roster, or a refusal of a fixed assignment.
+8. A refusal blames the first fixed assignment that breaks a rule. If none does, it blames the first
+   published one that names no such shift or person, or that's on a closed shift and breaks a rule,
+   given the fixed ones and the earlier published ones on closed shifts. Its reason is true.
+9. Every valid request gets an answer: a roster, or a refusal of a fixed or published assignment.
 10. A shift is empty only if nobody could move to it, without breaking a rule, by giving up one
     shift that isn't fixed for them and that has someone else on it. A shift is empty if it needs at
     least one person and has nobody. A fixed person counts as somebody.
+11. A closed shift has exactly its fixed and published people. A shift is closed if it starts before
+    the cutoff. In the other rules, changing a closed shift counts as breaking a rule.
+12. A published assignment is dropped only if putting it back in the finished roster would break a
+    rule, even in place of someone who's neither fixed nor published on that shift.
+13. The added and dropped lists are exactly the changes from what was published, and every reason
+    is true.
 
 ## Other rules
 - Fewer empty shifts matter more than anything else that the search prefers, even if more places are
   then open in all. Spreading the open places comes after cover and contracts, and before sharing
   unpopular shifts. Unpopularity has no say in which shifts are left open.
+- Dropping fewer published assignments comes after empty shifts and open places, and before open
+  hours. If the published and fixed assignments together keep every rule and leave no gap, exactly
+  those come back.
+- A published assignment that's repeated, or is also fixed, counts once. The order of the published
+  list only matters to a refusal.
+- Being on a closed shift is no fault, so a refusal never gives that obstacle. A refusal of a
+  published assignment has a fixed one's English, word for word, so it too says "fixed".
+- A shift that now needs nobody counts as full, as the reason for dropping someone from it.
+- With nothing published, every assignment is listed as added.
 - Open places are best spread when the sum over the shifts of (open places)² / (people needed) is
   least. To be exact, a shift's kth open place counts (2k − 1) / (people needed), rounded down to a
   multiple of 1 / 219,060,189,739,591,200. Nothing is rounded for a shift that needs up to 42.
@@ -41,8 +58,8 @@ None.
   contract.
 - Every shift in a history counts in full, whenever it was, so the caller decides what's recent.
 - A shift in a history never counts toward the maximum, even if it's in this week. To plan the rest
-  of a week again, the caller sends the shifts that were already worked as fixed ones.
+  of a week again, the caller sends the whole week, with what was published and a cutoff.
 - A fixed assignment that's listed twice is refused, as it may have been meant for a second person.
   The reason given is that they're already on the shift, even if it's also full.
-- Times, contracts, maximums, rests and unpopularity can't be beyond 2,147,483,647, and only times
-  can be negative.
+- Times, the cutoff, contracts, maximums, rests and unpopularity can't be beyond 2,147,483,647, and
+  only times and the cutoff can be negative.
