@@ -4,7 +4,8 @@ import ./src/chains
 import ./src/cost { Cost, Load }
 import ./src/gaps { Gap, Obstacles }
 import ./src/promises
-import ./src/request { Request, Assignment, Person, Shift }
+import ./src/request { Request, Assignment, Person, Shift, Time }
+import ./src/rules
 import ./src/schedule {
   Schedule, are_requested, fixed_are_listed, reordering, reordering_leaves_no_room,
   reordering_spares_nobody, shortening,
@@ -92,10 +93,11 @@ export fn build(request: Request) -> Roster fails BadFixedAssignment {
 }
 
 // A call from C stops if any part of an argument breaks its type's rules, but doesn't say which
-// part. These three do nothing else, so that a caller can find out.
+// part. These four do nothing else, so that a caller can find out.
 export fn check_shift(_shift: Shift) {}
 export fn check_person(_person: Person) {}
 export fn check_assignment(_assignment: Assignment) {}
+export fn check_time(_time: Time) {}
 
 // Returns a schedule that has just the fixed assignments.
 fn schedule_fixed(request: Request) -> Schedule fails BadFixedAssignment {
@@ -119,8 +121,7 @@ fn schedule_fixed(request: Request) -> Schedule fails BadFixedAssignment {
       shortening(request, request.fixed, position + 1)
     }
 
-    is_known = fixed.shift < request.shifts.size and fixed.person < request.staff.size
-    if not (is_known and schedule.add_fixed(fixed.person, fixed.shift)) {
+    if not (rules.exists(request, fixed) and schedule.add_fixed(fixed.person, fixed.shift)) {
       fail refusal(schedule, position, fixed)
     }
   }

@@ -16,7 +16,7 @@ pub type Draft {
   pub readonly candidates: List<List<Size>>,
   // The people on each shift who aren't fixed there.
   pub readonly movable: List<List<Size>>,
-  // The shifts that need more people, and that someone is eligible for.
+  // The shifts that need more people, that aren't closed, and that someone is eligible for.
   pub readonly open_shifts: List<Size>,
   // What has changed since the last `keep` or `undo`, oldest first.
   changes: List<Change> = [],
@@ -45,6 +45,7 @@ pub type Draft {
     @open_shifts.count_of(shift) == Int(
       shift < @candidates.size
         and @schedule.staffed[shift] < @schedule.request.shifts[shift].people_needed
+        and not promises.is_closed(@schedule.request, shift)
         and @candidates[shift].size > 0
     )
   }
@@ -71,10 +72,12 @@ pub fn Draft.new(take schedule: Schedule) -> Draft {
       open_shifts.count_of(each) == Int(
         each < shift
           and schedule.staffed[each] < schedule.request.shifts[each].people_needed
+          and not promises.is_closed(schedule.request, each)
           and candidates[each].size > 0
       )
     }
 
+    if schedule.is_closed(shift) { continue }
     if schedule.open_places(shift) > 0 and not people.is_empty() { open_shifts.push(shift) }
   }
 

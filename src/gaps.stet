@@ -18,6 +18,8 @@ pub data Obstacles {
   clashing_shifts: List<Size> = [],
   // The same for their past shifts, as positions in their history.
   clashing_history: List<Size> = [],
+  // Whether the shift starts before the cutoff. That's no fault in a refusal, so it's false there.
+  is_closed: Bool = false,
 }
 
 pub data Exclusion {
@@ -88,6 +90,7 @@ fn find_obstacles(schedule: Schedule, person: Size, shift: Size) -> Obstacles {
       .filter(other => schedule.clash(person, other, shift))
       .sorted(),
     clashing_history: rules.clashing_history(worker, wanted.time),
+    is_closed: schedule.is_closed(shift) and not schedule.booked[shift][person],
   }
 }
 
@@ -97,6 +100,7 @@ fn explain(request: Request, person: Size, shift: Size, obstacles: Obstacles) ->
 
   var reasons = List<Text>()
   if obstacles.is_already_on_it { reasons.push("is already on this shift") }
+  if obstacles.is_closed { reasons.push("can't be added, as the shift is closed") }
   for skill in obstacles.missing_skills { reasons.push("lacks the skill \"{skill}\"") }
   if obstacles.is_unavailable { reasons.push("is unavailable for some or all of it") }
   if obstacles.minutes_over_max > 0 {

@@ -32,6 +32,21 @@ pub spec fn exists(request: Request, assignment: Assignment) -> Bool {
   assignment.shift < request.shifts.size and assignment.person < request.staff.size
 }
 
+pub spec fn is_closed(request: Request, shift: Int) -> Bool {
+  found = request.shifts.get(shift) else return false
+  request.cutoff is some(cutoff) and found.time.start < cutoff
+}
+
+// The request itself lists the assignment.
+pub spec fn is_booked(request: Request, assignment: Assignment) -> Bool {
+  request.fixed.has(assignment)
+}
+
+// The shift is closed, and the person isn't one of those that it keeps.
+pub spec fn is_shut_out(request: Request, assignment: Assignment) -> Bool {
+  is_closed(request, assignment.shift) and not is_booked(request, assignment)
+}
+
 pub spec fn length_of(request: Request, shift: Int) -> Int {
   claim result >= 0
 
@@ -100,12 +115,17 @@ pub spec fn none_repeated(assignments: [Assignment]) -> Bool {
   every each: Assignment { assignments.count_of(each) <= 1 }
 }
 
+pub spec fn none_shut_out(request: Request, assignments: [Assignment]) -> Bool {
+  every each in assignments { not is_shut_out(request, each) }
+}
+
 pub spec fn keeps_rules(request: Request, assignments: [Assignment]) -> Bool {
   all_may_work(request, assignments)
     and all_rest(request, assignments)
     and none_overworked(request, assignments)
     and none_overstaffed(request, assignments)
     and none_repeated(assignments)
+    and none_shut_out(request, assignments)
 }
 
 // Adding any person to any shift would break a rule.
@@ -128,6 +148,7 @@ pub spec fn could_cover(
 ) -> Bool {
   rest = assignments.filter(each => each != given_up)
   is_empty(request, assignments, shift)
+    and not is_closed(request, shift)
     and assignments.has(given_up)
     and people_on(assignments, given_up.shift) > 1
     and keeps_rules(request, rest + [Assignment { shift, person: given_up.person }])
@@ -163,6 +184,7 @@ pub spec fn are_exact(
   shift = request.shifts[wanted.shift]
   total = minutes_worked(request, assignments, wanted.person) + length_of(request, wanted.shift)
   not obstacles.is_already_on_it
+    and obstacles.is_closed == is_shut_out(request, wanted)
     and obstacles.missing_skills == shift.skills.filter(skill => not person.skills.has(skill))
     and obstacles.is_unavailable == not is_free_during(person, shift.time)
     and obstacles.minutes_over_max == max(total - person.max_minutes, 0)

@@ -52,4 +52,10 @@ pub data Person {
 // One person on one shift.
 pub data Assignment { shift: Size, person: Size }
 
-pub data Request { shifts: List<Shift>, staff: List<Person>, fixed: List<Assignment> = [] }
+pub data Request {
+  shifts: List<Shift>,
+  staff: List<Person>,
+  fixed: List<Assignment> = [],
+  // A shift that starts before this is closed. It keeps its fixed people, and gets nobody else.
+  cutoff: Time? = none,
+}

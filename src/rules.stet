@@ -1,7 +1,7 @@
 // The rules about who may work a shift, one function for each.
 
 import ./promises
-import ./request { Person, Shift, Span }
+import ./request { Assignment, Person, Request, Shift, Span }
 
 // Returns the shift's skills that the person doesn't have.
 pub fn missing_skills(person: Person, shift: Shift) -> List<Text> {
@@ -60,4 +60,17 @@ pub fn is_eligible(person: Person, shift: Shift) -> Bool {
   missing_skills(person, shift).is_empty()
     and is_available(person, shift.time)
     and clashing_history(person, shift.time).is_empty()
+}
+
+pub fn is_closed(request: Request, shift: Size) -> Bool {
+  claim result == promises.is_closed(request, shift)
+
+  request.cutoff is some(cutoff) and request.shifts[shift].time.start < cutoff
+}
+
+// Returns whether the request has such a shift and such a person.
+pub fn exists(request: Request, assignment: Assignment) -> Bool {
+  claim result == promises.exists(request, assignment)
+
+  assignment.shift < request.shifts.size and assignment.person < request.staff.size
 }

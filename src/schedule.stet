@@ -17,7 +17,9 @@ pub type Schedule {
   pub readonly minutes: List<Int>,
   // How many people are on each shift.
   pub readonly staffed: List<Int>,
-  // What `rules.is_eligible` says for each person, and then each shift.
+  // Whether the request lists the assignment, for each shift and then each person.
+  pub readonly booked: List<List<Bool>>,
+  // Whether they could work it if they had no others, for each person and then each shift.
   pub readonly eligible: List<List<Bool>>,
   // The same assignments as one list, which is how the promises see them.
   pub readonly listed: ProofOnly<List<Assignment>> = proof_only([]),
@@ -39,9 +41,12 @@ pub type Schedule {
     @minutes[person] == promises.minutes_worked(@request, @listed, person)
   }
   claim every shift in 0..@staffed.size { @staffed[shift] == promises.people_on(@listed, shift) }
+  claim are_the_bookings(@request, @booked)
   claim every person in 0..@eligible.size {
     @eligible[person].size == @request.shifts.size and every shift in 0..@request.shifts.size {
-      @eligible[person][shift] == promises.may_work(@request.staff[person], @request.shifts[shift])
+      @eligible[person][shift]
+        == (promises.may_work(@request.staff[person], @request.shifts[shift])
+          and not promises.is_shut_out(@request, Assignment { shift, person }))
     }
   }
   claim every person in 0..@fixed.size {
@@ -52,15 +57,43 @@ pub type Schedule {
 pub fn Schedule.new(request: Request) -> Schedule {
   claim result.request == request and result.listed == []
 
+  booked = find_bookings(request)
+  eligible = List.filled_by(
+    request.staff.size,
+    person => List.filled_by(
+      request.shifts.size,
+      shift => rules.is_eligible(request.staff[person], request.shifts[shift])
+        and (booked[shift][person] or not rules.is_closed(request, shift)),
+    ),
+  )
+
   Schedule {
     request,
     weeks: List.filled(request.staff.size, List<Size>()),
     fixed: List.filled(request.staff.size, List<Size>()),
     minutes: List.filled(request.staff.size, 0),
     staffed: List.filled(request.shifts.size, 0),
-    eligible: request.staff.map(
-      person => request.shifts.map(shift => rules.is_eligible(person, shift))
-    ),
+    booked,
+    eligible,
+  }
+}
+
+fn find_bookings(request: Request) -> List<List<Bool>> {
+  claim are_the_bookings(request, result)
+
+  var booked = List.filled(request.shifts.size, List.filled(request.staff.size, false))
+  for each in request.fixed {
+    if rules.exists(request, each) { booked[each.shift][each.person] = true }
+  }
+
+  booked
+}
+
+spec fn are_the_bookings(request: Request, booked: [List<Bool>]) -> Bool {
+  booked.size == request.shifts.size and every shift in 0..booked.size {
+    booked[shift].size == request.staff.size and every person in 0..request.staff.size {
+      booked[shift][person] == promises.is_booked(request, Assignment { shift, person })
+    }
   }
 }
 
@@ -68,6 +101,8 @@ pub fn Schedule.new(request: Request) -> Schedule {
 pub spec fn Schedule.has_pair(self, person: Size, shift: Size) -> Bool {
   person < @request.staff.size and shift < @request.shifts.size
 }
+
+pub fn Schedule.is_closed(self, shift: Size) -> Bool { rules.is_closed(@request, shift) }
 
 // Returns how many more people the shift needs.
 pub fn Schedule.open_places(self, shift: Size) -> Int {

@@ -9,6 +9,7 @@ pub spec fn fits(request: Request, listed: [Assignment], added: Assignment) -> B
   person = request.staff[added.person]
   shift = request.shifts[added.shift]
   promises.may_work(person, shift)
+    and not promises.is_shut_out(request, added)
     and promises.people_on(listed, added.shift) < shift.people_needed
     and promises.minutes_worked(request, listed, added.person)
         + promises.length_of(request, added.shift)

@@ -46,6 +46,14 @@ test "random stores get rosters that keep every rule, with the right hours and g
   }
 }
 
+test "so do stores with a cutoff" {
+  for seed in 0..300 {
+    var rng = random.new(seed)
+    request = model.random_request(edit rng, seed % 13, seed % 7)
+    check_against_model(Request { ..request, cutoff: rng.below(34) })
+  }
+}
+
 test "so does a store of a real size, with all of its staff or with a third of them away" {
   request = stores.fillable_store(each(0, 1), 60, 120)
   check_against_model(Request { ..request, staff: request.staff[..each(60, 40)] })

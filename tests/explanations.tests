@@ -9,6 +9,7 @@ import ./model
 // What one clause of an explanation says. Amounts are in minutes.
 type Reason =
   | already_on_it
+  | closed
   | lacks(Text)
   | unavailable
   | over(Excess)
@@ -31,6 +32,7 @@ fn read_reasons(explanation: Str, name: Str) -> List<Reason>? {
 
 fn read_reason(clause: Str) -> Reason? {
   if clause == "is already on this shift" { return :already_on_it }
+  if clause == "can't be added, as the shift is closed" { return :closed }
   if clause == "is unavailable for some or all of it" { return :unavailable }
   if clause.strip_prefix("lacks the skill ") is some(skill) { return :lacks(skill) }
   if clause.strip_prefix("is working ") is some(rest) {
@@ -83,6 +85,7 @@ fn true_reasons(request: Request, assignments: [Assignment], added: Assignment) 
 
   var reasons = List<Reason>()
   if obstacles.is_already_on_it { reasons.push(:already_on_it) }
+  if obstacles.is_closed { reasons.push(:closed) }
   for skill in obstacles.missing_skills { reasons.push(:lacks("\"{skill}\"")) }
   if obstacles.is_unavailable { reasons.push(:unavailable) }
   if obstacles.minutes_over_max > 0 {
@@ -136,6 +139,7 @@ fn named_store(edit rng: Rng) -> Request {
     for edit past in person.history { past.time = stretched(past.time, scale) }
   }
 
+  if rng.chance(0.3) { request.cutoff = rng.below(32) * scale }
   request
 }
 
@@ -146,6 +150,7 @@ fn stretched(time: Span, scale: Int) -> Span {
 fn kind_of(reason: Reason) -> Text {
   match reason {
     :already_on_it => "already on it"
+    :closed => "closed"
     :lacks(_) => "skill"
     :unavailable => "unavailable"
     :over(_) => "maximum"
@@ -170,7 +175,7 @@ test "a gap's English names each obstacle, with the right shift and amount, and 
   }
 
   // Every kind of clause was drawn.
-  expect kinds.size == 10
+  expect kinds.size == 11
 }
 
 // Checks a refusal's English against the request, and returns which kind of refusal it is.

@@ -44,12 +44,17 @@ pub fn open_points(request: Request, assignments: [Assignment]) -> Int {
   points
 }
 
+pub fn is_closed(request: Request, shift: Int) -> Bool {
+  request.cutoff is some(cutoff) and request.shifts[shift].time.start < cutoff
+}
+
 pub fn obstacles(request: Request, assignments: [Assignment], added: Assignment) -> Obstacles {
   if assignments.has(added) { return Obstacles { is_already_on_it: true } }
 
   person = request.staff[added.person]
   shift = request.shifts[added.shift]
   var found = Obstacles {}
+  found.is_closed = is_closed(request, added.shift) and not request.fixed.has(added)
   for skill in shift.skills {
     if not person.skills.has(skill) { found.missing_skills.push(skill) }
   }
@@ -100,6 +105,7 @@ pub fn can_spare_someone(request: Request, assignments: [Assignment], shift: Siz
   assignments.any(given_up => {
     rest = assignments.filter(each => each != given_up)
     not request.fixed.has(given_up)
+      and not is_closed(request, given_up.shift)
       and rest.any(each => each.shift == given_up.shift)
       and can_add(request, rest, Assignment { ..given_up, shift })
   })

@@ -14,8 +14,12 @@ namespace {
 class Lender {
  public:
   roster_Request lend(const Request &request) {
-    return {list<roster_ShiftList>(request.shifts), list<roster_PersonList>(request.staff),
-            list<roster_AssignmentList>(request.fixed)};
+    roster_Request lent{};
+    lent.shifts = list<roster_ShiftList>(request.shifts);
+    lent.staff = list<roster_PersonList>(request.staff);
+    lent.fixed = list<roster_AssignmentList>(request.fixed);
+    if (request.cutoff) lent.cutoff = {true, request.cutoff->count()};
+    return lent;
   }
 
  private:
@@ -123,7 +127,8 @@ Obstacles copy_obstacles(const roster_Obstacles &obstacles) {
           obstacles.is_unavailable,
           Minutes(obstacles.minutes_over_max),
           copy_list(obstacles.clashing_shifts, copy_position),
-          copy_list(obstacles.clashing_history, copy_position)};
+          copy_list(obstacles.clashing_history, copy_position),
+          obstacles.is_closed};
 }
 
 Exclusion copy_exclusion(const roster_Exclusion &exclusion) {
@@ -159,6 +164,10 @@ Roster build(const Request &request) {
   check_each("shifts", lent.shifts, roster_try_check_shift);
   check_each("staff", lent.staff, roster_try_check_person);
   check_each("fixed", lent.fixed, roster_try_check_assignment);
+  if (lent.cutoff.is_some) {
+    throw_if_stopped<std::invalid_argument>(roster_try_check_time(nullptr, lent.cutoff.value),
+                                            "cutoff is invalid");
+  }
 
   Heap heap;
   roster_RosterOrBadFixedAssignment result;

@@ -61,6 +61,8 @@ struct Request {
   std::vector<Shift> shifts;
   std::vector<Person> staff;
   std::vector<Assignment> fixed = {};
+  // A shift that starts before this is closed. It keeps its fixed people, and gets nobody else.
+  std::optional<Minutes> cutoff = std::nullopt;
 };
 
 struct Hours {
@@ -77,6 +79,7 @@ struct Obstacles {
   Minutes over_maximum;  // How far the shift would take them over it, or 0 if it wouldn't.
   std::vector<std::size_t> clashing_shifts;   // Theirs that overlap it or leave too little rest.
   std::vector<std::size_t> clashing_history;  // The same, as positions in their history.
+  bool is_closed = false;  // The shift starts before the cutoff. A refusal never gives this.
 };
 
 struct Exclusion {

@@ -66,10 +66,23 @@ void test_gaps() {
 
   const Obstacles &obstacles = gap.exclusions[1].obstacles;
   EXPECT(!obstacles.is_already_on_it && obstacles.is_unavailable && obstacles.over_maximum == 1h);
+  EXPECT(!obstacles.is_closed);
   EXPECT(obstacles.missing_skills == std::vector<std::string>{"keys"});
   EXPECT(obstacles.clashing_shifts == std::vector<std::size_t>{1});
   EXPECT(obstacles.clashing_history == std::vector<std::size_t>{1});
   EXPECT(gap.exclusions[1].explanation.rfind("Zoë lacks the skill \"keys\"; ", 0) == 0);
+}
+
+void test_closed_shifts() {
+  Request request{{{"Open", {0h, 8h}}}, {worker("Ann")}};
+  EXPECT(build(request).gaps.empty());
+  request.cutoff = 0h;
+  EXPECT(build(request).gaps.empty());
+
+  request.cutoff = 1min;
+  Exclusion exclusion = build(request).gaps.at(0).exclusions.at(0);
+  EXPECT(exclusion.obstacles.is_closed && !exclusion.obstacles.is_unavailable);
+  EXPECT(exclusion.explanation == "Ann can't be added, as the shift is closed");
 }
 
 void test_unpopular_shifts() {
@@ -115,6 +128,8 @@ void test_bad_values_are_named() {
   expect_invalid("staff[0]", [](Request &r) { r.staff[0].rest = -1min; });
   expect_invalid("staff[1]", [](Request &r) { r.staff[1].history[1].time = {1h, 1h}; });
   expect_invalid("fixed[0]", [](Request &r) { r.fixed[0].person = std::string::npos; });
+  expect_invalid("cutoff", [](Request &r) { r.cutoff = Minutes(2'147'483'648); });
+  expect_invalid("cutoff", [](Request &r) { r.cutoff = Minutes(-2'147'483'648); });
   EXPECT(build(short_staffed()).gaps.size() == 1);
 }
 
@@ -137,6 +152,7 @@ int main() {
   test_empty_request();
   test_assignments_and_hours();
   test_gaps();
+  test_closed_shifts();
   test_unpopular_shifts();
   test_bad_fixed_assignments();
   test_bad_values_are_named();
