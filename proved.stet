@@ -20,9 +20,10 @@ spec fn is_running(request: Request, shift: Size, minute: Int) -> Bool {
   request.shifts.get(shift) is some(found) and found.time.start <= minute < found.time.end
 }
 
-// Nobody sits at home all week while a shift that they could have worked is short of people.
+// Nobody sits at home all week while a shift that they could still work is short of people.
 pub proof fn nobody_is_idle_beside_a_gap(request: Request, person: Size, shift: Size) {
   require person < request.staff.size, shift < request.shifts.size
+  require not promises.is_closed(request, shift)
   require promises.may_work(request.staff[person], request.shifts[shift])
   require promises.length_of(request, shift) <= request.staff[person].max_minutes
   claim if roster.build(request) returns built {
@@ -36,10 +37,11 @@ pub proof fn nobody_is_idle_beside_a_gap(request: Request, person: Size, shift: 
 }
 
 // A shift isn't shut while someone who could have worked it spends their only shift of the week
-// beside a colleague, unless the manager put them there.
+// beside a colleague, unless the manager put them there, or it's too late to change either shift.
 pub proof fn no_shift_is_shut_beside_a_pair(request: Request, only: Assignment, shift: Size) {
   require only.person < request.staff.size, shift < request.shifts.size
   require request.shifts[shift].people_needed > 0, not request.fixed.has(only)
+  require not promises.is_closed(request, shift), not promises.is_closed(request, only.shift)
   require promises.may_work(request.staff[only.person], request.shifts[shift])
   require promises.length_of(request, shift) <= request.staff[only.person].max_minutes
   claim if roster.build(request) returns built {

@@ -40,17 +40,32 @@ pub data BadFixedAssignment {
   explanation: Text,
 }
 
+// Says why a published assignment names no shift or person, or can't stay on its closed shift,
+// given the fixed ones and the earlier published ones on closed shifts.
+pub data BadPublishedAssignment {
+  // Its position in the request's published assignments.
+  position: Size,
+  fault: FixedFault,
+  // The fault in English.
+  explanation: Text,
+}
+
 // Builds the week's roster. The same request always gives the same roster.
-export fn build(request: Request) -> Roster fails BadFixedAssignment {
+export fn build(request: Request) -> Roster fails BadFixedAssignment | BadPublishedAssignment {
   claim terminates
 
   // The only internal error that's left is an overflow in one of the sums that guide the search,
   // which would take billions of shifts or assignments.
   claim never panics except [Load.plus, Cost.plus, chains.step_count]
 
-  // A request is only refused if its fixed assignments break a rule by themselves.
-  claim succeeds == promises.keeps_rules(request, request.fixed)
-  claim if fails refused { promises.is_justified(request, refused) }
+  // Rules 8 and 9. A request is only refused if the assignments that can't be dropped break a rule
+  // by themselves, and the fixed ones are judged first.
+  claim succeeds == promises.keeps_rules(request, promises.binding(request, request.published.size))
+  claim (fails BadFixedAssignment) == not promises.keeps_rules(request, request.fixed)
+  claim if fails BadFixedAssignment(refused) { promises.is_justified(request, refused) }
+  claim if fails BadPublishedAssignment(refused) {
+    promises.is_justified_for_published(request, refused)
+  }
 
   // Rules 1 to 5 in NOTES.md.
   claim if succeeds { promises.keeps_rules(request, result.assignments) }
@@ -74,11 +89,20 @@ export fn build(request: Request) -> Roster fails BadFixedAssignment {
   // Rule 10.
   claim if succeeds { promises.nobody_can_be_spared(request, result.assignments) }
 
+  // Rule 11.
+  claim if succeeds {
+    every each: Assignment {
+      if promises.is_closed(request, each.shift) {
+        result.assignments.has(each) == (request.fixed.has(each) or request.published.has(each))
+      }
+    }
+  }
+
   // The order that a Roster's fields promise.
   claim if succeeds { promises.are_in_order(result.assignments) }
   claim if succeeds { promises.gaps_are_in_order(result.gaps) }
 
-  schedule = search.complete(schedule_fixed(request))
+  schedule = search.complete(with_closed_shifts(schedule_fixed(request)))
 
   var assignments = schedule.assignments()
   assignments.sort_by(assignment => (assignment.shift, assignment.person))
@@ -124,6 +148,22 @@ fn schedule_fixed(request: Request) -> Schedule fails BadFixedAssignment {
     if not (rules.exists(request, fixed) and schedule.add_fixed(fixed.person, fixed.shift)) {
       fail refusal(schedule, position, fixed)
     }
+  }
+
+  schedule
+}
+
+// Fixes everyone who's published on a closed shift, and checks that the others exist.
+fn with_closed_shifts(take schedule: Schedule) -> Schedule fails BadPublishedAssignment {
+  for position, published in copy schedule.request.published {
+    if rules.exists(schedule.request, published) {
+      if not schedule.is_closed(published.shift) { continue }
+      if schedule.weeks[published.person].has(published.shift) { continue }
+      if schedule.add_fixed(published.person, published.shift) { continue }
+    }
+
+    (fault, explanation) = find_fault(schedule, published)
+    fail BadPublishedAssignment { position, fault, explanation }
   }
 
   schedule

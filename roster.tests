@@ -76,7 +76,7 @@ test "a fixed assignment that breaks a rule is refused, with the reason" {
     (on(3, 0), Obstacles { missing_skills: ["keys"] }),
   )
 
-  _ = build(with_fixed([on(0, 0), second])) catch e {
+  _ = build(with_fixed([on(0, 0), second])) catch BadFixedAssignment(e) {
     expect e.position == 1 and e.fault == :ruled_out(obstacles)
     return
   }

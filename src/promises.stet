@@ -1,7 +1,7 @@
 // The rules of NOTES.md, as the claims state them. Nothing here runs, or calls the code that it
 // judges.
 
-import /roster { BadFixedAssignment, FixedFault, Hours }
+import /roster { BadFixedAssignment, BadPublishedAssignment, FixedFault, Hours }
 import ./gaps { Gap, Obstacles }
 import ./request { Assignment, Person, Request, Shift, Span }
 
@@ -37,9 +37,9 @@ pub spec fn is_closed(request: Request, shift: Int) -> Bool {
   request.cutoff is some(cutoff) and found.time.start < cutoff
 }
 
-// The request itself lists the assignment.
+// The assignment is fixed or published.
 pub spec fn is_booked(request: Request, assignment: Assignment) -> Bool {
-  request.fixed.has(assignment)
+  request.fixed.has(assignment) or request.published.has(assignment)
 }
 
 // The shift is closed, and the person isn't one of those that it keeps.
@@ -163,10 +163,12 @@ pub spec fn covers_nothing(
   every shift: Size { not could_cover(request, assignments, given_up, shift) }
 }
 
-// Nobody could move to an empty shift, unless they left one that's fixed for them.
+// Nobody could move to an empty shift, unless they left one that's fixed for them or closed.
 pub spec fn nobody_can_be_spared(request: Request, assignments: [Assignment]) -> Bool {
   every given_up in assignments {
-    request.fixed.has(given_up) or covers_nothing(request, assignments, given_up)
+    request.fixed.has(given_up)
+      or is_closed(request, given_up.shift)
+      or covers_nothing(request, assignments, given_up)
   }
 }
 
@@ -264,6 +266,26 @@ pub spec fn is_justified(request: Request, refusal: BadFixedAssignment) -> Bool 
   keeps_rules(request, earlier)
     and not keeps_rules(request, earlier + [blamed])
     and is_true_fault(request, earlier, blamed, refusal.fault)
+}
+
+// The assignments that a request is refused for if they break a rule, among the fixed ones and the
+// first `count` published ones. Those that are published are only listed once.
+pub spec fn binding(request: Request, count: Int) -> [Assignment] {
+  last = request.published.get(count - 1) else return request.fixed
+  earlier = binding(request, count - 1)
+  is_binding = is_closed(request, last.shift) or not exists(request, last)
+  if is_binding and not earlier.has(last) { earlier + [last] } else { earlier }
+}
+
+// The refusal blames the first published assignment that's binding and breaks a rule, and its
+// reason is true.
+pub spec fn is_justified_for_published(request: Request, refusal: BadPublishedAssignment) -> Bool {
+  if refusal.position >= request.published.size { return false }
+
+  earlier = binding(request, refusal.position)
+  keeps_rules(request, earlier)
+    and not keeps_rules(request, binding(request, refusal.position + 1))
+    and is_true_fault(request, earlier, request.published[refusal.position], refusal.fault)
 }
 
 pub spec fn is_true_fault(

@@ -56,6 +56,9 @@ pub data Request {
   shifts: List<Shift>,
   staff: List<Person>,
   fixed: List<Assignment> = [],
-  // A shift that starts before this is closed. It keeps its fixed people, and gets nobody else.
+  // The roster that's being revised, in any order. One that's repeated or also fixed counts once.
+  published: List<Assignment> = [],
+  // A shift that starts before this is closed. It keeps its fixed and published people, and gets
+  // nobody else.
   cutoff: Time? = none,
 }

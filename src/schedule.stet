@@ -11,13 +11,13 @@ pub type Schedule {
   pub readonly request: Request,
   // Each person's shifts, in no particular order.
   pub readonly weeks: List<List<Size>>,
-  // Those of each person's shifts that are fixed.
+  // Those of each person's shifts that are fixed, or that they keep because the shift is closed.
   pub readonly fixed: List<List<Size>>,
   // The total length of each person's shifts.
   pub readonly minutes: List<Int>,
   // How many people are on each shift.
   pub readonly staffed: List<Int>,
-  // Whether the request lists the assignment, for each shift and then each person.
+  // Whether the assignment is fixed or published, for each shift and then each person.
   pub readonly booked: List<List<Bool>>,
   // Whether they could work it if they had no others, for each person and then each shift.
   pub readonly eligible: List<List<Bool>>,
@@ -82,7 +82,7 @@ fn find_bookings(request: Request) -> List<List<Bool>> {
   claim are_the_bookings(request, result)
 
   var booked = List.filled(request.shifts.size, List.filled(request.staff.size, false))
-  for each in request.fixed {
+  for each in request.fixed + request.published {
     if rules.exists(request, each) { booked[each.shift][each.person] = true }
   }
 
@@ -181,10 +181,12 @@ pub spec fn Schedule.is_all_fixed(self) -> Bool {
   every each in @listed { not @is_movable(each.person, each.shift) }
 }
 
-// Whether the request asks for each of these fixed shifts, which are listed by person.
+// Whether the request fixes or closes each of these fixed shifts, which are listed by person.
 pub spec fn are_requested(request: Request, fixed: [List<Size>]) -> Bool {
   every each: Assignment {
-    if each.person < fixed.size and fixed[each.person].has(each.shift) { request.fixed.has(each) }
+    if each.person < fixed.size and fixed[each.person].has(each.shift) {
+      request.fixed.has(each) or promises.is_closed(request, each.shift)
+    }
   }
 }
 

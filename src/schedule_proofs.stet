@@ -155,6 +155,7 @@ pub proof fn reordering_spares_nobody(schedule: Schedule, reordered: [Assignment
 
   prove every given_up in reordered {
     schedule.request.fixed.has(given_up)
+      or promises.is_closed(schedule.request, given_up.shift)
       or promises.covers_nothing(schedule.request, reordered, given_up)
   } by {
     reordering_adds_no_move(schedule.request, schedule.listed, reordered, given_up)

@@ -1,5 +1,5 @@
 import random
-import /roster { BadFixedAssignment }
+import /roster { BadFixedAssignment, BadPublishedAssignment }
 import /src/request { Assignment, Request }
 import ./model
 import ./stores
@@ -8,7 +8,7 @@ fn check_against_model(request: Request) {
   built = roster.build(request)
   assignments = built.assignments
   expect model.first_breach(request, assignments) is none
-  expect request.fixed.all(fixed => assignments.has(fixed))
+  expect model.immovable(request, request.published).all(each => assignments.has(each))
   expect assignments.map(each => (each.shift, each.person)).is_sorted()
 
   expect built.hours.size == request.staff.size
@@ -46,11 +46,10 @@ test "random stores get rosters that keep every rule, with the right hours and g
   }
 }
 
-test "so do stores with a cutoff" {
-  for seed in 0..300 {
+test "so do stores with a published roster, a cutoff or both" {
+  for seed in 0..600 {
     var rng = random.new(seed)
-    request = model.random_request(edit rng, seed % 13, seed % 7)
-    check_against_model(Request { ..request, cutoff: rng.below(34) })
+    check_against_model(model.random_revision(edit rng, seed % 13, seed % 7))
   }
 }
 
@@ -60,8 +59,11 @@ test "so does a store of a real size, with all of its staff or with a third of t
 }
 
 test "so does any request at all, however odd its numbers" (request: Request) {
-  check_against_model(Request { ..request, fixed: [] })
-  expect refused_at(request) == model.first_breach(request, request.fixed)
+  var accepted = Request { ..request, fixed: [] }
+  expect refusal_of(accepted) == true_refusal(accepted)
+  while model.first_bad_published(accepted) is some(at) { _ = accepted.published.remove(at) }
+  check_against_model(accepted)
+  expect refusal_of(request) == true_refusal(request)
 }
 
 test "a request is refused at its first fixed assignment that breaks a rule" {
@@ -72,13 +74,43 @@ test "a request is refused at its first fixed assignment that breaks a rule" {
       rng.below(request.fixed.size + 1),
       model.random_assignment(edit rng, request),
     )
-    expect refused_at(request) == model.first_breach(request, request.fixed)
+    expect refusal_of(request) == true_refusal(request)
   }
 }
 
-fn refused_at(request: Request) -> Int? {
-  _ = roster.build(request) catch e { return e.position }
+test "failing that, at its first published one that doesn't exist, or is closed and breaks a rule" {
+  for seed in 0..300 {
+    var rng = random.new(seed), request = model.random_revision(edit rng, 6, 4)
+    for _ in 0..2 {
+      at = rng.below(request.published.size + 1)
+      request.published.insert(at, model.random_assignment(edit rng, request))
+    }
+
+    if rng.chance(0.2) {
+      request.fixed.push(model.random_assignment(edit rng, request))
+    }
+
+    expect refusal_of(request) == true_refusal(request)
+  }
+}
+
+// Which list a refusal blames, and the position in it.
+type Refusal = fixed(Int) | published(Int)
+
+fn refusal_of(request: Request) -> Refusal? {
+  _ = roster.build(request) catch e {
+    return match e {
+      BadFixedAssignment(refused) => :fixed(refused.position)
+      BadPublishedAssignment(refused) => :published(refused.position)
+    }
+  }
+
   none
+}
+
+fn true_refusal(request: Request) -> Refusal? {
+  if model.first_breach(request, request.fixed) is some(at) { return :fixed(at) }
+  :published(try model.first_bad_published(request))
 }
 
 test "no single swap would improve a finished roster" {

@@ -2,7 +2,7 @@
 // it says with what the model finds.
 
 import random { Rng }
-import /roster { BadFixedAssignment }
+import /roster { BadFixedAssignment, BadPublishedAssignment }
 import /src/request { Assignment, PastShift, Request, Span }
 import ./model
 
@@ -179,26 +179,29 @@ test "a gap's English names each obstacle, with the right shift and amount, and 
 }
 
 // Checks a refusal's English against the request, and returns which kind of refusal it is.
-fn check_refusal(request: Request, refusal: BadFixedAssignment) -> Str {
-  earlier = request.fixed[..refusal.position]
-  blamed = request.fixed[refusal.position]
+fn check_refusal(
+  request: Request,
+  earlier: [Assignment],
+  blamed: Assignment,
+  explanation: Str,
+) -> Str {
   if blamed.shift >= request.shifts.size {
-    expect refusal.explanation == "there's no shift {blamed.shift}"
+    expect explanation == "there's no shift {blamed.shift}"
     return "shift"
   }
 
   if blamed.person >= request.staff.size {
-    expect refusal.explanation == "there's no person {blamed.person}"
+    expect explanation == "there's no person {blamed.person}"
     return "person"
   }
 
   if model.open_places(request, earlier, blamed.shift) == 0 and not earlier.has(blamed) {
-    expect refusal.explanation == "\"Shift {blamed.shift}\" has more fixed people than it needs"
+    expect explanation == "\"Shift {blamed.shift}\" has more fixed people than it needs"
     return "too many"
   }
 
   opening = "\"Shift {blamed.shift}\" can't be fixed: Person {blamed.person}"
-  expect read_reasons(refusal.explanation, opening) == true_reasons(request, earlier, blamed)
+  expect read_reasons(explanation, opening) == true_reasons(request, earlier, blamed)
   "ruled out"
 }
 
@@ -211,7 +214,30 @@ test "so does a refusal's, and it names the shift and the person that it blames"
       request.fixed.push(model.random_assignment(edit rng, request))
     }
 
-    _ = roster.build(request) catch e { _ = kinds.add(check_refusal(request, e)) }
+    _ = roster.build(request) catch BadFixedAssignment(e) {
+      earlier = request.fixed[..e.position]
+      _ = kinds.add(check_refusal(request, earlier, request.fixed[e.position], e.explanation))
+    }
+  }
+
+  expect kinds.size == 4
+}
+
+test "a published assignment is refused in the same English" {
+  var kinds = Set<Text>()
+  for seed in 0..300 {
+    var rng = random.new(seed), request = named_store(edit rng)
+
+    // A fixed assignment that clashes with next week's roster would be refused first.
+    if model.first_breach(request, request.fixed) is some(at) { request.fixed.truncate(at) }
+    for _ in 0..3 {
+      request.published.push(model.random_assignment(edit rng, request))
+    }
+
+    _ = roster.build(request) catch BadPublishedAssignment(e) {
+      earlier = model.immovable(request, request.published[..e.position])
+      _ = kinds.add(check_refusal(request, earlier, request.published[e.position], e.explanation))
+    }
   }
 
   expect kinds.size == 4

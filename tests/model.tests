@@ -48,13 +48,31 @@ pub fn is_closed(request: Request, shift: Int) -> Bool {
   request.cutoff is some(cutoff) and request.shifts[shift].time.start < cutoff
 }
 
+pub fn is_fixed_or_published(request: Request, assignment: Assignment) -> Bool {
+  request.fixed.has(assignment) or request.published.has(assignment)
+}
+
+pub fn exists(request: Request, assignment: Assignment) -> Bool {
+  assignment.shift < request.shifts.size and assignment.person < request.staff.size
+}
+
+// Returns the fixed assignments, and then those of `published` that are on closed shifts.
+pub fn immovable(request: Request, published: [Assignment]) -> List<Assignment> {
+  var found = request.fixed
+  for each in published {
+    if is_closed(request, each.shift) { found.push_unique(each) }
+  }
+
+  found
+}
+
 pub fn obstacles(request: Request, assignments: [Assignment], added: Assignment) -> Obstacles {
   if assignments.has(added) { return Obstacles { is_already_on_it: true } }
 
   person = request.staff[added.person]
   shift = request.shifts[added.shift]
   var found = Obstacles {}
-  found.is_closed = is_closed(request, added.shift) and not request.fixed.has(added)
+  found.is_closed = is_closed(request, added.shift) and not is_fixed_or_published(request, added)
   for skill in shift.skills {
     if not person.skills.has(skill) { found.missing_skills.push(skill) }
   }
@@ -84,8 +102,7 @@ pub fn obstacles(request: Request, assignments: [Assignment], added: Assignment)
 }
 
 pub fn can_add(request: Request, assignments: [Assignment], added: Assignment) -> Bool {
-  added.shift < request.shifts.size
-    and added.person < request.staff.size
+  exists(request, added)
     and open_places(request, assignments, added.shift) > 0
     and obstacles(request, assignments, added) == Obstacles {}
 }
@@ -94,6 +111,19 @@ pub fn can_add(request: Request, assignments: [Assignment], added: Assignment) -
 pub fn first_breach(request: Request, assignments: [Assignment]) -> Int? {
   for at, added in assignments {
     if not can_add(request, assignments[..at], added) { return at }
+  }
+
+  none
+}
+
+// Returns the position of the published assignment that the request should be refused for, if its
+// fixed ones keep the rules.
+pub fn first_bad_published(request: Request) -> Int? {
+  for at, each in request.published {
+    if not exists(request, each) { return at }
+    if first_breach(request, immovable(request, request.published[..at + 1])) is not none {
+      return at
+    }
   }
 
   none
@@ -151,7 +181,7 @@ pub fn is_better(request: Request, a: [Assignment], b: [Assignment]) -> Bool {
 pub fn better_neighbor(request: Request, assignments: [Assignment]) -> List<Assignment>? {
   for other in neighbors(request, assignments) {
     if is_better(request, other, assignments)
-        and request.fixed.all(fixed => other.has(fixed))
+        and immovable(request, request.published).all(each => other.has(each))
         and first_breach(request, other) is none {
       return other
     }
@@ -196,6 +226,25 @@ pub fn random_request(edit rng: Rng, shift_count: Size, staff_count: Size) -> Re
     if can_add(request, request.fixed, fixed) { request.fixed.push(fixed) }
   }
 
+  request
+}
+
+// Returns a request that won't be refused. What's published is a roster that keeps the rules and a
+// few assignments that may not, in any order and with repeats. Half of them have a cutoff.
+pub fn random_revision(edit rng: Rng, shift_count: Size, staff_count: Size) -> Request {
+  var request = random_request(edit rng, shift_count, staff_count)
+  for _ in 0..rng.below(8 * shift_count + 1) {
+    each = random_assignment(edit rng, request)
+    if can_add(request, request.published, each) { request.published.push(each) }
+  }
+
+  for _ in 0..rng.below(shift_count + 1) {
+    request.published.push(random_assignment(edit rng, request))
+  }
+
+  rng.shuffle(edit request.published)
+  if rng.chance(0.5) { request.cutoff = rng.below(34) }
+  while first_bad_published(request) is some(at) { _ = request.published.remove(at) }
   request
 }
 

@@ -1,6 +1,6 @@
 // Revising a roster that's been published.
 
-import /roster
+import /roster { BadFixedAssignment, BadPublishedAssignment }
 import /src/gaps { Obstacles }
 import /src/request { Person, Request, Shift }
 import /src/samples { hours, on, shift_at, worker }
@@ -34,4 +34,89 @@ test "a closed shift's gap says so, besides any other obstacles" {
 
   expect gap.exclusions[2].explanation
     == "Cy can't be added, as the shift is closed; is unavailable for some or all of it"
+}
+
+test "a closed shift keeps its published people, and gets nobody else" {
+  built = roster.build(Request {
+    shifts: [Shift { ..monday, people_needed: 2 }],
+    staff: [person("Ann"), person("Bo")],
+    published: [on(0, 0)],
+    cutoff: 24 * 60,
+  })
+
+  expect built.assignments == [on(0, 0)]
+  expect built.gaps.map(gap => gap.open_places) == [1]
+  expect built.gaps[0].exclusions.map(exclusion => exclusion.obstacles)
+    == [Obstacles { is_already_on_it: true }, Obstacles { is_closed: true }]
+}
+
+test "nobody leaves a closed shift, even to cover an empty one" {
+  built = roster.build(Request {
+    shifts: [Shift { ..monday, people_needed: 2 }, tuesday],
+    staff: List.filled(2, Person { ..person("Ann"), max_minutes: 8 * 60 }),
+    published: [on(0, 0), on(0, 1)],
+    cutoff: 24 * 60,
+  })
+
+  expect built.assignments == [on(0, 0), on(0, 1)]
+}
+
+// Bo is fixed on Monday, which needs one person.
+fn overbooked() -> Request {
+  Request {
+    shifts: [monday],
+    staff: [person("Ann"), person("Bo")],
+    fixed: [on(0, 1)],
+    published: [on(0, 0), on(0, 0)],
+  }
+}
+
+test "a closed shift can't have more people than it needs" {
+  expect roster.build(Request { ..overbooked(), cutoff: 24 * 60 }) fails BadPublishedAssignment {
+    position: 0,
+    fault: :too_many_people,
+    ..,
+  }
+}
+
+test "a published assignment has to name a shift and a person, even with no cutoff" {
+  expect roster.build(Request {
+    ..overbooked(),
+    published: [on(0, 0), on(0, 9)],
+  }) fails BadPublishedAssignment { position: 1, fault: :no_such_person, .. }
+
+  expect roster.build(Request {
+    ..overbooked(),
+    published: [on(0, 0), on(1, 0)],
+  }) fails BadPublishedAssignment { position: 1, fault: :no_such_shift, .. }
+}
+
+test "the fixed assignments are judged first" {
+  request = Request { ..overbooked(), fixed: [on(0, 1), on(0, 0)], published: [on(9, 9)] }
+  expect roster.build(request) fails BadFixedAssignment { position: 1, .. }
+}
+
+// Ann has too little rest between her two shifts, and the first is closed.
+fn late_then_early() -> Request {
+  Request {
+    shifts: [
+      Shift { ..shift_at(14, 22), name: "Late" },
+      Shift { ..shift_at(30, 38), name: "Early" },
+    ],
+    staff: [person("Ann"), person("Bo")],
+    published: [on(0, 0), on(1, 0)],
+    cutoff: 23 * 60,
+  }
+}
+
+test "a closed shift that clashes with a fixed one is refused, but not for being closed" {
+  _ = roster.build(Request {
+    ..late_then_early(),
+    fixed: [on(1, 0)],
+  }) catch BadPublishedAssignment(e) {
+    expect e.position == 0 and e.fault == :ruled_out(Obstacles { clashing_shifts: [1] })
+    return
+  }
+
+  expect false
 }

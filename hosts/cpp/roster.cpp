@@ -18,6 +18,7 @@ class Lender {
     lent.shifts = list<roster_ShiftList>(request.shifts);
     lent.staff = list<roster_PersonList>(request.staff);
     lent.fixed = list<roster_AssignmentList>(request.fixed);
+    lent.published = list<roster_AssignmentList>(request.published);
     if (request.cutoff) lent.cutoff = {true, request.cutoff->count()};
     return lent;
   }
@@ -139,7 +140,8 @@ Gap copy_gap(const roster_Gap &gap) {
   return {copy_position(gap.shift), gap.open_places, copy_list(gap.exclusions, copy_exclusion)};
 }
 
-BadFixedAssignment copy_refusal(const roster_BadFixedAssignment &refusal) {
+template <typename Error, typename Refusal>
+Error copy_refusal(const Refusal &refusal) {
   std::string explanation = copy_text(refusal.explanation);
   std::size_t position = copy_position(refusal.position);
   switch (refusal.fault.kind) {
@@ -156,6 +158,13 @@ BadFixedAssignment copy_refusal(const roster_BadFixedAssignment &refusal) {
   throw std::logic_error("the roster library gave an unknown fault");
 }
 
+[[noreturn]] void throw_refusal(const roster_BadFixedAssignmentOrBadPublishedAssignment &refusal) {
+  if (refusal.kind == roster_BadFixedAssignmentOrBadPublishedAssignment_BadFixedAssignment) {
+    throw copy_refusal<BadFixedAssignment>(refusal.BadFixedAssignment);
+  }
+  throw copy_refusal<BadPublishedAssignment>(refusal.BadPublishedAssignment);
+}
+
 }  // namespace
 
 Roster build(const Request &request) {
@@ -164,16 +173,19 @@ Roster build(const Request &request) {
   check_each("shifts", lent.shifts, roster_try_check_shift);
   check_each("staff", lent.staff, roster_try_check_person);
   check_each("fixed", lent.fixed, roster_try_check_assignment);
+  check_each("published", lent.published, roster_try_check_assignment);
   if (lent.cutoff.is_some) {
     throw_if_stopped<std::invalid_argument>(roster_try_check_time(nullptr, lent.cutoff.value),
                                             "cutoff is invalid");
   }
 
   Heap heap;
-  roster_RosterOrBadFixedAssignment result;
+  roster_RosterOrBadFixedAssignmentOrBadPublishedAssignment result;
   throw_if_stopped<std::runtime_error>(roster_try_build(&heap.raw, &lent, &result),
                                        "the roster library stopped");
-  if (result.kind == roster_RosterOrBadFixedAssignment_failed) throw copy_refusal(result.failed);
+  if (result.kind == roster_RosterOrBadFixedAssignmentOrBadPublishedAssignment_failed) {
+    throw_refusal(result.failed);
+  }
   return {copy_list(result.ok.assignments, copy_assignment), copy_list(result.ok.hours, copy_hours),
           copy_list(result.ok.gaps, copy_gap)};
 }

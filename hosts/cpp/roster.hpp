@@ -61,7 +61,11 @@ struct Request {
   std::vector<Shift> shifts;
   std::vector<Person> staff;
   std::vector<Assignment> fixed = {};
-  // A shift that starts before this is closed. It keeps its fixed people, and gets nobody else.
+  // The roster that's being revised, by position in this request's shifts and staff, in any order.
+  // One that's repeated, or is also fixed, counts once.
+  std::vector<Assignment> published = {};
+  // A shift that starts before this is closed. It keeps its fixed and published people, and gets
+  // nobody else.
   std::optional<Minutes> cutoff = std::nullopt;
 };
 
@@ -102,25 +106,37 @@ struct Roster {
 
 enum class FixedFault { no_such_shift, no_such_person, too_many_people, ruled_out };
 
-// Says why a fixed assignment can't be kept, given those before it.
-struct BadFixedAssignment : std::invalid_argument {
-  BadFixedAssignment(const std::string &explanation, std::size_t position, FixedFault fault,
-                     std::optional<Obstacles> obstacles)
+// What the two refusals below have in common.
+struct BadAssignment : std::invalid_argument {
+  BadAssignment(const std::string &explanation, std::size_t position, FixedFault fault,
+                std::optional<Obstacles> obstacles)
       : std::invalid_argument(explanation),
         position(position),
         fault(fault),
         obstacles(std::move(obstacles)) {}
 
-  std::size_t position;  // In the request's fixed assignments.
+  std::size_t position;  // In the request's fixed or published assignments.
   FixedFault fault;
   std::optional<Obstacles> obstacles;  // These are given when the fault is `ruled_out`.
+};
+
+// Says why a fixed assignment can't be kept, given those before it.
+struct BadFixedAssignment : BadAssignment {
+  using BadAssignment::BadAssignment;
+};
+
+// Says why a published assignment names no shift or person, or can't stay on its closed shift,
+// given the fixed ones and the earlier published ones on closed shifts.
+struct BadPublishedAssignment : BadAssignment {
+  using BadAssignment::BadAssignment;
 };
 
 // Builds the week's roster. The same request always gives the same roster, and several threads may
 // call this at once.
 //
-// Throws BadFixedAssignment, or a plain std::invalid_argument for a number that's out of range, a
-// span that doesn't end after it starts, or text that isn't UTF-8.
+// Throws a plain std::invalid_argument for a number that's out of range, a span that doesn't end
+// after it starts, or text that isn't UTF-8. Otherwise it may throw BadFixedAssignment, and failing
+// that, BadPublishedAssignment.
 Roster build(const Request &request);
 
 }  // namespace roster

@@ -2,6 +2,7 @@
 #include <cstdlib>
 #include <future>
 #include <iostream>
+#include <type_traits>
 
 #include "roster.hpp"
 
@@ -112,6 +113,25 @@ void test_bad_fixed_assignments() {
   EXPECT(refusal_with({2, 0}).what() == std::string("there's no shift 2"));
 }
 
+void test_bad_published_assignments() {
+  static_assert(!std::is_base_of_v<BadFixedAssignment, BadPublishedAssignment>);
+  auto refusal_with = [](Assignment third) {
+    Request request = short_staffed();
+    request.published = {{0, 0}, {1, 1}, third};
+    request.cutoff = 24h;
+    auto refusal = refusal_of<BadPublishedAssignment>(request);
+    EXPECT(refusal.position == 2);
+    EXPECT(refusal.obstacles.has_value() == (refusal.fault == FixedFault::ruled_out));
+    return refusal;
+  };
+
+  EXPECT(refusal_with({2, 0}).fault == FixedFault::no_such_shift);
+  EXPECT(refusal_with({0, 2}).fault == FixedFault::no_such_person);
+  EXPECT(refusal_with({1, 0}).fault == FixedFault::too_many_people);
+  EXPECT(refusal_with({0, 1}).obstacles.value().is_unavailable);
+  EXPECT(refusal_with({2, 0}).what() == std::string("there's no shift 2"));
+}
+
 void test_bad_values_are_named() {
   auto expect_invalid = [](const std::string &item, auto spoil) {
     Request request = short_staffed();
@@ -128,6 +148,7 @@ void test_bad_values_are_named() {
   expect_invalid("staff[0]", [](Request &r) { r.staff[0].rest = -1min; });
   expect_invalid("staff[1]", [](Request &r) { r.staff[1].history[1].time = {1h, 1h}; });
   expect_invalid("fixed[0]", [](Request &r) { r.fixed[0].person = std::string::npos; });
+  expect_invalid("published[0]", [](Request &r) { r.published = {{std::string::npos, 0}}; });
   expect_invalid("cutoff", [](Request &r) { r.cutoff = Minutes(2'147'483'648); });
   expect_invalid("cutoff", [](Request &r) { r.cutoff = Minutes(-2'147'483'648); });
   EXPECT(build(short_staffed()).gaps.size() == 1);
@@ -155,6 +176,7 @@ int main() {
   test_closed_shifts();
   test_unpopular_shifts();
   test_bad_fixed_assignments();
+  test_bad_published_assignments();
   test_bad_values_are_named();
   test_threads_get_the_same_roster();
 }
