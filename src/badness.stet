@@ -10,6 +10,7 @@ import ./schedule { reordering }
 pub spec data Badness {
   empty_shifts: Int,
   open_places: Int,
+  unbooked: Int,
   open_minutes: Int,
   minutes_under_contract: Int,
   uneven_gaps: Int,
@@ -18,10 +19,11 @@ pub spec data Badness {
   uneven_hours: Int,
 }
 
-pub spec fn Badness.in_order(self) -> (Int, Int, Int, Int, Int, Int, Int) {
+pub spec fn Badness.in_order(self) -> (Int, Int, Int, Int, Int, Int, Int, Int) {
   (
     @empty_shifts,
     @open_places,
+    @unbooked,
     @open_minutes,
     @minutes_under_contract,
     @uneven_gaps,
@@ -36,6 +38,7 @@ pub spec fn Badness.minus(self, other: Badness) -> Badness {
   Badness {
     empty_shifts: @empty_shifts - other.empty_shifts,
     open_places: @open_places - other.open_places,
+    unbooked: @unbooked - other.unbooked,
     open_minutes: @open_minutes - other.open_minutes,
     minutes_under_contract: @minutes_under_contract - other.minutes_under_contract,
     uneven_gaps: @uneven_gaps - other.uneven_gaps,
@@ -49,6 +52,7 @@ pub spec fn Badness.of_cost(price: Cost) -> Badness {
   Badness {
     empty_shifts: price.empty_shifts,
     open_places: price.open_places,
+    unbooked: price.unbooked,
     open_minutes: price.open_minutes,
     minutes_under_contract: price.minutes_under_contract,
     uneven_gaps: price.uneven_gaps,
@@ -66,6 +70,7 @@ pub spec fn of(request: Request, listed: [Assignment]) -> Badness {
   Badness {
     empty_shifts: shifts.sum(shift => Int(promises.is_empty(request, listed, shift))),
     open_places: shifts.sum(shift => open_places(request, listed, shift)),
+    unbooked: listed.count(each => not promises.is_booked(request, each)),
     open_minutes: shifts.sum(shift => open_minutes(request, listed, shift)),
     minutes_under_contract: staff.sum(person => max(shortfall(request, listed, person), 0)),
     uneven_gaps: shifts.sum(shift => gap_weight(request, listed, shift)),
@@ -152,6 +157,7 @@ pub proof fn of_one_more(
 
   claim after.empty_shifts == before.empty_shifts - Int(needed > 0 and others == 0)
   claim after.open_places == before.open_places - 1
+  claim after.unbooked == before.unbooked + Int(not promises.is_booked(request, added))
   claim after.open_minutes == before.open_minutes - length
   claim after.minutes_under_contract
     == before.minutes_under_contract + max(under - length, 0) - max(under, 0)
@@ -227,7 +233,7 @@ pub proof fn is_never_negative(request: Request, listed: [Assignment]) {
   spec badness = of(request, listed)
 
   claim badness.empty_shifts >= 0 and badness.uneven_gaps >= 0
-  claim badness.open_places >= 0 and badness.open_minutes >= 0
+  claim badness.open_places >= 0 and badness.unbooked >= 0 and badness.open_minutes >= 0
   claim badness.minutes_under_contract >= 0
   claim badness.uneven_points >= 0 and badness.uneven_hours >= 0
 }

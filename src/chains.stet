@@ -24,7 +24,7 @@ const most_steps_for_last_gaps = 30_000
 type Goal = cover | contracts | fairness | everything
 
 table Goal.part_of(self, price: Cost) -> Cost {
-  :cover      | _ => Cost { empty_shifts: price.empty_shifts, open_places: price.open_places }
+  :cover      | _ => Cost { empty_shifts: price.empty_shifts, open_places: price.open_places, unbooked: price.unbooked }
   :contracts  | _ => price.without_fairness()
   :fairness   | _ => Cost { ..price, uneven_hours: 0 }
   :everything | _ => price

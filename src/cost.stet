@@ -11,6 +11,9 @@ pub data Cost {
   // The shifts that need someone and have nobody.
   empty_shifts: Int = 0,
   open_places: Int = 0,
+  // The assignments that are neither fixed nor published. Between rosters with as many open places,
+  // one more of these is one more published assignment dropped.
+  unbooked: Int = 0,
   open_minutes: Int = 0,
   minutes_under_contract: Int = 0,
   // The sum over the shifts of their open places squared, divided by the people that they need. For
@@ -32,11 +35,12 @@ pub fn Cost.is_gain(self) -> Bool { self < Cost {} and not @moves_gaps_for_shari
 
 pub fn Cost.is_loss(self) -> Bool { self > Cost {} or @moves_gaps_for_sharing() }
 
-// Whether it changes how much unpopular work is covered, and does nothing for cover, contracts or
-// the spread of the gaps. That's never worth it, or the search would share an unpopular shift out
-// by giving it to nobody.
+// Whether it changes how much unpopular work is covered, and does nothing for cover, what was
+// published, contracts or the spread of the gaps. That's never worth it, or the search would share
+// an unpopular shift out by giving it to nobody.
 fn Cost.moves_gaps_for_sharing(self) -> Bool {
   (@empty_shifts, @open_places, @open_minutes, @minutes_under_contract) == (0, 0, 0, 0)
+    and @unbooked == 0
     and @uneven_gaps == 0
     and @open_points != 0
 }
@@ -49,6 +53,7 @@ pub fn Cost.plus(self, other: Cost) -> Cost {
   Cost {
     empty_shifts: @empty_shifts + other.empty_shifts,
     open_places: @open_places + other.open_places,
+    unbooked: @unbooked + other.unbooked,
     open_minutes: @open_minutes + other.open_minutes,
     minutes_under_contract: @minutes_under_contract + other.minutes_under_contract,
     uneven_gaps: @uneven_gaps + other.uneven_gaps,
@@ -58,23 +63,29 @@ pub fn Cost.plus(self, other: Cost) -> Cost {
   }
 }
 
-// An amount of work, or a change in one. `points` is its unpopularity.
-pub data Load { places: Int = 0, minutes: Int = 0, points: Int = 0 }
+// An amount of work, or a change in one. `unbooked` is how many of its places are neither fixed nor
+// published, and `points` is its unpopularity.
+pub data Load { places: Int = 0, unbooked: Int = 0, minutes: Int = 0, points: Int = 0 }
 
 // Whether its places and minutes are no more than `count` of the longest spans could have. That
 // shows that they can be subtracted without overflow.
 pub spec fn Load.is_within_spans(self, count: Int) -> Bool {
   limit = count * (1 << 32)
-  -limit <= @places <= limit and -limit <= @minutes <= limit
+  -limit <= @places <= limit and -limit <= @unbooked <= limit and -limit <= @minutes <= limit
 }
 
-pub fn Load.of(shift: Shift) -> Load {
-  Load { places: 1, minutes: shift.time.minutes(), points: shift.unpopularity }
+pub fn Load.of(shift: Shift, is_booked: Bool) -> Load {
+  Load {
+    places: 1,
+    unbooked: Int(not is_booked),
+    minutes: shift.time.minutes(),
+    points: shift.unpopularity,
+  }
 }
 
 // Past shifts count toward a person's points, and nothing else.
 pub fn Load.of_history(person: Person) -> Load {
-  claim result.places == 0 and result.minutes == 0
+  claim result.places == 0 and result.unbooked == 0 and result.minutes == 0
   claim result.points == person.history.sum(past => past.unpopularity)
 
   var load = Load {}
@@ -85,13 +96,14 @@ pub fn Load.of_history(person: Person) -> Load {
 pub fn Load.plus(self, other: Load) -> Load {
   Load {
     places: @places + other.places,
+    unbooked: @unbooked + other.unbooked,
     minutes: @minutes + other.minutes,
     points: @points + other.points,
   }
 }
 
 pub fn Load.negated(self) -> Load {
-  Load { places: -@places, minutes: -@minutes, points: -@points }
+  Load { places: -@places, unbooked: -@unbooked, minutes: -@minutes, points: -@points }
 }
 
 // Returns the cost of changing a person's load from `before` to `after`. If that changes how many
@@ -103,6 +115,7 @@ pub fn of_change(person: Person, before: Load, after: Load) -> Cost {
   is_under = person.contracted_minutes - after.minutes
   Cost {
     open_places: before.places - after.places,
+    unbooked: after.unbooked - before.unbooked,
     open_minutes: before.minutes - after.minutes,
     minutes_under_contract: max(is_under, 0) - max(was_under, 0),
     open_points: i128(before.points) - i128(after.points),

@@ -108,7 +108,7 @@ fn loads_of(schedule: Schedule) -> List<Load> {
       is_load(schedule.request, assignments[..at], person, load)
     }
 
-    loads[each.person] = loads[each.person].plus(Load.of(schedule.request.shifts[each.shift]))
+    loads[each.person] = loads[each.person].plus(load_of(schedule, each.person, each.shift))
   }
 
   loads
@@ -128,7 +128,14 @@ fn candidates_for(schedule: Schedule, shift: Size) -> List<Size> {
   people
 }
 
-pub fn Draft.shift_load(self, shift: Size) -> Load { Load.of(@schedule.request.shifts[shift]) }
+fn load_of(schedule: Schedule, person: Size, shift: Size) -> Load {
+  Load.of(schedule.request.shifts[shift], schedule.booked[shift][person])
+}
+
+// Returns what the shift adds to the person's load.
+pub fn Draft.shift_load(self, person: Size, shift: Size) -> Load {
+  load_of(@schedule, person, shift)
+}
 
 // Returns what it would cost to add `change` to the person's load.
 pub fn Draft.cost_of(self, person: Size, change: Load) -> Cost {
@@ -136,6 +143,13 @@ pub fn Draft.cost_of(self, person: Size, change: Load) -> Cost {
 
   proof load_is_in_range(@schedule, person, @loads[person])
   cost.of_change(@schedule.request.staff[person], @loads[person], @loads[person].plus(change))
+}
+
+// Returns what it would cost the person's load to give up one shift for another.
+pub fn Draft.cost_of_exchanging(self, person: Size, from: Size, to: Size) -> Cost {
+  proved require @schedule.has_pair(person, from), @schedule.has_pair(person, to)
+
+  @cost_of(person, @shift_load(person, to).plus(@shift_load(person, from).negated()))
 }
 
 // Returns what it would cost the two shifts if someone left one for the other.
@@ -166,7 +180,7 @@ pub fn Draft.add(edit self, person: Size, shift: Size) -> Bool {
   prove not (old @schedule).listed.has(added)
   prove @schedule.is_movable(person, shift)
   proof load_is_in_range(old @schedule, person, @loads[person])
-  change = Load.of(@schedule.request.shifts[shift])
+  change = load_of(@schedule, person, shift)
   change_load(@schedule.request.staff[person], change, edit @loads[person], edit @cost_of_changes)
   count_joining(
     @schedule.request.shifts[shift],
@@ -217,7 +231,7 @@ pub fn Draft.remove(edit self, person: Size, shift: Size) -> Bool {
 
   proof one_apart(@schedule.request, @schedule.listed, old @schedule.listed, removed)
   proof load_is_in_range(old @schedule, person, @loads[person])
-  change = Load.of(@schedule.request.shifts[shift]).negated()
+  change = load_of(@schedule, person, shift).negated()
   change_load(@schedule.request.staff[person], change, edit @loads[person], edit @cost_of_changes)
   count_leaving(@schedule.request.shifts[shift], @schedule.staffed[shift], edit @cost_of_changes)
   proof pricing(
@@ -239,6 +253,7 @@ pub fn Draft.remove(edit self, person: Size, shift: Size) -> Bool {
 fn change_load(person: Person, change: Load, edit load: Load, edit total: Cost) {
   proved require load.is_within_spans(1), change.is_within_spans(1)
   claim load.places == old load.places + change.places
+  claim load.unbooked == old load.unbooked + change.unbooked
   claim load.minutes == old load.minutes + change.minutes
   claim load.points == old load.points + change.points
   claim Badness.of_cost(total).minus(Badness.of_cost(old total))
@@ -325,7 +340,7 @@ pub fn Draft.best_candidate(self, shift: Size) -> Size? {
 
     if not @schedule.can_add(person, shift) { continue }
 
-    price = @cost_of(person, @shift_load(shift))
+    price = @cost_of(person, @shift_load(person, shift))
     if best is none or price < least { (best, least) = (person, price) }
   }
 

@@ -126,8 +126,14 @@ pub fn Schedule.can_add(self, person: Size, shift: Size) -> Bool {
   claim result == promises.keeps_rules(@request, @listed + [Assignment { shift, person }])
 
   proof adding(@request, @listed, Assignment { shift, person })
-  @open_places(shift) > 0
-    and @eligible[person][shift]
+  @open_places(shift) > 0 and @is_free_for(person, shift)
+}
+
+// Returns whether the person could join the shift if it had an open place.
+pub fn Schedule.is_free_for(self, person: Size, shift: Size) -> Bool {
+  proved require @has_pair(person, shift)
+
+  @eligible[person][shift]
     and @minutes_over_max(person, shift) == 0
     and not @weeks[person].any(other => @clash(person, other, shift))
 }

@@ -4,6 +4,7 @@ import ./badness
 import ./chains
 import ./draft { Draft, is_progress }
 import ./promises
+import ./published
 import ./schedule { Schedule, all_saturated, still_spares_nobody }
 import ./swaps
 
@@ -15,14 +16,16 @@ pub fn complete(take schedule: Schedule) -> Schedule {
   claim result.can_spare_nobody()
 
   var draft = Draft(schedule)
+  _ = published.restore_all(edit draft)
   for shift in scarcest_first(draft) { _ = draft.fill(shift) }
   chains.improve(edit draft)
   settle(edit draft)
   draft.schedule
 }
 
-// Makes swaps until none helps and nobody can be added. A swap can free someone for an open place,
-// so filling comes last. This ends because each change lowers the roster's badness.
+// Makes swaps until none helps and nobody can be added. A swap can free someone for a published
+// shift or an open place, so those come last. This ends because each change lowers the roster's
+// badness.
 fn settle(edit draft: Draft) {
   claim promises.nobody_can_be_added(draft.schedule.request, draft.schedule.listed)
   claim draft.schedule.can_spare_nobody()
@@ -31,6 +34,7 @@ fn settle(edit draft: Draft) {
     decreases (
       draft.badness().empty_shifts,
       draft.badness().open_places,
+      draft.badness().unbooked,
       draft.badness().open_minutes,
       draft.badness().minutes_under_contract,
       draft.badness().uneven_gaps,
@@ -41,8 +45,9 @@ fn settle(edit draft: Draft) {
     proof badness.is_never_negative(draft.schedule.request, draft.schedule.listed)
     spec before = draft.schedule
     has_swapped = swaps.make_all(edit draft)
+    has_restored = published.restore_all(edit draft)
     has_filled = fill_all(edit draft)
-    if not has_swapped and not has_filled {
+    if not has_swapped and not has_restored and not has_filled {
       proof still_spares_nobody(before, draft.schedule)
       return
     }

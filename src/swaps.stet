@@ -81,8 +81,8 @@ fn hand_over(edit draft: Draft, person: Size, shift: Size, colleague: Size) -> B
   proved require draft.schedule.has_pair(colleague, shift)
   claim is_progress(old draft, draft, result)
 
-  load = draft.shift_load(shift)
-  price = draft.cost_of(person, load.negated()).plus(draft.cost_of(colleague, load))
+  leaving = draft.cost_of(person, draft.shift_load(person, shift).negated())
+  price = leaving.plus(draft.cost_of(colleague, draft.shift_load(colleague, shift)))
   if not price.is_gain() { return false }
 
   draft.keep()
@@ -97,8 +97,8 @@ fn trade(edit draft: Draft, person: Size, shift: Size, colleague: Size, other: S
 
   if not draft.schedule.eligible[person][other] { return false }
 
-  change = draft.shift_load(other).plus(draft.shift_load(shift).negated())
-  price = draft.cost_of(person, change).plus(draft.cost_of(colleague, change.negated()))
+  price = draft.cost_of_exchanging(person, shift, other)
+    .plus(draft.cost_of_exchanging(colleague, other, shift))
   if not price.is_gain() { return false }
 
   draft.keep()
@@ -158,8 +158,7 @@ fn move(edit draft: Draft, person: Size, shift: Size, other: Size) -> Bool {
   if not draft.schedule.eligible[person][other] { return false }
   if draft.schedule.staffed[shift] == 0 { return false }  // There's nobody to move.
 
-  change = draft.shift_load(other).plus(draft.shift_load(shift).negated())
-  price = draft.cost_of(person, change).plus(draft.cost_of_moving(shift, other))
+  price = draft.cost_of_exchanging(person, shift, other).plus(draft.cost_of_moving(shift, other))
   if not price.is_gain() { return false }
 
   draft.keep()

@@ -10,6 +10,9 @@ fn check_against_model(request: Request) {
   expect model.first_breach(request, assignments) is none
   expect model.immovable(request, request.published).all(each => assignments.has(each))
   expect assignments.map(each => (each.shift, each.person)).is_sorted()
+  for dropped in model.dropped_from(request, assignments) {
+    expect not model.can_put_back(request, assignments, dropped)
+  }
 
   expect built.hours.size == request.staff.size
   for person, hours in built.hours {
@@ -122,5 +125,43 @@ test "no single swap would improve a finished roster" {
     }
 
     expect model.better_neighbor(request, roster.build(request).assignments) is none
+  }
+}
+
+test "nor a revised one" {
+  for seed in 0..200 {
+    var rng = random.new(seed)
+    request = model.random_revision(edit rng, 10, 6)
+    expect model.better_neighbor(request, roster.build(request).assignments) is none
+  }
+}
+
+test "the order of the published assignments doesn't matter, and nor do repeats" {
+  for seed in 0..100 {
+    var rng = random.new(seed)
+    request = model.random_revision(edit rng, 10, 6)
+    var published = request.published + request.published
+    rng.shuffle(edit published)
+    expect roster.build(Request { ..request, published }) == roster.build(request)
+  }
+}
+
+test "a published roster that keeps the rules and has no gap comes back, however poor it is" {
+  for seed in 0..200 {
+    var rng = random.new(seed), request = model.random_request(edit rng, 10, 6)
+    var assignments = copy request.fixed
+    for _ in 0..60 {
+      each = model.random_assignment(edit rng, request)
+      if model.can_add(request, assignments, each) { assignments.push(each) }
+    }
+
+    for at, edit shift in request.shifts {
+      shift.people_needed = assignments.count(each => each.shift == at)
+    }
+
+    request.published = assignments[rng.below(request.fixed.size + 1)..]
+    if rng.chance(0.5) { request.cutoff = rng.below(34) }
+    expect roster.build(request).assignments
+      == assignments.sorted_by(each => (each.shift, each.person))
   }
 }

@@ -141,6 +141,27 @@ pub fn can_spare_someone(request: Request, assignments: [Assignment], shift: Siz
   })
 }
 
+// Returns the published assignments that aren't in the roster, by shift and then by person.
+pub fn dropped_from(request: Request, assignments: [Assignment]) -> List<Assignment> {
+  var dropped = List<Assignment>()
+  for each in request.published {
+    if not assignments.has(each) { dropped.push_unique(each) }
+  }
+
+  dropped.sorted_by(each => (each.shift, each.person))
+}
+
+// Returns whether the assignment could be added, if need be in place of someone who's neither fixed
+// nor published on its shift.
+pub fn can_put_back(request: Request, assignments: [Assignment], dropped: Assignment) -> Bool {
+  can_add(request, assignments, dropped)
+    or assignments.any(
+      other => other.shift == dropped.shift
+        and not is_fixed_or_published(request, other)
+        and can_add(request, assignments.filter(each => each != other), dropped)
+    )
+}
+
 // How bad a roster is, with what matters most first.
 fn badness(request: Request, assignments: [Assignment]) -> List<Int> {
   // Multiplying by this keeps the fractions exact.
@@ -167,13 +188,14 @@ fn badness(request: Request, assignments: [Assignment]) -> List<Int> {
     uneven_hours += under * under
   }
 
-  [empty, places, minutes, under_contract, uneven_gaps, uneven_points, uneven_hours]
+  dropped = dropped_from(request, assignments).size
+  [empty, places, dropped, minutes, under_contract, uneven_gaps, uneven_points, uneven_hours]
 }
 
 // Returns whether roster `a` is better than `b`. Sharing can only be compared between rosters that
 // cover the same amount of unpopular work.
 pub fn is_better(request: Request, a: [Assignment], b: [Assignment]) -> Bool {
-  compared = if open_points(request, a) == open_points(request, b) { 7 } else { 5 }
+  compared = if open_points(request, a) == open_points(request, b) { 8 } else { 6 }
   badness(request, a)[..compared] < badness(request, b)[..compared]
 }
 

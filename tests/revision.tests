@@ -9,6 +9,11 @@ fn person(name: Str) -> Person { Person { ..worker(name), contracted_minutes: 8 
 
 const monday = Shift { ..shift_at(9, 17), name: "Monday" }
 const tuesday = Shift { ..shift_at(33, 41), name: "Tuesday" }
+const wednesday = Shift { ..shift_at(57, 65), name: "Wednesday" }
+
+fn away(take staying: Person) -> Person { Person { ..staying, availability: [] } }
+
+fn keyholder(name: Str) -> Person { Person { ..person(name), skills: ["keys"] } }
 
 test "a shift is closed if it starts before the cutoff, but not if it starts at it" {
   request = Request { shifts: [monday, tuesday], staff: [person("Ann")] }
@@ -119,4 +124,83 @@ test "a closed shift that clashes with a fixed one is refused, but not for being
   }
 
   expect false
+}
+
+test "if Late is closed and clashes with Early, someone else gets Early" {
+  built = roster.build(late_then_early())
+  expect built.assignments == [on(0, 0), on(1, 1)]
+}
+
+test "nobody loses a published shift just to meet a contract" {
+  published = [on(0, 0), on(1, 0), on(2, 0)]
+  built = roster.build(Request {
+    shifts: [monday, tuesday, wednesday],
+    staff: [person("Ann"), person("Bo")],
+    published,
+  })
+
+  expect built.assignments == published and built.hours[1].minutes_under_contract == 8 * 60
+}
+
+test "a colleague takes a sick person's shift, and nobody else moves" {
+  bo = Person { ..person("Bo"), availability: [hours(0, 24), hours(48, 168)] }
+  built = roster.build(Request {
+    shifts: [monday, tuesday, wednesday],
+    staff: [person("Ann"), bo, person("Cy"), person("Di")],
+    published: [on(0, 0), on(1, 1), on(2, 2)],
+  })
+
+  expect built.assignments == [on(0, 0), on(1, 3), on(2, 2)]
+}
+
+test "someone is moved if that fills a gap" {
+  built = roster.build(Request {
+    shifts: [
+      Shift { ..monday, name: "Office", skills: ["keys"] },
+      Shift { ..monday, name: "Till" },
+    ],
+    staff: [away(keyholder("Ann")), keyholder("Bo"), person("Cy")],
+    published: [on(0, 0), on(1, 1)],
+  })
+
+  expect built.assignments == [on(0, 1), on(1, 2)] and built.gaps == []
+}
+
+test "nobody is moved just to leave fewer open hours" {
+  built = roster.build(Request {
+    shifts: [shift_at(9, 13), monday],
+    staff: [person("Ann"), away(person("Bo"))],
+    published: [on(0, 0), on(1, 1)],
+  })
+
+  expect built.assignments == [on(0, 0)] and built.gaps.map(gap => gap.shift) == [1]
+}
+
+// Only Ann could take Bo's Wednesday, and she'd have to give up Monday.
+fn keys_on_wednesday(cutoff: Int) -> Request {
+  Request {
+    shifts: [monday, Shift { ..wednesday, skills: ["keys"] }],
+    staff: [
+      Person { ..keyholder("Ann"), max_minutes: 8 * 60 },
+      away(keyholder("Bo")),
+      person("Cy"),
+    ],
+    published: [on(0, 0), on(1, 1)],
+    cutoff,
+  }
+}
+
+test "a shift that starts at the cutoff can be given up to fill a gap" {
+  built = roster.build(keys_on_wednesday(9 * 60))
+  expect built.assignments == [on(0, 2), on(1, 0)]
+}
+
+test "a minute later it can't" {
+  built = roster.build(keys_on_wednesday(9 * 60 + 1))
+  expect built.assignments == [on(0, 0)] and built.gaps.map(gap => gap.shift) == [1]
+  expect built.gaps[0].exclusions.map(exclusion => exclusion.obstacles) == [
+    Obstacles { minutes_over_max: 8 * 60 },
+    Obstacles { is_unavailable: true },
+    Obstacles { missing_skills: ["keys"] },
+  ]
 }
