@@ -1,6 +1,7 @@
 // Fills a week's shifts from the staff's skills, availability and contracted hours.
 
 import ./src/chains
+import ./src/changes { Dropped }
 import ./src/cost { Cost, Load }
 import ./src/gaps { Gap, Obstacles }
 import ./src/promises
@@ -27,6 +28,10 @@ pub data Roster {
   hours: List<Hours>,
   // These are in order of shift.
   gaps: List<Gap>,
+  // The assignments that weren't published, including fixed ones, in the same order as above.
+  added: List<Assignment>,
+  // The published assignments that aren't in the roster, in that order too.
+  dropped: List<Dropped>,
 }
 
 pub type FixedFault = no_such_shift | no_such_person | too_many_people | ruled_out(Obstacles)
@@ -98,6 +103,18 @@ export fn build(request: Request) -> Roster fails BadFixedAssignment | BadPublis
     }
   }
 
+  // Rule 12.
+  claim if succeeds { promises.nobody_can_be_put_back(request, result.assignments) }
+
+  // Rule 13.
+  claim if succeeds {
+    promises.are_the_added(request, result.assignments, result.added)
+  }
+
+  claim if succeeds {
+    promises.are_the_dropped(request, result.assignments, result.dropped)
+  }
+
   // The order that a Roster's fields promise.
   claim if succeeds { promises.are_in_order(result.assignments) }
   claim if succeeds { promises.gaps_are_in_order(result.gaps) }
@@ -113,7 +130,9 @@ export fn build(request: Request) -> Roster fails BadFixedAssignment | BadPublis
 
   hours = all_hours(schedule)
   found = gaps.find(schedule)
-  Roster { assignments, hours, gaps: found }
+  added = changes.added(request, assignments)
+  dropped = changes.dropped(schedule)
+  Roster { assignments, hours, gaps: found, added, dropped }
 }
 
 // A call from C stops if any part of an argument breaks its type's rules, but doesn't say which

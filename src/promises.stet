@@ -2,6 +2,7 @@
 // judges.
 
 import /roster { BadFixedAssignment, BadPublishedAssignment, FixedFault, Hours }
+import ./changes { Dropped }
 import ./gaps { Gap, Obstacles }
 import ./request { Assignment, Person, Request, Shift, Span }
 
@@ -172,6 +173,30 @@ pub spec fn nobody_can_be_spared(request: Request, assignments: [Assignment]) ->
   }
 }
 
+// The assignment could be added without breaking a rule, in place of someone on its shift who's
+// neither fixed nor published there.
+pub spec fn could_replace(
+  request: Request,
+  assignments: [Assignment],
+  wanted: Assignment,
+  other: Assignment,
+) -> Bool {
+  assignments.has(other)
+    and other.shift == wanted.shift
+    and not is_booked(request, other)
+    and keeps_rules(request, assignments.filter(each => each != other) + [wanted])
+}
+
+// Each published assignment is kept, unless putting it back would break a rule, even in place of
+// someone who's neither fixed nor published on its shift.
+pub spec fn nobody_can_be_put_back(request: Request, assignments: [Assignment]) -> Bool {
+  every wanted in request.published {
+    assignments.has(wanted)
+      or (not keeps_rules(request, assignments + [wanted])
+        and every other: Assignment { not could_replace(request, assignments, wanted, other) })
+  }
+}
+
 // The obstacles are all that rules the person out of the shift, and each of them is real.
 pub spec fn are_exact(
   request: Request,
@@ -228,6 +253,46 @@ pub spec fn are_the_gaps(request: Request, assignments: [Assignment], gaps: [Gap
       gaps.count(gap => gap.shift == shift)
         == Int(people_on(assignments, shift) < request.shifts[shift].people_needed)
     }
+}
+
+// These are the assignments that weren't published, in the order that they have in the roster.
+pub spec fn are_the_added(
+  request: Request,
+  assignments: [Assignment],
+  added: [Assignment],
+) -> Bool {
+  added == assignments.filter(each => not request.published.has(each))
+}
+
+// These are the published assignments that aren't in the roster, once each and in order, with true
+// reasons.
+pub spec fn are_the_dropped(
+  request: Request,
+  assignments: [Assignment],
+  dropped: [Dropped],
+) -> Bool {
+  (every wanted: Assignment {
+    (any each in dropped { each.assignment == wanted })
+      == (request.published.has(wanted) and not assignments.has(wanted))
+  })
+    and (every each in dropped { is_true_reason(request, assignments, each) })
+    and every at in 1..dropped.size { precedes(dropped[at - 1].assignment, dropped[at].assignment) }
+}
+
+pub spec fn precedes(a: Assignment, b: Assignment) -> Bool {
+  (a.shift, a.person) < (b.shift, b.person)
+}
+
+pub spec fn is_true_reason(request: Request, assignments: [Assignment], dropped: Dropped) -> Bool {
+  wanted = dropped.assignment
+  match dropped.reason {
+    :ruled_out(obstacles) =>
+      obstacles != Obstacles {} and are_exact(request, assignments, wanted, obstacles)
+    :shift_is_full => exists(request, wanted)
+      and are_exact(request, assignments, wanted, Obstacles {})
+      and people_on(assignments, wanted.shift) == request.shifts[wanted.shift].people_needed
+      and every other in assignments { other.shift != wanted.shift or is_booked(request, other) }
+  }
 }
 
 // The scheduled hours are the total of the person's shifts. Adding the hours under contract, or

@@ -1,5 +1,6 @@
 import random
-import /roster { BadFixedAssignment, BadPublishedAssignment }
+import /roster { BadFixedAssignment, BadPublishedAssignment, Roster }
+import /src/gaps { Obstacles }
 import /src/request { Assignment, Request }
 import ./model
 import ./stores
@@ -10,9 +11,7 @@ fn check_against_model(request: Request) {
   expect model.first_breach(request, assignments) is none
   expect model.immovable(request, request.published).all(each => assignments.has(each))
   expect assignments.map(each => (each.shift, each.person)).is_sorted()
-  for dropped in model.dropped_from(request, assignments) {
-    expect not model.can_put_back(request, assignments, dropped)
-  }
+  check_changes(request, built)
 
   expect built.hours.size == request.staff.size
   for person, hours in built.hours {
@@ -38,6 +37,26 @@ fn check_against_model(request: Request) {
       added = Assignment { shift: gap.shift, person }
       expect not model.can_add(request, assignments, added)
       expect exclusion.obstacles == model.obstacles(request, assignments, added)
+    }
+  }
+}
+
+fn check_changes(request: Request, built: Roster) {
+  assignments = built.assignments
+  expect built.added == assignments.filter(each => not request.published.has(each))
+  expect built.dropped.map(each => each.assignment) == model.dropped_from(request, assignments)
+  for dropped in built.dropped {
+    expect not model.can_put_back(request, assignments, dropped.assignment)
+    obstacles = model.obstacles(request, assignments, dropped.assignment)
+    if obstacles == Obstacles {} {
+      shift = dropped.assignment.shift
+      expect dropped.reason == :shift_is_full
+        and model.open_places(request, assignments, shift) == 0
+      expect assignments.all(
+        each => each.shift != shift or model.is_fixed_or_published(request, each)
+      )
+    } else {
+      expect dropped.reason == :ruled_out(obstacles)
     }
   }
 }

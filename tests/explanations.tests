@@ -178,6 +178,35 @@ test "a gap's English names each obstacle, with the right shift and amount, and 
   expect kinds.size == 11
 }
 
+test "so does a dropped assignment's, or else it says that the shift is full" {
+  var kinds = Set<Text>()
+  for seed in 0..300 {
+    var rng = random.new(seed), request = Request { ..named_store(edit rng), fixed: [] }
+    for _ in 0..30 {
+      request.published.push(model.random_assignment(edit rng, request))
+    }
+
+    while model.first_bad_published(request) is some(at) { _ = request.published.remove(at) }
+
+    built = roster.build(request)
+    for dropped in built.dropped {
+      name = "Person {dropped.assignment.person}"
+      reasons = true_reasons(request, built.assignments, dropped.assignment)
+      if reasons.is_empty() {
+        expect dropped.explanation
+          == "{name} isn't needed, as the shift is full of fixed or published people"
+        _ = kinds.add("full")
+      } else {
+        expect read_reasons(dropped.explanation, name) == reasons
+        kinds.extend(reasons.map(kind_of))
+      }
+    }
+  }
+
+  // Every kind was drawn, except being on the shift already and its being closed.
+  expect kinds.size == 10
+}
+
 // Checks a refusal's English against the request, and returns which kind of refusal it is.
 fn check_refusal(
   request: Request,

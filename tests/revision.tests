@@ -1,8 +1,9 @@
 // Revising a roster that's been published.
 
-import /roster { BadFixedAssignment, BadPublishedAssignment }
+import /roster { BadFixedAssignment, BadPublishedAssignment, Roster }
+import /src/changes { DropReason }
 import /src/gaps { Obstacles }
-import /src/request { Person, Request, Shift }
+import /src/request { Assignment, Person, Request, Shift }
 import /src/samples { hours, on, shift_at, worker }
 
 fn person(name: Str) -> Person { Person { ..worker(name), contracted_minutes: 8 * 60 } }
@@ -14,6 +15,13 @@ const wednesday = Shift { ..shift_at(57, 65), name: "Wednesday" }
 fn away(take staying: Person) -> Person { Person { ..staying, availability: [] } }
 
 fn keyholder(name: Str) -> Person { Person { ..person(name), skills: ["keys"] } }
+
+const unavailable: DropReason = :ruled_out(Obstacles { is_unavailable: true })
+const clashes_with_first: DropReason = :ruled_out(Obstacles { clashing_shifts: [0] })
+
+fn drops(built: Roster) -> List<(Assignment, DropReason)> {
+  built.dropped.map(each => (each.assignment, each.reason))
+}
 
 test "a shift is closed if it starts before the cutoff, but not if it starts at it" {
   request = Request { shifts: [monday, tuesday], staff: [person("Ann")] }
@@ -55,6 +63,18 @@ test "a closed shift keeps its published people, and gets nobody else" {
     == [Obstacles { is_already_on_it: true }, Obstacles { is_closed: true }]
 }
 
+test "someone can be fixed on a closed shift, and is added unless they were published there" {
+  built = roster.build(Request {
+    shifts: [Shift { ..monday, people_needed: 2 }],
+    staff: [person("Ann"), person("Bo")],
+    fixed: [on(0, 1), on(0, 0)],
+    published: [on(0, 0)],
+    cutoff: 24 * 60,
+  })
+
+  expect built.gaps == [] and built.added == [on(0, 1)] and built.dropped == []
+}
+
 test "nobody leaves a closed shift, even to cover an empty one" {
   built = roster.build(Request {
     shifts: [Shift { ..monday, people_needed: 2 }, tuesday],
@@ -74,6 +94,13 @@ fn overbooked() -> Request {
     fixed: [on(0, 1)],
     published: [on(0, 0), on(0, 0)],
   }
+}
+
+test "someone whose place has been fixed for another is dropped once, as the shift is full" {
+  built = roster.build(overbooked())
+  expect built.added == [on(0, 1)] and drops(built) == [(on(0, 0), :shift_is_full)]
+  expect built.dropped[0].explanation
+    == "Ann isn't needed, as the shift is full of fixed or published people"
 }
 
 test "a closed shift can't have more people than it needs" {
@@ -129,6 +156,7 @@ test "a closed shift that clashes with a fixed one is refused, but not for being
 test "if Late is closed and clashes with Early, someone else gets Early" {
   built = roster.build(late_then_early())
   expect built.assignments == [on(0, 0), on(1, 1)]
+  expect built.added == [on(1, 1)] and drops(built) == [(on(1, 0), clashes_with_first)]
 }
 
 test "nobody loses a published shift just to meet a contract" {
@@ -140,6 +168,7 @@ test "nobody loses a published shift just to meet a contract" {
   })
 
   expect built.assignments == published and built.hours[1].minutes_under_contract == 8 * 60
+  expect built.added == [] and built.dropped == []
 }
 
 test "a colleague takes a sick person's shift, and nobody else moves" {
@@ -151,6 +180,7 @@ test "a colleague takes a sick person's shift, and nobody else moves" {
   })
 
   expect built.assignments == [on(0, 0), on(1, 3), on(2, 2)]
+  expect built.added == [on(1, 3)] and drops(built) == [(on(1, 1), unavailable)]
 }
 
 test "someone is moved if that fills a gap" {
@@ -164,6 +194,9 @@ test "someone is moved if that fills a gap" {
   })
 
   expect built.assignments == [on(0, 1), on(1, 2)] and built.gaps == []
+  expect built.added == built.assignments
+  expect drops(built) == [(on(0, 0), unavailable), (on(1, 1), clashes_with_first)]
+  expect built.dropped[1].explanation == `Bo is working "Office", which overlaps it`
 }
 
 test "nobody is moved just to leave fewer open hours" {
@@ -174,6 +207,7 @@ test "nobody is moved just to leave fewer open hours" {
   })
 
   expect built.assignments == [on(0, 0)] and built.gaps.map(gap => gap.shift) == [1]
+  expect built.added == [] and drops(built) == [(on(1, 1), unavailable)]
 }
 
 // Only Ann could take Bo's Wednesday, and she'd have to give up Monday.
@@ -193,11 +227,14 @@ fn keys_on_wednesday(cutoff: Int) -> Request {
 test "a shift that starts at the cutoff can be given up to fill a gap" {
   built = roster.build(keys_on_wednesday(9 * 60))
   expect built.assignments == [on(0, 2), on(1, 0)]
+  expect drops(built)
+    == [(on(0, 0), :ruled_out(Obstacles { minutes_over_max: 8 * 60 })), (on(1, 1), unavailable)]
 }
 
 test "a minute later it can't" {
   built = roster.build(keys_on_wednesday(9 * 60 + 1))
   expect built.assignments == [on(0, 0)] and built.gaps.map(gap => gap.shift) == [1]
+  expect drops(built) == [(on(1, 1), unavailable)]
   expect built.gaps[0].exclusions.map(exclusion => exclusion.obstacles) == [
     Obstacles { minutes_over_max: 8 * 60 },
     Obstacles { is_unavailable: true },

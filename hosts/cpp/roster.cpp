@@ -140,6 +140,14 @@ Gap copy_gap(const roster_Gap &gap) {
   return {copy_position(gap.shift), gap.open_places, copy_list(gap.exclusions, copy_exclusion)};
 }
 
+Dropped copy_dropped(const roster_Dropped &dropped) {
+  std::optional<Obstacles> obstacles;
+  if (dropped.reason.kind == roster_DropReason_ruled_out) {
+    obstacles = copy_obstacles(dropped.reason.ruled_out);
+  }
+  return {copy_assignment(dropped.assignment), obstacles, copy_text(dropped.explanation)};
+}
+
 template <typename Error, typename Refusal>
 Error copy_refusal(const Refusal &refusal) {
   std::string explanation = copy_text(refusal.explanation);
@@ -187,7 +195,8 @@ Roster build(const Request &request) {
     throw_refusal(result.failed);
   }
   return {copy_list(result.ok.assignments, copy_assignment), copy_list(result.ok.hours, copy_hours),
-          copy_list(result.ok.gaps, copy_gap)};
+          copy_list(result.ok.gaps, copy_gap), copy_list(result.ok.added, copy_assignment),
+          copy_list(result.ok.dropped, copy_dropped)};
 }
 
 }  // namespace roster

@@ -98,10 +98,22 @@ struct Gap {
   std::vector<Exclusion> exclusions;  // One for each person, in the order of the staff.
 };
 
+// A published assignment that isn't in the roster.
+struct Dropped {
+  Assignment assignment;
+  // What keeps the person from being put back in the finished roster. If there are none, the reason
+  // is that the shift is full of fixed or published people.
+  std::optional<Obstacles> obstacles;
+  std::string explanation;  // The reason in English, beginning with the person's name.
+};
+
 struct Roster {
   std::vector<Assignment> assignments;  // With the fixed ones, by shift and then by person.
   std::vector<Hours> hours;             // One for each person, in the order of the staff.
   std::vector<Gap> gaps;                // In order of shift.
+  // The changes from what was published, each by shift and then by person.
+  std::vector<Assignment> added = {};  // With any fixed ones that weren't published.
+  std::vector<Dropped> dropped = {};
 };
 
 enum class FixedFault { no_such_shift, no_such_person, too_many_people, ruled_out };

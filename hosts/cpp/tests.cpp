@@ -86,6 +86,22 @@ void test_closed_shifts() {
   EXPECT(exclusion.explanation == "Ann can't be added, as the shift is closed");
 }
 
+void test_changes() {
+  Request request{{{"Mon", {9h, 17h}}, {"Tue", {33h, 41h}}, {"Wed", {57h, 65h}}},
+                  {worker("Ann"), worker("Bo")}};
+  request.staff[1].availability = {{0h, 48h}};
+  request.fixed = {{1, 1}};
+  request.published = {{2, 1}, {1, 0}, {0, 1}};
+
+  Roster roster = build(request);
+  EXPECT(roster.added == std::vector<Assignment>{{1, 1}, {2, 0}});
+  EXPECT(roster.dropped.size() == 2);
+  EXPECT(roster.dropped[0].assignment == Assignment{1, 0} && !roster.dropped[0].obstacles);
+  EXPECT(roster.dropped[1].assignment == Assignment{2, 1});
+  EXPECT(roster.dropped[1].obstacles.value().is_unavailable);
+  EXPECT(roster.dropped[1].explanation == "Bo is unavailable for some or all of it");
+}
+
 void test_unpopular_shifts() {
   Request request{{{"Close", {14h, 22h}, {}, 1, 2}}, {worker("Ann"), worker("Bo")}};
   request.staff[0].contracted = 20h;
@@ -174,6 +190,7 @@ int main() {
   test_assignments_and_hours();
   test_gaps();
   test_closed_shifts();
+  test_changes();
   test_unpopular_shifts();
   test_bad_fixed_assignments();
   test_bad_published_assignments();
