@@ -129,13 +129,15 @@ pub fn Schedule.can_add(self, person: Size, shift: Size) -> Bool {
   @open_places(shift) > 0 and @is_free_for(person, shift)
 }
 
-// Returns whether the person could join the shift if it had an open place.
-pub fn Schedule.is_free_for(self, person: Size, shift: Size) -> Bool {
+// Returns whether the person could join the shift if it had an open place. Most of a large
+// store's time is spent here, so it's inlined.
+pub inline fn Schedule.is_free_for(self, person: Size, shift: Size) -> Bool {
   proved require @has_pair(person, shift)
 
-  @eligible[person][shift]
-    and @minutes_over_max(person, shift) == 0
+  // The search mostly asks about people who are eligible, so that comes last.
+  @minutes_over_max(person, shift) == 0
     and not @weeks[person].any(other => @clash(person, other, shift))
+    and @eligible[person][shift]
 }
 
 // Whether nobody could be added to the shift.
