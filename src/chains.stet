@@ -1,9 +1,12 @@
 // Random chains of swaps, which reach rosters that no single swap leads to. Each step forces
 // someone onto a shift, takes away whatever is in the way, and offers that to others.
 
+part detours
+
 import random { Rng }
 import ./cost { Cost }
 import ./draft { Draft }
+import ./request { Assignment }
 
 // Steps are counted and not timed, so that a request gives the same roster on every machine.
 const steps_per_assignment = 100
@@ -34,15 +37,15 @@ pub fn improve(edit draft: Draft) {
   if draft.candidates.is_empty() { return }
 
   var rng = random.new(0)
+  if not draft.schedule.request.published.is_empty() { return revise(edit draft, edit rng) }
+
   steps = step_count(draft)
   for goal in Goal.all {
     for _ in 0..steps {
       if goal is :cover and draft.open_shifts.is_empty() { break }
 
-      draft.keep()
-      if not step(edit draft, edit rng) or goal.part_of(draft.cost_of_changes).is_loss() {
-        draft.undo()
-      }
+      shift = pick_shift(draft, edit rng, gap_chance: 0.5)
+      step(edit draft, edit rng, goal, shift)
     }
 
     if goal is :cover and 1 <= draft.open_shifts.size <= few_gaps {
@@ -98,13 +101,16 @@ pub fn step_count(draft: Draft) -> Int {
   steps
 }
 
-// Returns false if it had to give up partway.
-fn step(edit draft: Draft, edit rng: Rng) -> Bool {
-  proved require draft.candidates.size > 0
+// Forces someone onto the shift, unless that's a loss for the goal.
+fn step(edit draft: Draft, edit rng: Rng, goal: Goal, shift: Size) {
+  proved require shift < draft.candidates.size
 
-  shift = pick_shift(draft, edit rng, gap_chance: 0.5)
-  person = rng.choice(draft.candidates[shift]) else return false
-  force(edit draft, edit rng, person, shift)
+  person = rng.choice(draft.candidates[shift]) else return
+  draft.keep()
+  if not force(edit draft, edit rng, person, shift)
+      or goal.part_of(draft.cost_of_changes).is_loss() {
+    draft.undo()
+  }
 }
 
 // Puts the person on the shift, whatever is in the way. Returns false if it had to give up partway.

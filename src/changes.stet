@@ -25,11 +25,7 @@ pub fn added(request: Request, assignments: [Assignment]) -> List<Assignment> {
 
 // Returns the published assignments that the schedule lacks, in order of shift and then of person.
 pub fn dropped(schedule: Schedule) -> List<Dropped> {
-  var missing =
-    schedule.request.published.filter(each => not schedule.weeks[each.person].has(each.shift))
-  missing.sort_by(each => (each.shift, each.person))
-  missing.dedup()
-  missing.map(each => explain(schedule, each))
+  schedule.dropped().map(each => explain(schedule, each))
 }
 
 fn explain(schedule: Schedule, assignment: Assignment) -> Dropped {

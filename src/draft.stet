@@ -19,7 +19,7 @@ pub type Draft {
   // The shifts that need more people, that aren't closed, and that someone is eligible for.
   pub readonly open_shifts: List<Size>,
   // What has changed since the last `keep` or `undo`, oldest first.
-  changes: List<Change> = [],
+  pub readonly changes: List<Change> = [],
   pub readonly cost_of_changes: Cost = Cost {},
   // The schedule's assignments before each of those changes, and then as they are now.
   pub readonly versions: ProofOnly<List<List<Assignment>>>,
@@ -58,7 +58,7 @@ pub type Draft {
   claim Badness.of_cost(@cost_of_changes) == badness.of(@schedule.request, @schedule.listed)
     .minus(badness.of(@schedule.request, @versions[0]))
 
-type Change = added(Assignment) | removed(Assignment)
+pub type Change = added(Assignment) | removed(Assignment)
 
 pub fn Draft.new(take schedule: Schedule) -> Draft {
   proved require schedule.is_all_fixed()
@@ -296,8 +296,19 @@ pub fn Draft.undo(edit self) {
   claim is_permutation(@schedule.listed, (old self).kept())
   claim @badness() == badness.of(@schedule.request, (old self).kept())
 
+  @undo_to(0)
+  proof badness.ignores_order(@schedule.request, @schedule.listed, (old self).kept())
+  @keep()
+}
+
+// Takes back every change after the first `count`.
+pub fn Draft.undo_to(edit self, count: Size) {
+  proved require count <= @changes.size
+  claim is_permutation(@schedule.listed, (old @versions)[count])
+  claim @changes.size == count and is_permutation(@kept(), (old self).kept())
+
   // Taking a change back is a change too, so the list grows while this goes through its old part.
-  for at in reverse 0..@changes.size {
+  for at in reverse count..@changes.size {
     invariant (old @changes).is_prefix_of(@changes)
     invariant is_permutation(@schedule.listed, (old @versions)[at])
 
@@ -315,8 +326,8 @@ pub fn Draft.undo(edit self) {
     if not is_undone { panic("an earlier schedule kept the rules") }
   }
 
-  proof badness.ignores_order(@schedule.request, @schedule.listed, (old self).kept())
-  @keep()
+  @changes.truncate(count)
+  @versions = proof_only(@versions[..count] + [@schedule.listed])
 }
 
 // Returns the best person to add to the shift, or none if nobody can be added.

@@ -8,20 +8,17 @@ pub fn restore_all(edit draft: Draft) -> Bool {
   claim is_progress(old draft, draft, result)
 
   var has_restored = false
-  for shift in 0..draft.candidates.size {
-    for person in 0..draft.schedule.request.staff.size {
-      if restore(edit draft, person, shift) { has_restored = true }
-    }
+  for each in draft.schedule.dropped() {
+    if restore(edit draft, each.person, each.shift) { has_restored = true }
   }
 
   has_restored
 }
 
 fn restore(edit draft: Draft, person: Size, shift: Size) -> Bool {
-  proved require draft.schedule.has_pair(person, shift)
+  proved require draft.schedule.has_pair(person, shift), draft.schedule.booked[shift][person]
   claim is_progress(old draft, draft, result)
 
-  if not draft.schedule.booked[shift][person] { return false }
   if not draft.schedule.is_free_for(person, shift) { return false }
 
   if draft.schedule.open_places(shift) == 0 {

@@ -262,3 +262,15 @@ pub fn Schedule.assignments(self) -> List<Assignment> {
 
   assignments
 }
+
+// Lists the fixed and published assignments that it lacks, by shift and then by person.
+pub fn Schedule.dropped(self) -> List<Assignment> {
+  var dropped = List<Assignment>()
+  for shift, people in @booked {
+    for person, is_booked in people {
+      if is_booked and not @weeks[person].has(shift) { dropped.push(Assignment { shift, person }) }
+    }
+  }
+
+  dropped
+}

@@ -34,6 +34,15 @@ pub fn is_empty(request: Request, assignments: [Assignment], shift: Int) -> Bool
   request.shifts[shift].people_needed > 0 and not assignments.any(each => each.shift == shift)
 }
 
+// Returns how many shifts are empty, and how many places are open.
+pub fn lack_of_cover(request: Request, assignments: [Assignment]) -> (Int, Int) {
+  shifts = List.filled_by(request.shifts.size, shift => shift)
+  (
+    shifts.count(shift => is_empty(request, assignments, shift)),
+    shifts.sum(shift => open_places(request, assignments, shift)),
+  )
+}
+
 // Returns the unpopularity of all the open places.
 pub fn open_points(request: Request, assignments: [Assignment]) -> Int {
   var points = 0

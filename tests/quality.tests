@@ -20,15 +20,6 @@ fn all_rosters(request: Request, assignments: [Assignment], from: Int) -> List<L
   rosters
 }
 
-// Returns how many shifts are empty, and how many places are open.
-fn lack_of_cover(request: Request, assignments: [Assignment]) -> (Int, Int) {
-  shifts = List.filled_by(request.shifts.size, shift => shift)
-  (
-    shifts.count(shift => model.is_empty(request, assignments, shift)),
-    shifts.sum(shift => model.open_places(request, assignments, shift)),
-  )
-}
-
 test "tiny stores get the best cover there is, and nearly always the best roster" {
   set_time_limit(120s)
   var best_count = 0
@@ -37,11 +28,32 @@ test "tiny stores get the best cover there is, and nearly always the best roster
     request = model.random_request(edit rng, 7, 4)
     found = roster.build(request).assignments
     others = all_rosters(request, request.fixed, 0)
-    expect others.map(other => lack_of_cover(request, other)).min() == lack_of_cover(request, found)
+    expect others.map(other => model.lack_of_cover(request, other)).min()
+      == model.lack_of_cover(request, found)
     if not others.any(other => model.is_better(request, other, found)) { best_count += 1 }
   }
 
   expect best_count >= 198
+}
+
+test "so do tiny revisions, and they drop as little as that cover allows" {
+  set_time_limit(120s)
+  var best_count = 0
+  for seed in 0..200 {
+    var rng = random.new(seed)
+    request = model.random_revision(edit rng, 7, 4)
+    found = roster.build(request).assignments
+    others = all_rosters(request, model.immovable(request, request.published), 0)
+    expect others.map(other => upset(request, other)).min() == upset(request, found)
+    if not others.any(other => model.is_better(request, other, found)) { best_count += 1 }
+  }
+
+  expect best_count >= 198
+}
+
+// Returns the lack of cover, and then how many published assignments are dropped.
+fn upset(request: Request, assignments: [Assignment]) -> ((Int, Int), Int) {
+  (model.lack_of_cover(request, assignments), model.dropped_from(request, assignments).size)
 }
 
 test "a store is filled if it can be, when everyone may work two hours over their contract" {

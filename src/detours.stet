@@ -1,0 +1,141 @@
+// The search for a revision. Nearly every step drops a published assignment, so the roster can't
+// wander as a fresh one does. It takes detours instead, which are runs of steps that are judged
+// together, and taken back unless they pay.
+
+part of chains
+
+// Short detours go first, since they move the fewest people.
+const lengths_for_gaps = [4, 16, 64, 256, 1_024]
+const lengths_for_drops = [1, 4, 16, 1, 4, 16, 1, 4, 16]
+
+// Even if every part runs to its end, this takes about as long as a fresh build's four goals.
+fn revise(edit draft: Draft, edit rng: Rng) {
+  proved require draft.candidates.size > 0
+
+  // New work has steps of its own at the end, so it gets fewer here.
+  steps = step_count(draft) - steps_per_assignment / 2 * new_work(draft).size
+  for length in lengths_for_gaps { fill_gaps(edit draft, edit rng, length, steps / 2) }
+  for length in lengths_for_drops { win_back_drops(edit draft, edit rng, length, steps / 10) }
+  share_new_work(edit draft, edit rng)
+}
+
+// Spends `steps` on detours that begin by forcing someone into a gap.
+fn fill_gaps(edit draft: Draft, edit rng: Rng, length: Size, steps: Int) {
+  proved require draft.candidates.size > 0, length > 0
+
+  // These matter most, and chance would seldom pick them in a store that has many gaps.
+  empty_shifts = draft.open_shifts.filter(shift => draft.schedule.staffed[shift] == 0)
+
+  var left = steps
+  while left > 0 {
+    decreases left
+
+    var shift = rng.choice(draft.open_shifts) else return
+    if rng.chance(0.5) and rng.choice(empty_shifts) is some(empty) {
+      if draft.schedule.staffed[empty] == 0 { shift = empty }
+    }
+
+    person = rng.choice(draft.candidates[shift]) else return
+    left -= detour(edit draft, edit rng, Assignment { shift, person }, length)
+  }
+}
+
+// Spends `steps` on detours that begin by forcing someone back onto a published shift.
+fn win_back_drops(edit draft: Draft, edit rng: Rng, length: Size, steps: Int) {
+  proved require draft.candidates.size > 0, length > 0
+
+  dropped =
+    draft.schedule.dropped().filter(each => draft.schedule.eligible[each.person][each.shift])
+  var left = steps
+  while left > 0 {
+    decreases left
+
+    first = rng.choice(dropped) else return
+    left -= detour(edit draft, edit rng, first, length)
+  }
+}
+
+// Forces the first assignment, and goes on until cover has improved or fewer published assignments
+// are dropped. After `length` steps it gives up, and takes back any loss. Returns the steps taken.
+fn detour(edit draft: Draft, edit rng: Rng, first: Assignment, length: Size) -> Size {
+  proved require first.shift < draft.candidates.size,
+    draft.candidates[first.shift].has(first.person)
+  proved require length > 0
+  claim result > 0
+
+  draft.keep()
+  if not force(edit draft, edit rng, first.person, first.shift) {
+    draft.undo()
+    return 1
+  }
+
+  for taken in 1..length {
+    if Goal.cover.part_of(draft.cost_of_changes).is_gain() { return taken }
+    pass_gap_on(edit draft, edit rng)
+  }
+
+  if Goal.cover.part_of(draft.cost_of_changes).is_loss() { draft.undo() }
+  length
+}
+
+// Takes one step of a detour, usually into the gap that it last left. The step may drop anything,
+// and may leave one more shift empty than the detour found, but it mustn't add to the open places.
+fn pass_gap_on(edit draft: Draft, edit rng: Rng) {
+  proved require draft.candidates.size > 0
+
+  shift = if rng.chance(0.8) and newest_gap(draft) is some(gap) {
+    gap
+  } else {
+    pick_shift(draft, edit rng, gap_chance: 0.5)
+  }
+
+  var person = rng.choice(draft.candidates[shift]) else return
+  if rng.chance(0.5) { person = with_most_room(draft, shift, person) }
+
+  count = draft.changes.size
+  before = draft.cost_of_changes
+  if not force(edit draft, edit rng, person, shift)
+      or draft.cost_of_changes.open_places > before.open_places
+      or draft.cost_of_changes.empty_shifts > max(before.empty_shifts, 1) {
+    draft.undo_to(count)
+  }
+}
+
+// Returns the last shift that someone left, of those that are still short of people.
+fn newest_gap(draft: Draft) -> Size? {
+  claim if result is some(shift) { shift < draft.candidates.size }
+
+  for change in reverse draft.changes {
+    if change is :removed(left) and draft.schedule.open_places(left.shift) > 0 { return left.shift }
+  }
+
+  none
+}
+
+// Works on the goals after cover. A step onto a shift that's full of published people could only
+// drop one of them, so this keeps to the gaps and the shifts that have someone new.
+fn share_new_work(edit draft: Draft, edit rng: Rng) {
+  var shifts = new_work(draft)
+  steps = least_steps / 10 + steps_per_assignment * shifts.size
+  shifts.extend(draft.open_shifts)
+  for goal in Goal.all[1..] {
+    for _ in 0..steps {
+      shift = rng.choice(shifts) else return
+      step(edit draft, edit rng, goal, shift)
+    }
+  }
+}
+
+// Returns the shift of each assignment that's neither fixed nor published.
+fn new_work(draft: Draft) -> List<Size> {
+  claim every shift in result { shift < draft.candidates.size }
+
+  var shifts = List<Size>()
+  for shift, people in draft.movable {
+    for person in people {
+      if not draft.schedule.booked[shift][person] { shifts.push(shift) }
+    }
+  }
+
+  shifts
+}
