@@ -40,6 +40,34 @@ Tue open has a gap:
 [roster.hpp](hosts/cpp/roster.hpp) describes every field and exception.
 [demo.cpp](hosts/cpp/demo.cpp) is a whole week, with last week's history.
 
+## Revising a published roster
+Send the whole week again, as things now stand, with the assignments that you published. Add a
+cutoff to close the shifts that start before it. Say that Bo calls on Tuesday evening, and will be
+sick on Wednesday:
+
+```cpp
+week.published = result.assignments;  // By position in this request's shifts and staff.
+week.staff[bo].availability = {{0h, 48h}, {72h, 120h}};
+week.cutoff = 43h;  // Tuesday at 19:00.
+roster::Roster revised = roster::build(week);
+```
+
+`revised.dropped` and `revised.added` say who has to be told.
+[sick_day.cpp](hosts/cpp/sick_day.cpp) is the whole example. Only Ann can take over Bo's keys, so it
+prints:
+```text
+Tell Bo they're off Wed office: Bo is unavailable for some or all of it
+Tell Ann they're off Wed till: Ann is working "Wed office", which overlaps it
+Tell Ann they're on Wed office
+Tell Cy they're on Wed till
+```
+
+A closed shift keeps its fixed and published people, and gets nobody else. On any other shift, a
+published assignment that now breaks a rule is dropped. On a closed one it throws
+`BadPublishedAssignment`, and so does one anywhere that names no such shift or person. So leave
+someone available for the shifts that they've already worked. If they missed a closed shift, leave
+that assignment out of `published`, and send whoever stood in as fixed.
+
 ## Building
 This builds and runs the demo. For your own program, put its source in place of demo.cpp.
 

@@ -23,6 +23,16 @@ $out/demo >$out/demo.txt
 grep -q '^Wed open   Ann$' $out/demo.txt
 grep -Eq '^  Bo .*is working "Sun (open|close)", which overlaps it$' $out/demo.txt
 
+# README.md shows this output.
+compile sick_day
+$out/sick_day >$out/sick_day.txt
+diff - $out/sick_day.txt <<'END'
+Tell Bo they're off Wed office: Bo is unavailable for some or all of it
+Tell Ann they're off Wed till: Ann is working "Wed office", which overlaps it
+Tell Ann they're on Wed office
+Tell Cy they're on Wed till
+END
+
 # A hypermarket with enough staff, and then with about half of what it needs, on shifts for one
 # person and on shifts for up to four.
 compile large -O2
