@@ -63,8 +63,60 @@ pub proof fn no_shift_is_shut_beside_a_pair(request: Request, only: Assignment, 
       prove every each in rest { each.person != only.person }
     }
 
+    prove not promises.is_shut_out(request, Assignment { shift, person: only.person })
+    prove if built.assignments.has(only) {
+      promises.covers_nothing(request, built.assignments, only)
+    }
+
     prove if built.assignments.has(only) {
       not promises.could_cover(request, built.assignments, only, shift)
+    }
+  }
+}
+
+// Nobody turns up for a shift that they've lost, or misses one that they've gained. If they go by
+// what was published and what they're told, they work just what the roster says.
+pub proof fn nobody_is_left_untold(request: Request, assignment: Assignment) {
+  claim if roster.build(request) returns built {
+    is_told_not_to = any each in built.dropped { each.assignment == assignment }
+    built.assignments.has(assignment)
+      == (built.added.has(assignment) or (request.published.has(assignment) and not is_told_not_to))
+  }
+}
+
+// Nobody is left with no work all week while a shift that they were promised, and could still work,
+// goes to someone who wasn't promised it.
+pub proof fn nobody_is_sent_home_for_a_stand_in(
+  request: Request,
+  promised: Assignment,
+  stand_in: Assignment,
+) {
+  require promises.exists(request, promised), request.published.has(promised)
+  require promises.may_work(request.staff[promised.person], request.shifts[promised.shift])
+  require promises.length_of(request, promised.shift) <= request.staff[promised.person].max_minutes
+  require stand_in.shift == promised.shift
+  require not request.published.has(stand_in), not request.fixed.has(stand_in)
+  claim if roster.build(request) returns built {
+    if built.assignments.has(stand_in) {
+      any each in built.assignments { each.person == promised.person }
+    }
+  }
+
+  if roster.build(request) returns built {
+    rest = built.assignments.filter(each => each != stand_in)
+    leaving(request, built.assignments, stand_in)
+    adding(request, rest, promised)
+    prove if built.assignments.has(stand_in) {
+      promises.people_on(rest, promised.shift)
+        < promises.people_on(built.assignments, promised.shift)
+    }
+
+    prove if every each in built.assignments { each.person != promised.person } {
+      promises.minutes_worked(request, rest, promised.person) == 0
+        and not promises.could_replace(request, built.assignments, promised, stand_in)
+        and every each in rest { each.person != promised.person }
+    } by {
+      prove every each in rest { each.person != promised.person }
     }
   }
 }

@@ -5,10 +5,11 @@ import ./src/changes { Dropped }
 import ./src/cost { Cost, Load }
 import ./src/gaps { Gap, Obstacles }
 import ./src/promises
+import ./src/published { binding_less, reordering_puts_nobody_back }
 import ./src/request { Request, Assignment, Person, Shift, Time }
 import ./src/rules
 import ./src/schedule {
-  Schedule, are_requested, fixed_are_listed, reordering, reordering_leaves_no_room,
+  Schedule, are_requested, fixed_are_listed, is_among, reordering, reordering_leaves_no_room,
   reordering_spares_nobody, shortening,
 }
 import ./src/search
@@ -119,6 +120,7 @@ export fn build(request: Request) -> Roster fails BadFixedAssignment | BadPublis
   claim if succeeds { promises.are_in_order(result.assignments) }
   claim if succeeds { promises.gaps_are_in_order(result.gaps) }
 
+  proof binding_less(request, 0, request.published.size)
   schedule = search.complete(with_closed_shifts(schedule_fixed(request)))
 
   var assignments = schedule.assignments()
@@ -127,6 +129,7 @@ export fn build(request: Request) -> Roster fails BadFixedAssignment | BadPublis
   proof reordering(request, schedule.listed, assignments)
   proof reordering_leaves_no_room(request, schedule.listed, assignments)
   proof reordering_spares_nobody(schedule, assignments)
+  proof reordering_puts_nobody_back(request, schedule.listed, assignments)
 
   hours = all_hours(schedule)
   found = gaps.find(schedule)
@@ -147,11 +150,9 @@ fn schedule_fixed(request: Request) -> Schedule fails BadFixedAssignment {
   claim succeeds == promises.keeps_rules(request, request.fixed)
   claim if fails refused { promises.is_justified(request, refused) }
   claim if succeeds { result.request == request and result.is_all_fixed() }
-  claim if succeeds { are_requested(request, result.fixed) }
+  claim if succeeds { result.listed == request.fixed }
   claim if succeeds {
-    every fixed in request.fixed {
-      fixed.person < result.fixed.size and result.fixed[fixed.person].has(fixed.shift)
-    }
+    every each: Assignment { is_among(result.fixed, each) == request.fixed.has(each) }
   }
 
   var schedule = Schedule(request)
@@ -174,13 +175,38 @@ fn schedule_fixed(request: Request) -> Schedule fails BadFixedAssignment {
 
 // Fixes everyone who's published on a closed shift, and checks that the others exist.
 fn with_closed_shifts(take schedule: Schedule) -> Schedule fails BadPublishedAssignment {
+  spec request = old schedule.request
+
+  proved require schedule.listed == schedule.request.fixed
+  proved require every each: Assignment {
+    is_among(schedule.fixed, each) == schedule.listed.has(each)
+  }
+
+  claim succeeds == promises.keeps_rules(request, promises.binding(request, request.published.size))
+  claim if fails refused { promises.is_justified_for_published(request, refused) }
+  claim if succeeds { result.request == request and result.is_all_fixed() }
+  claim if succeeds { are_requested(request, result.fixed) }
+  claim if succeeds {
+    every each in request.published { promises.exists(request, each) }
+  }
+
   for position, published in copy schedule.request.published {
+    invariant schedule.request == request and schedule.listed == promises.binding(request, position)
+    invariant every each: Assignment { is_among(schedule.fixed, each) == schedule.listed.has(each) }
+    invariant every each in request.published[..position] { promises.exists(request, each) }
+    invariant every each: Assignment {
+      schedule.listed.has(each)
+        == (request.fixed.has(each)
+          or (request.published[..position].has(each) and promises.is_closed(request, each.shift)))
+    }
+
     if rules.exists(schedule.request, published) {
       if not schedule.is_closed(published.shift) { continue }
       if schedule.weeks[published.person].has(published.shift) { continue }
       if schedule.add_fixed(published.person, published.shift) { continue }
     }
 
+    proof binding_less(request, position + 1, request.published.size)
     (fault, explanation) = find_fault(schedule, published)
     fail BadPublishedAssignment { position, fault, explanation }
   }

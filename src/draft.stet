@@ -6,7 +6,7 @@ import ./badness { Badness }
 import ./cost { Cost, Load }
 import ./promises
 import ./request { Assignment, Person, Request, Shift }
-import ./schedule { Schedule, reordering }
+import ./schedule { Schedule, are_requested, reordering }
 
 pub type Draft {
   pub readonly schedule: Schedule,
@@ -24,6 +24,7 @@ pub type Draft {
   // The schedule's assignments before each of those changes, and then as they are now.
   pub readonly versions: ProofOnly<List<List<Assignment>>>,
 }
+  claim are_requested(@schedule.request, @schedule.fixed)
   // The other fields agree with the schedule.
   claim @loads.size == @schedule.request.staff.size
   claim @candidates.size == @schedule.request.shifts.size and @movable.size == @candidates.size
@@ -61,7 +62,7 @@ pub type Draft {
 pub type Change = added(Assignment) | removed(Assignment)
 
 pub fn Draft.new(take schedule: Schedule) -> Draft {
-  proved require schedule.is_all_fixed()
+  proved require schedule.is_all_fixed(), are_requested(schedule.request, schedule.fixed)
 
   loads = loads_of(schedule)
   candidates = List.filled_by(schedule.staffed.size, shift => candidates_for(schedule, shift))
@@ -173,6 +174,8 @@ pub fn Draft.add(edit self, person: Size, shift: Size) -> Bool {
   claim @badness().empty_shifts
     == (old self).badness().empty_shifts - Int(result and (old @schedule).staffed[shift] == 0)
   claim @badness().open_places == (old self).badness().open_places - Int(result)
+  claim @badness().unbooked
+    == (old self).badness().unbooked + Int(result and not @schedule.booked[shift][person])
   claim @open_shifts.size >= (old @open_shifts).size - 1
 
   if not @schedule.add(person, shift) { return false }
@@ -219,6 +222,9 @@ pub fn Draft.remove(edit self, person: Size, shift: Size) -> Bool {
   claim @kept() == (old self).kept()
   claim @badness().empty_shifts
     == (old self).badness().empty_shifts + Int(result and @schedule.staffed[shift] == 0)
+  claim @badness().open_places == (old self).badness().open_places + Int(result)
+  claim @badness().unbooked
+    == (old self).badness().unbooked - Int(result and not @schedule.booked[shift][person])
   claim every other in 0..@candidates.size {
     @schedule.staffed[other] == (old @schedule).staffed[other] - Int(result and other == shift)
   }
@@ -229,6 +235,7 @@ pub fn Draft.remove(edit self, person: Size, shift: Size) -> Bool {
 
   if not @schedule.remove(person, shift) { return false }
 
+  prove not promises.is_closed(@schedule.request, shift)
   proof one_apart(@schedule.request, @schedule.listed, old @schedule.listed, removed)
   proof load_is_in_range(old @schedule, person, @loads[person])
   change = load_of(@schedule, person, shift).negated()
@@ -310,6 +317,7 @@ pub fn Draft.undo_to(edit self, count: Size) {
   // Taking a change back is a change too, so the list grows while this goes through its old part.
   for at in reverse count..@changes.size {
     invariant (old @changes).is_prefix_of(@changes)
+    invariant @kept() == (old self).kept()
     invariant is_permutation(@schedule.listed, (old @versions)[at])
 
     spec change = @changes[at]
@@ -326,8 +334,18 @@ pub fn Draft.undo_to(edit self, count: Size) {
     if not is_undone { panic("an earlier schedule kept the rules") }
   }
 
+  proof rewinding(
+    @schedule.request,
+    @schedule.fixed,
+    old @changes,
+    old @versions,
+    count,
+    @schedule.listed,
+  )
+  proof badness.ignores_order(@schedule.request, @schedule.listed, (old @versions)[count])
   @changes.truncate(count)
-  @versions = proof_only(@versions[..count] + [@schedule.listed])
+  prove @changes == (old @changes)[..count]
+  @versions = proof_only((old @versions)[..count] + [@schedule.listed])
 }
 
 // Returns the best person to add to the shift, or none if nobody can be added.

@@ -80,6 +80,26 @@ proof fn reversing(schedule: Schedule, change: Change, before: [Assignment], aft
   }
 }
 
+// The first `count` changes still lead to the assignments, even if those have been reordered.
+proof fn rewinding(
+  request: Request,
+  fixed: [List<Size>],
+  changes: [Change],
+  versions: [List<Assignment>],
+  count: Size,
+  listed: [Assignment],
+) {
+  require count <= changes.size, versions.size == changes.size + 1
+  require every at, change in changes {
+    is_reversible(request, fixed, change, versions[at], versions[at + 1])
+  }
+
+  require is_permutation(listed, versions[count])
+  claim if count > 0 {
+    is_reversible(request, fixed, changes[count - 1], versions[count - 1], listed)
+  }
+}
+
 proof fn dropping(shifts: [Size], shift: Size) {
   claim shifts.filter(other => other != shift).size == shifts.size - shifts.count_of(shift)
 }

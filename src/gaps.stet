@@ -54,6 +54,7 @@ pub fn find(schedule: Schedule) -> List<Gap> {
 }
 
 fn gap_at(schedule: Schedule, shift: Size) -> Gap {
+  proved require shift < schedule.request.shifts.size
   proved require promises.nobody_can_be_added(schedule.request, schedule.listed)
   claim result.shift == shift
   claim if result.open_places > 0 {
@@ -67,6 +68,8 @@ fn gap_at(schedule: Schedule, shift: Size) -> Gap {
 
 // Says what keeps the person off the shift, apart from its being full.
 pub fn exclusion(schedule: Schedule, person: Size, shift: Size) -> Exclusion {
+  proved require schedule.has_pair(person, shift)
+
   obstacles = find_obstacles(schedule, person, shift)
   Exclusion { explanation: explain(schedule.request, person, shift, obstacles), obstacles }
 }

@@ -63,6 +63,7 @@ pub fn is_eligible(person: Person, shift: Shift) -> Bool {
 }
 
 pub fn is_closed(request: Request, shift: Size) -> Bool {
+  proved require shift < request.shifts.size
   claim result == promises.is_closed(request, shift)
 
   request.cutoff is some(cutoff) and request.shifts[shift].time.start < cutoff

@@ -82,7 +82,14 @@ fn find_bookings(request: Request) -> List<List<Bool>> {
   claim are_the_bookings(request, result)
 
   var booked = List.filled(request.shifts.size, List.filled(request.staff.size, false))
-  for each in request.fixed + request.published {
+  bookings = request.fixed + request.published
+  for at, each in bookings {
+    invariant booked.size == request.shifts.size and every shift in 0..booked.size {
+      booked[shift].size == request.staff.size and every person in 0..request.staff.size {
+        booked[shift][person] == bookings[..at].has(Assignment { shift, person })
+      }
+    }
+
     if rules.exists(request, each) { booked[each.shift][each.person] = true }
   }
 
@@ -102,7 +109,11 @@ pub spec fn Schedule.has_pair(self, person: Size, shift: Size) -> Bool {
   person < @request.staff.size and shift < @request.shifts.size
 }
 
-pub fn Schedule.is_closed(self, shift: Size) -> Bool { rules.is_closed(@request, shift) }
+pub fn Schedule.is_closed(self, shift: Size) -> Bool {
+  proved require shift < @request.shifts.size
+
+  rules.is_closed(@request, shift)
+}
 
 // Returns how many more people the shift needs.
 pub fn Schedule.open_places(self, shift: Size) -> Int {
@@ -133,6 +144,8 @@ pub fn Schedule.can_add(self, person: Size, shift: Size) -> Bool {
 // store's time is spent here, so it's inlined.
 pub inline fn Schedule.is_free_for(self, person: Size, shift: Size) -> Bool {
   proved require @has_pair(person, shift)
+
+  claim result == is_free(@request, @listed, Assignment { shift, person })
 
   // The search mostly asks about people who are eligible, so that comes last.
   @minutes_over_max(person, shift) == 0
@@ -189,13 +202,18 @@ pub spec fn Schedule.is_all_fixed(self) -> Bool {
   every each in @listed { not @is_movable(each.person, each.shift) }
 }
 
-// Whether the request fixes or closes each of these fixed shifts, which are listed by person.
+// Whether these shifts, which are listed by person, are just those that the request fixes or that
+// are published and closed.
 pub spec fn are_requested(request: Request, fixed: [List<Size>]) -> Bool {
   every each: Assignment {
-    if each.person < fixed.size and fixed[each.person].has(each.shift) {
-      request.fixed.has(each) or promises.is_closed(request, each.shift)
-    }
+    is_among(fixed, each)
+      == (request.fixed.has(each)
+        or (request.published.has(each) and promises.is_closed(request, each.shift)))
   }
+}
+
+pub spec fn is_among(weeks: [List<Size>], assignment: Assignment) -> Bool {
+  assignment.person < weeks.size and weeks[assignment.person].has(assignment.shift)
 }
 
 // Whether the person could leave the shift to cover an empty one.
@@ -265,12 +283,35 @@ pub fn Schedule.assignments(self) -> List<Assignment> {
 
 // Lists the fixed and published assignments that it lacks, by shift and then by person.
 pub fn Schedule.dropped(self) -> List<Assignment> {
+  claim every each: Assignment { result.has(each) == @lacks(each) }
+  claim are_rising(result)
+
   var dropped = List<Assignment>()
   for shift, people in @booked {
+    invariant are_rising(dropped)
+    invariant every each: Assignment { dropped.has(each) == (each.shift < shift and @lacks(each)) }
+
     for person, is_booked in people {
+      invariant are_rising(dropped)
+      invariant every each: Assignment {
+        dropped.has(each)
+          == ((each.shift < shift or (each.shift == shift and each.person < person))
+            and @lacks(each))
+      }
+
       if is_booked and not @weeks[person].has(shift) { dropped.push(Assignment { shift, person }) }
     }
   }
 
   dropped
+}
+
+pub spec fn Schedule.lacks(self, assignment: Assignment) -> Bool {
+  promises.exists(@request, assignment)
+    and promises.is_booked(@request, assignment)
+    and not @listed.has(assignment)
+}
+
+spec fn are_rising(assignments: [Assignment]) -> Bool {
+  every at in 1..assignments.size { promises.precedes(assignments[at - 1], assignments[at]) }
 }

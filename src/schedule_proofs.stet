@@ -4,13 +4,18 @@ part of schedule
 
 // What it takes for one more assignment to keep the rules.
 pub spec fn fits(request: Request, listed: [Assignment], added: Assignment) -> Bool {
+  is_free(request, listed, added)
+    and promises.people_on(listed, added.shift) < request.shifts[added.shift].people_needed
+}
+
+// The same, apart from the shift's having a place.
+pub spec fn is_free(request: Request, listed: [Assignment], added: Assignment) -> Bool {
   if not promises.exists(request, added) { return false }
 
   person = request.staff[added.person]
   shift = request.shifts[added.shift]
   promises.may_work(person, shift)
     and not promises.is_shut_out(request, added)
-    and promises.people_on(listed, added.shift) < shift.people_needed
     and promises.minutes_worked(request, listed, added.person)
         + promises.length_of(request, added.shift)
       <= person.max_minutes

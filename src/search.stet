@@ -5,15 +5,16 @@ import ./chains
 import ./draft { Draft, is_progress }
 import ./promises
 import ./published
-import ./schedule { Schedule, all_saturated, still_spares_nobody }
+import ./schedule { Schedule, all_saturated, are_requested, still_spares_nobody }
 import ./swaps
 
 // Fills the schedule's open places, as well as it can.
 pub fn complete(take schedule: Schedule) -> Schedule {
-  proved require schedule.is_all_fixed()
+  proved require schedule.is_all_fixed(), are_requested(schedule.request, schedule.fixed)
   claim result.request == old schedule.request and result.fixed == old schedule.fixed
   claim promises.nobody_can_be_added(result.request, result.listed)
   claim result.can_spare_nobody()
+  claim published.nobody_is_displaced(result.request, result.listed)
 
   var draft = Draft(schedule)
   _ = published.restore_all(edit draft)
@@ -29,6 +30,7 @@ pub fn complete(take schedule: Schedule) -> Schedule {
 fn settle(edit draft: Draft) {
   claim promises.nobody_can_be_added(draft.schedule.request, draft.schedule.listed)
   claim draft.schedule.can_spare_nobody()
+  claim published.nobody_is_displaced(draft.schedule.request, draft.schedule.listed)
 
   loop {
     decreases (
@@ -57,6 +59,7 @@ fn settle(edit draft: Draft) {
 // Returns whether it added anyone.
 fn fill_all(edit draft: Draft) -> Bool {
   claim result or promises.nobody_can_be_added(draft.schedule.request, draft.schedule.listed)
+  claim result or identical(draft.schedule, (old draft).schedule)
   claim is_progress(old draft, draft, result)
 
   var has_added = false
