@@ -34,8 +34,8 @@ Tell Cy they're on Wed till
 END
 
 # A hypermarket with enough staff, and then with about half of what it needs, on shifts for one
-# person and on shifts for up to four.
+# person and on shifts for up to four. The first is revised too, and slow/revisions.sh has more.
 compile large -O2
-$out/large 500 2200 1
+$out/large 500 2200 1 10
 $out/large 500 5000 1
 $out/large 500 2000 4

@@ -1,10 +1,14 @@
-// Times a big store, and checks its roster as a caller would. Usage: large PEOPLE SHIFTS MOST
+// Times a big store, and checks its roster as a caller would.
+// Usage: large PEOPLE SHIFTS MOST [SICK]
 // Each shift needs from one to MOST people. There have to be enough places to meet every contract,
-// which is a little over four per person.
+// which is a little over four per person. With SICK, the roster is then revised for that many
+// people being sick on Wednesday.
 #include <algorithm>
 #include <cstdlib>
+#include <ctime>
 #include <iostream>
 #include <random>
+#include <set>
 
 #include "roster.hpp"
 
@@ -105,17 +109,64 @@ void check_fairness(const roster::Request &request, const std::vector<Week> &wee
   expect(points[points.size() - 1 - few] - points[few] <= 1, "nearly everyone's are within one");
 }
 
+void check_changes(const roster::Request &request, const roster::Roster &revised) {
+  auto is_closed = [&](std::size_t shift) {
+    return request.shifts[shift].time.start < request.cutoff;
+  };
+
+  std::set<std::pair<std::size_t, std::size_t>> told;
+  for (auto [shift, person] : request.published) told.insert({shift, person});
+  for (const roster::Dropped &dropped : revised.dropped) {
+    auto [shift, person] = dropped.assignment;
+    expect(told.erase({shift, person}) == 1 && !is_closed(shift), "a drop is a real change");
+  }
+  for (auto [shift, person] : revised.added) {
+    expect(told.insert({shift, person}).second && !is_closed(shift), "so is an addition");
+  }
+
+  expect(told.size() == revised.assignments.size(), "the changes lead to the new roster");
+  for (auto [shift, person] : revised.assignments) {
+    expect(told.count({shift, person}) == 1, "everyone knows of their shifts");
+  }
+}
+
+// `fresh_time` is the processor time that it took to build `published`.
+void check_revision(roster::Request request, const roster::Roster &published, int sick,
+                    std::clock_t fresh_time) {
+  request.published = published.assignments;
+  request.cutoff = 43h;
+  for (int i = 0; i < sick; i++) request.staff[i].availability = {{0h, 48h}, {72h, 168h}};
+
+  std::clock_t began = std::clock();
+  roster::Roster revised = roster::build(request);
+  std::clock_t time = std::clock() - began;
+  std::cout << "  with " << sick << " sick: " << revised.gaps.size() << " gaps, "
+            << revised.dropped.size() << " dropped and " << revised.added.size() << " added, in "
+            << time * 1000 / CLOCKS_PER_SEC << " ms\n";
+
+  expect(time <= fresh_time * 5 / 4, "a revision takes no longer than about a fresh build");
+  expect(!published.gaps.empty() || revised.gaps.empty(), "a full roster stays full");
+  check_gaps(request, revised);
+  check_changes(request, revised);
+
+  std::vector<Week> weeks = weeks_of(request, revised);
+  for (std::size_t person = 0; person < weeks.size(); person++) {
+    check_rules(request.staff[person], weeks[person], revised.hours[person]);
+  }
+}
+
 }  // namespace
 
 int main(int argc, char **argv) {
-  if (argc != 4) {
-    std::cerr << "usage: large PEOPLE SHIFTS MOST\n";
+  if (argc != 4 && argc != 5) {
+    std::cerr << "usage: large PEOPLE SHIFTS MOST [SICK]\n";
     return 2;
   }
 
   roster::Request request = big_store(std::stoi(argv[1]), std::stoi(argv[2]), std::stoi(argv[3]));
   auto began = std::chrono::steady_clock::now();
   roster::Roster result = roster::build(request);
+  std::clock_t fresh_time = std::clock();
   auto elapsed = std::chrono::steady_clock::now() - began;
   std::cout << request.staff.size() << " people, " << request.shifts.size() << " shifts: "
             << result.gaps.size() << " gaps, in " << elapsed / 1ms << " ms\n";
@@ -129,4 +180,5 @@ int main(int argc, char **argv) {
   }
 
   check_fairness(request, weeks, !result.gaps.empty());
+  if (argc == 5) check_revision(request, result, std::stoi(argv[4]), fresh_time);
 }
