@@ -2,7 +2,8 @@
 
 A library for C++ programs that fills a week's shifts from the staff's skills, availability and
 contracted hours. It returns the assignments and each person's hours, and explains every gap by
-naming what ruled each person out. It keeps no state, so storing and publishing are up to you.
+naming what ruled each person out. It can also revise a published roster, and say who has to be
+told. It keeps no state, so storing and publishing are up to you.
 
 ```cpp
 #include <iostream>
@@ -84,15 +85,21 @@ It fills the hardest shifts first, and then improves the roster by swaps and cha
 rosters that keep the rules, it prefers these, in order:
 1. Fewer empty shifts, even if more places are then open in all. A shift is empty if it needs
    someone and has nobody.
-2. Fewer open places, and then fewer open hours.
-3. Fewer contracted hours left unworked.
-4. Open places spread over the shifts in proportion to what each needs. [NOTES.md](NOTES.md) has
+2. Fewer open places.
+3. Fewer published assignments dropped.
+4. Fewer open hours, and then fewer contracted hours left unworked.
+5. Open places spread over the shifts in proportion to what each needs. [NOTES.md](NOTES.md) has
    the exact measure.
-5. Unpopular shifts shared more evenly, counting each person's history.
-6. Any extra or missing hours shared more evenly.
+6. Unpopular shifts shared more evenly, counting each person's history.
+7. Any extra or missing hours shared more evenly.
 
 The last two only compare rosters that cover the same amount of unpopular work. So unpopularity
 decides who works a shift, and the search doesn't leave one open to make the sharing look better.
+
+A revision starts from what was published, so nobody loses a shift just to meet contracts or share
+things more evenly. But cover comes first. In a store with no hour to spare, filling one gap may
+move many people. And if the published roster had gaps, a revision may find a way to fill one, even
+though nothing has changed. Fix any assignment that mustn't move.
 
 A fair share is the same points for everyone, whatever their contract. So a new starter, who has no
 history, gets more unpopular shifts until they've caught up. In an 18-person store with three weeks
@@ -103,7 +110,8 @@ same starter got 2 or 3. Date it well before this week, since they need their re
 The search may miss the best roster, so a gap doesn't mean that no roster could fill it. The same
 request always gives the same roster. A store of 50 people takes about 0.2 s, one of 500 about 7 s,
 and one of 1,000 about 35 s. With 500 people and 2,000 gaps it takes 10 to 20 s, and 600 MB for the
-million explanations.
+million explanations. A revision is usually much quicker than a fresh build, and takes about as long
+if gaps remain or little was published.
 
 ## What's proved
 These hold for every request whose numbers, spans and text are valid. The claims are on `build` in
@@ -111,30 +119,39 @@ These hold for every request whose numbers, spans and text are valid. The claims
 - Nobody is scheduled while unavailable, without a required skill, beyond their maximum hours, or
   without their required rest, including rest from the shifts in their history.
 - Every fixed assignment is kept. No shift has more people than it needs, or anyone twice.
+- A closed shift has exactly its fixed and published people.
 - Nobody could be added to any shift without breaking one of those rules.
 - A shift is empty only if nobody could move to it, without breaking one of those rules, by giving
-  up one shift that isn't fixed for them and that has someone else on it.
+  up one shift that isn't fixed for them or closed, and that has someone else on it.
+- A published assignment is dropped only if putting it back would break one of those rules, even in
+  place of someone who's neither fixed nor published on that shift.
+- The added and dropped lists are exactly the changes from what was published. A dropped one's
+  obstacles are as exact as a gap's. If it has none, its shift is full of fixed or published people.
 - Each shift that's short of people has one gap, and no other has. The gap gives at least one
   obstacle for each person. Each obstacle is real and none is left out, except that someone who's
   already on the shift gets only that one.
 - Each person's scheduled hours are the total of their shifts, and their hours under or over
   contract are the difference from it.
-- The assignments are in order of shift and then of person, and the gaps in order of shift.
+- The assignments and both lists of changes are in order of shift and then of person, and the gaps
+  in order of shift.
 - `BadFixedAssignment` is raised exactly when the fixed assignments break a rule by themselves, or
   name a shift or a person that doesn't exist. It blames the first one that does, and its fault is
   true of that one, given those before it. Its obstacles are as exact as a gap's.
-- Every call ends, with a roster or that refusal, and never with an internal error such as a bad
-  index. There's one exception, below.
+- Failing that, `BadPublishedAssignment` is raised exactly when a published assignment names a shift
+  or a person that doesn't exist, or is on a closed shift and breaks a rule, given the fixed ones
+  and the earlier published ones on closed shifts. It blames the first, and its fault is true.
+- Every call ends, with a roster or one of those refusals, and never with an internal error such as
+  a bad index. There's one exception, below.
 
 The proofs stop here:
 - The sums that guide the search aren't proved free of overflow, and are checked as they run. It
   would take billions of shifts or assignments, counting the history, to overflow one. That would
   throw `std::runtime_error`.
 - They don't limit a call's time or memory. Running out of memory throws `std::bad_alloc`.
-- They cover a gap's obstacles and a refusal's fault, but not the English that goes with them.
+- They cover obstacles, reasons and faults, but not the English that goes with them.
 - They show that the search adds up its own score correctly. They don't show that the score is the
   right one, or that the search finds a good roster. They'd hold if its only swaps were those
-  moves to an empty shift.
+  moves to an empty shift, and putting published people back.
 - They take Stet's own libraries as given, and don't reach the C++ layer.
 
 ## What's only tested
@@ -146,6 +163,14 @@ The proofs stop here:
   - With 30 or 100 people, 99.5% of contracted hours are worked, and nobody is more than 2 h short.
   - In the same stores, 75% of people get exactly their share of unpopular shifts, 98% are within
     one point of it, and everyone is within three.
+- How little a revision changes.
+  - A published roster that keeps the rules and has no gap comes back as it is, whatever its order.
+  - Tiny revisions have the best cover there is, and drop as little as that allows.
+  - In stores of 18 or 50 people, someone is sick for a day, or their maximum is lowered. Whenever a
+    colleague can simply take the one shift, nothing else is dropped.
+  - With 18 people and only 2 h each to spare, a sick day usually takes a chain of moves. Cover is
+    as good as a fresh build's, and on average at most three other assignments are dropped. A fresh
+    build changes over ten times as many.
 - That open places are spread. In a shop with 14 shifts for three people, and a staff of up to 11,
   the shifts are within one person of each other.
 - That gaps aren't steered toward unpopular shifts, or away from them. In short-staffed stores of
@@ -153,10 +178,13 @@ The proofs stop here:
 - A store of 500 people, through the C++ layer. Every contract is met, and everyone's points are
   within three of each other. When there are enough staff, 96% of them are within one. With
   5,000 places on 2,000 shifts, and staff for just over half of them, no shift is empty.
-- The English of the explanations. On hundreds of random stores, each gap's and each refusal's is
+- That a revision takes no longer than about a fresh build, in a store of 500 and, by
+  `slow/revisions.sh`, in stores of 1,000.
+- The English of the explanations. On hundreds of random stores, each gap's, drop's and refusal's is
   read back, and has to name just the true obstacles, with the right shifts and amounts.
 - The C++ layer, which copies values in and out.
 
 Numbers, spans and text are checked first on every call, and a bad one throws a plain
-`std::invalid_argument`. That includes a fixed assignment's position above 2^56, such as -1.
-The C++ tests are in [tests.cpp](hosts/cpp/tests.cpp), which `test/hosts.sh` builds and runs.
+`std::invalid_argument`. That includes the cutoff, and a fixed or published assignment's position
+above 2^56, such as -1. The C++ tests are in [tests.cpp](hosts/cpp/tests.cpp), which `test/hosts.sh`
+builds and runs.
