@@ -193,7 +193,6 @@ fn with_closed_shifts(take schedule: Schedule) -> Schedule fails BadPublishedAss
   for position, published in copy schedule.request.published {
     invariant schedule.request == request and schedule.listed == promises.binding(request, position)
     invariant every each: Assignment { is_among(schedule.fixed, each) == schedule.listed.has(each) }
-    invariant every each in request.published[..position] { promises.exists(request, each) }
     invariant every each: Assignment {
       schedule.listed.has(each)
         == (request.fixed.has(each)

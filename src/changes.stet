@@ -48,7 +48,6 @@ fn explain(schedule: Schedule, assignment: Assignment) -> Dropped {
   claim result.assignment == assignment
   claim promises.is_true_reason(schedule.request, schedule.listed, result)
 
-  proof adding(schedule.request, schedule.listed, assignment)
   exclusion = gaps.exclusion(schedule, assignment.person, assignment.shift)
   if exclusion.obstacles != Obstacles {} {
     return Dropped {

@@ -182,6 +182,9 @@ pub fn Draft.add(edit self, person: Size, shift: Size) -> Bool {
 
   prove not (old @schedule).listed.has(added)
   prove @schedule.is_movable(person, shift)
+
+  // Only this person's totals change. Saying so keeps the proof quick.
+  proof one_apart(@schedule.request, old @schedule.listed, extended, added)
   proof load_is_in_range(old @schedule, person, @loads[person])
   change = load_of(@schedule, person, shift)
   change_load(@schedule.request.staff[person], change, edit @loads[person], edit @cost_of_changes)
@@ -316,7 +319,6 @@ pub fn Draft.undo_to(edit self, count: Size) {
 
   // Taking a change back is a change too, so the list grows while this goes through its old part.
   for at in reverse count..@changes.size {
-    invariant (old @changes).is_prefix_of(@changes)
     invariant @kept() == (old self).kept()
     invariant is_permutation(@schedule.listed, (old @versions)[at])
 
@@ -324,7 +326,6 @@ pub fn Draft.undo_to(edit self, count: Size) {
     spec before = (old @versions)[at]
     spec after = (old @versions)[at + 1]
     prove change == (old @changes)[at]
-    prove is_reversible(@schedule.request, @schedule.fixed, change, before, after)
     proof reversing(@schedule, change, before, after)
     is_undone = match @changes[at] {
       :added(assignment) => @remove(assignment.person, assignment.shift)
@@ -344,7 +345,6 @@ pub fn Draft.undo_to(edit self, count: Size) {
   )
   proof badness.ignores_order(@schedule.request, @schedule.listed, (old @versions)[count])
   @changes.truncate(count)
-  prove @changes == (old @changes)[..count]
   @versions = proof_only((old @versions)[..count] + [@schedule.listed])
 }
 

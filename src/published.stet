@@ -19,7 +19,6 @@ pub fn restore_all(edit draft: Draft) -> Bool {
   var has_restored = false
   dropped = draft.schedule.dropped()
   for at, each in dropped {
-    invariant is_progress(old draft, draft, has_restored)
     invariant has_restored or identical(draft.schedule, before)
     invariant has_restored
       or every tried in dropped[..at] { not is_displaced(before.request, before.listed, tried) }

@@ -49,9 +49,6 @@ proof fn replacing(request: Request, listed: [Assignment], wanted: Assignment, o
     rest = listed.filter(each => each != other)
     leaving(request, listed, other)
     adding(request, rest, wanted)
-    prove other.person != wanted.person
-    prove promises.minutes_worked(request, rest, wanted.person)
-      == promises.minutes_worked(request, listed, wanted.person)
   }
 }
 
@@ -63,8 +60,6 @@ proof fn reordering_displaces_nobody(
 ) {
   require is_permutation(a, b)
   claim if is_displaced(request, b, wanted) { is_displaced(request, a, wanted) }
-
-  reordering(request, a, b)
 }
 
 pub proof fn reordering_puts_nobody_back(request: Request, a: [Assignment], b: [Assignment]) {

@@ -292,7 +292,6 @@ pub fn Schedule.dropped(self) -> List<Assignment> {
     invariant every each: Assignment { dropped.has(each) == (each.shift < shift and @lacks(each)) }
 
     for person, is_booked in people {
-      invariant are_rising(dropped)
       invariant every each: Assignment {
         dropped.has(each)
           == ((each.shift < shift or (each.shift == shift and each.person < person))

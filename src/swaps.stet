@@ -23,7 +23,6 @@ pub fn make_all(edit draft: Draft) -> Bool {
 
     people = copy draft.movable[shift]
     for at, person in people {
-      invariant is_progress(old draft, draft, has_swapped)
       invariant has_swapped or every tried in people[..at] { not before.can_spare(tried, shift) }
 
       proof reordering_adds_no_move(
