@@ -1,7 +1,10 @@
 # Notes
 
 ## Open questions about the spec
-None.
+- Should a revision take a published shift away from an agency worker, if one of the store's own
+  staff could simply take it? The ticket on agency workers makes no exception, but rule 12 forbids
+  the drop, so the agency worker stays. To offer the shift to the store's own staff, the caller
+  leaves that assignment out of `published`, and tells the agency worker if they lose it.
 
 ## Rules that must always hold
 1. Nobody is scheduled while they're unavailable, or for a shift that they lack a skill for.
@@ -24,14 +27,20 @@ None.
     rule, even in place of someone who's neither fixed nor published on that shift.
 13. The added and dropped lists are exactly the changes from what was published, and every reason
     is true.
+14. An agency worker doesn't get a shift that one of the store's own staff could simply take in
+    their place, which means without breaking a rule or changing any other assignment. Rules 4, 11
+    and 12 come first. So an agency worker keeps a shift that's fixed for them or closed, and only
+    gives up a published one in this way to someone who's published on it too.
 
 ## Other rules
 - Fewer empty shifts matter more than anything else that the search prefers, even if more places are
-  then open in all. Spreading the open places comes after cover and contracts, and before sharing
-  unpopular shifts. Unpopularity has no say in which shifts are left open.
+  then open in all. Spreading the open places comes after cover, agency hours and contracts, and
+  before sharing unpopular shifts. Unpopularity has no say in which shifts are left open.
 - Dropping fewer published assignments comes after empty shifts and open places, and before open
   hours. If the published and fixed assignments together keep every rule and leave no gap, exactly
   those come back.
+- Fewer agency hours in all come after open hours, and before anyone's contract, including an agency
+  worker's own. So a revision calls in an agency worker sooner than drop a published assignment.
 - A published assignment that's repeated, or is also fixed, counts once. The order of the published
   list only matters to a refusal.
 - Being on a closed shift is no fault, so a refusal never gives that obstacle. A refusal of a
@@ -47,7 +56,7 @@ None.
   for split shifts, and no unpaid break.
 - Contracted hours are a target. Only the maximum is a rule.
 - A fair share of unpopular shifts is the same points for everyone, over the history and this week
-  together, whatever their contract.
+  together, whatever their contract. No agency hours are added to make the shares even.
 - Stores of over 1,000 people, a time limit on a call, and a proof against overflow in the search's
   sums aren't needed.
 - A shift's whole length counts toward the hours of the request that it's in, even if it runs past
