@@ -12,6 +12,7 @@ pub spec data Badness {
   open_places: Int,
   unbooked: Int,
   open_minutes: Int,
+  agency_minutes: Int,
   minutes_under_contract: Int,
   uneven_gaps: Int,
   open_points: Int,
@@ -19,12 +20,13 @@ pub spec data Badness {
   uneven_hours: Int,
 }
 
-pub spec fn Badness.in_order(self) -> (Int, Int, Int, Int, Int, Int, Int, Int) {
+pub spec fn Badness.in_order(self) -> (Int, Int, Int, Int, Int, Int, Int, Int, Int) {
   (
     @empty_shifts,
     @open_places,
     @unbooked,
     @open_minutes,
+    @agency_minutes,
     @minutes_under_contract,
     @uneven_gaps,
     @uneven_points,
@@ -40,6 +42,7 @@ pub spec fn Badness.minus(self, other: Badness) -> Badness {
     open_places: @open_places - other.open_places,
     unbooked: @unbooked - other.unbooked,
     open_minutes: @open_minutes - other.open_minutes,
+    agency_minutes: @agency_minutes - other.agency_minutes,
     minutes_under_contract: @minutes_under_contract - other.minutes_under_contract,
     uneven_gaps: @uneven_gaps - other.uneven_gaps,
     open_points: @open_points - other.open_points,
@@ -54,6 +57,7 @@ pub spec fn Badness.of_cost(price: Cost) -> Badness {
     open_places: price.open_places,
     unbooked: price.unbooked,
     open_minutes: price.open_minutes,
+    agency_minutes: price.agency_minutes,
     minutes_under_contract: price.minutes_under_contract,
     uneven_gaps: price.uneven_gaps,
     open_points: price.open_points,
@@ -72,6 +76,7 @@ pub spec fn of(request: Request, listed: [Assignment]) -> Badness {
     open_places: shifts.sum(shift => open_places(request, listed, shift)),
     unbooked: listed.count(each => not promises.is_booked(request, each)),
     open_minutes: shifts.sum(shift => open_minutes(request, listed, shift)),
+    agency_minutes: listed.sum(each => agency_minutes(request, each)),
     minutes_under_contract: staff.sum(person => max(shortfall(request, listed, person), 0)),
     uneven_gaps: shifts.sum(shift => gap_weight(request, listed, shift)),
     open_points: shifts.sum(shift => open_points(request, listed, shift)),
@@ -87,6 +92,13 @@ spec fn open_places(request: Request, listed: [Assignment], shift: Int) -> Int {
 
 spec fn open_minutes(request: Request, listed: [Assignment], shift: Int) -> Int {
   open_places(request, listed, shift) * promises.length_of(request, shift)
+}
+
+spec fn agency_minutes(request: Request, assignment: Assignment) -> Int {
+  claim result >= 0
+
+  worker = request.staff.get(assignment.person) else return 0
+  if worker.is_agency { promises.length_of(request, assignment.shift) } else { 0 }
 }
 
 spec fn gap_weight(request: Request, listed: [Assignment], shift: Int) -> Int {
@@ -159,6 +171,7 @@ pub proof fn of_one_more(
   claim after.open_places == before.open_places - 1
   claim after.unbooked == before.unbooked + Int(not promises.is_booked(request, added))
   claim after.open_minutes == before.open_minutes - length
+  claim after.agency_minutes == before.agency_minutes + agency_minutes(request, added)
   claim after.minutes_under_contract
     == before.minutes_under_contract + max(under - length, 0) - max(under, 0)
   claim after.uneven_gaps
@@ -234,6 +247,6 @@ pub proof fn is_never_negative(request: Request, listed: [Assignment]) {
 
   claim badness.empty_shifts >= 0 and badness.uneven_gaps >= 0
   claim badness.open_places >= 0 and badness.unbooked >= 0 and badness.open_minutes >= 0
-  claim badness.minutes_under_contract >= 0
+  claim badness.agency_minutes >= 0 and badness.minutes_under_contract >= 0
   claim badness.uneven_points >= 0 and badness.uneven_hours >= 0
 }

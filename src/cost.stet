@@ -15,6 +15,8 @@ pub data Cost {
   // one more of these is one more published assignment dropped.
   unbooked: Int = 0,
   open_minutes: Int = 0,
+  // The time that agency workers work.
+  agency_minutes: Int = 0,
   minutes_under_contract: Int = 0,
   // The sum over the shifts of their open places squared, divided by the people that they need. For
   // a given total, it's least when the open places are in proportion to those needs.
@@ -36,11 +38,12 @@ pub fn Cost.is_gain(self) -> Bool { self < Cost {} and not @moves_gaps_for_shari
 pub fn Cost.is_loss(self) -> Bool { self > Cost {} or @moves_gaps_for_sharing() }
 
 // Whether it changes how much unpopular work is covered, and does nothing for cover, what was
-// published, contracts or the spread of the gaps. That's never worth it, or the search would share
-// an unpopular shift out by giving it to nobody.
+// published, agency hours, contracts or the spread of the gaps. That's never worth it, or the
+// search would share an unpopular shift out by giving it to nobody.
 fn Cost.moves_gaps_for_sharing(self) -> Bool {
   (@empty_shifts, @open_places, @open_minutes, @minutes_under_contract) == (0, 0, 0, 0)
     and @unbooked == 0
+    and @agency_minutes == 0
     and @uneven_gaps == 0
     and @open_points != 0
 }
@@ -55,6 +58,7 @@ pub fn Cost.plus(self, other: Cost) -> Cost {
     open_places: @open_places + other.open_places,
     unbooked: @unbooked + other.unbooked,
     open_minutes: @open_minutes + other.open_minutes,
+    agency_minutes: @agency_minutes + other.agency_minutes,
     minutes_under_contract: @minutes_under_contract + other.minutes_under_contract,
     uneven_gaps: @uneven_gaps + other.uneven_gaps,
     open_points: @open_points + other.open_points,
@@ -117,6 +121,7 @@ pub fn of_change(person: Person, before: Load, after: Load) -> Cost {
     open_places: before.places - after.places,
     unbooked: after.unbooked - before.unbooked,
     open_minutes: before.minutes - after.minutes,
+    agency_minutes: if person.is_agency { after.minutes - before.minutes } else { 0 },
     minutes_under_contract: max(is_under, 0) - max(was_under, 0),
     open_points: i128(before.points) - i128(after.points),
     uneven_points: square(after.points) - square(before.points),

@@ -120,6 +120,7 @@ spec fn share_of(person: Person, load: Load) -> Badness {
     open_places: -load.places,
     unbooked: load.unbooked,
     open_minutes: -load.minutes,
+    agency_minutes: if person.is_agency { load.minutes } else { 0 },
     minutes_under_contract: max(person.contracted_minutes - load.minutes, 0),
     uneven_gaps: 0,
     open_points: -load.points,

@@ -47,6 +47,8 @@ pub data Person {
   rest_minutes: Minutes,
   // These count toward their rest and their share of unpopular shifts, but not this week's hours.
   history: List<PastShift> = [],
+  // An agency worker is only called in as a last resort. Anyone else is one of the store's own.
+  is_agency: Bool = false,
 }
 
 // One person on one shift.

@@ -38,6 +38,7 @@ fn settle(edit draft: Draft) {
       draft.badness().open_places,
       draft.badness().unbooked,
       draft.badness().open_minutes,
+      draft.badness().agency_minutes,
       draft.badness().minutes_under_contract,
       draft.badness().uneven_gaps,
       draft.badness().uneven_points,

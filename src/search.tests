@@ -130,13 +130,16 @@ test "a shop that's short of staff still opens at the weekend" {
 // In a small store, the chains leave nothing for the swaps to do, so this goes without them.
 test "swaps alone reach a roster that no single swap would improve" {
   is_revision = each(false, true)
+  has_agency_workers = each(false, true)
   for seed in 0..300 {
     var rng = random.new(seed)
-    request = if is_revision {
+    var request = if is_revision {
       Request { ..model.random_revision(edit rng, 10, 6), cutoff: none }
     } else {
       model.random_request(edit rng, 10, 6)
     }
+
+    if has_agency_workers { request = model.with_agency_workers(edit rng, request) }
 
     var schedule = Schedule(request)
     for fixed in request.fixed { expect schedule.add_fixed(fixed.person, fixed.shift) }

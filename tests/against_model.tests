@@ -11,6 +11,7 @@ fn check_against_model(request: Request) {
   expect model.first_breach(request, assignments) is none
   expect model.immovable(request, request.published).all(each => assignments.has(each))
   expect assignments.map(each => (each.shift, each.person)).is_sorted()
+  expect not model.can_spare_agency_worker(request, assignments)
   check_changes(request, built)
 
   expect built.hours.size == request.staff.size
@@ -72,6 +73,22 @@ test "so do stores with a published roster, a cutoff or both" {
   for seed in 0..600 {
     var rng = random.new(seed)
     check_against_model(model.random_revision(edit rng, seed % 13, seed % 7))
+  }
+}
+
+test "so do both kinds with agency workers, and no single swap would improve them" {
+  is_revision = each(false, true)
+  for seed in 0..300 {
+    var rng = random.new(seed)
+    store = if is_revision {
+      model.random_revision(edit rng, seed % 13, seed % 7)
+    } else {
+      model.random_request(edit rng, seed % 13, seed % 7)
+    }
+
+    request = model.with_agency_workers(edit rng, store)
+    check_against_model(request)
+    expect model.better_neighbor(request, roster.build(request).assignments) is none
   }
 }
 

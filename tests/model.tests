@@ -171,6 +171,30 @@ pub fn can_put_back(request: Request, assignments: [Assignment], dropped: Assign
     )
 }
 
+pub fn agency_minutes(request: Request, assignments: [Assignment]) -> Int {
+  assignments
+    .filter(each => request.staff[each.person].is_agency)
+    .sum(each => length(request.shifts[each.shift].time))
+}
+
+// Returns whether one of the store's own staff could simply take the place of an agency worker who
+// may be taken off their shift, and who'd then have no right to be put back.
+pub fn can_spare_agency_worker(request: Request, assignments: [Assignment]) -> Bool {
+  for held in assignments {
+    if not request.staff[held.person].is_agency { continue }
+    if immovable(request, request.published).has(held) { continue }
+
+    rest = assignments.filter(each => each != held)
+    for person, own in request.staff {
+      taken = Assignment { ..held, person }
+      if own.is_agency or not can_add(request, rest, taken) { continue }
+      if request.published.has(taken) or not request.published.has(held) { return true }
+    }
+  }
+
+  false
+}
+
 // How bad a roster is, with what matters most first.
 fn badness(request: Request, assignments: [Assignment]) -> List<Int> {
   // Multiplying by this keeps the fractions exact.
@@ -198,13 +222,24 @@ fn badness(request: Request, assignments: [Assignment]) -> List<Int> {
   }
 
   dropped = dropped_from(request, assignments).size
-  [empty, places, dropped, minutes, under_contract, uneven_gaps, uneven_points, uneven_hours]
+  agency = agency_minutes(request, assignments)
+  [
+    empty,
+    places,
+    dropped,
+    minutes,
+    agency,
+    under_contract,
+    uneven_gaps,
+    uneven_points,
+    uneven_hours,
+  ]
 }
 
 // Returns whether roster `a` is better than `b`. Sharing can only be compared between rosters that
 // cover the same amount of unpopular work.
 pub fn is_better(request: Request, a: [Assignment], b: [Assignment]) -> Bool {
-  compared = if open_points(request, a) == open_points(request, b) { 8 } else { 6 }
+  compared = if open_points(request, a) == open_points(request, b) { 9 } else { 7 }
   badness(request, a)[..compared] < badness(request, b)[..compared]
 }
 
@@ -276,6 +311,12 @@ pub fn random_revision(edit rng: Rng, shift_count: Size, staff_count: Size) -> R
   rng.shuffle(edit request.published)
   if rng.chance(0.5) { request.cutoff = rng.below(34) }
   while first_bad_published(request) is some(at) { _ = request.published.remove(at) }
+  request
+}
+
+// Marks about a third of the staff as agency workers.
+pub fn with_agency_workers(edit rng: Rng, take request: Request) -> Request {
+  for edit person in request.staff { person.is_agency = rng.below(3) == 0 }
   request
 }
 

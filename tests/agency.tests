@@ -1,0 +1,127 @@
+// Calling in agency workers only as a last resort.
+
+import /roster
+import /src/gaps { Obstacles }
+import /src/request { Assignment, PastShift, Person, Request, Shift }
+import /src/samples { hours, on, shift_at, worker }
+
+const ann = Person { ..worker("Ann"), contracted_minutes: 8 * 60 }
+const bo = Person { ..ann, name: "Bo" }
+const zed = Person { ..worker("Zed"), is_agency: true }
+const yan = Person { ..zed, name: "Yan" }
+
+const monday = shift_at(9, 17)
+const tuesday = shift_at(33, 41)
+const wednesday = shift_at(57, 65)
+
+fn assign(shifts: [Shift], staff: [Person]) -> List<Assignment> {
+  roster.build(Request { shifts, staff }).assignments
+}
+
+test "the store's own staff go over contract before an agency worker is called in" {
+  shifts = [monday, tuesday, wednesday]
+  built = roster.build(Request { shifts, staff: [ann, zed] })
+  expect built.assignments == [on(0, 0), on(1, 0), on(2, 0)]
+  expect built.hours[0].minutes_over_contract == 16 * 60
+
+  unmarked = Person { ..zed, is_agency: false }
+  expect assign(shifts, [ann, unmarked]).count(each => each.person == 1) == 1
+}
+
+test "an agency worker who's needed gets the shorter shift" {
+  part_timer = Person { ..ann, contracted_minutes: 4 * 60, max_minutes: 8 * 60 }
+  built = roster.build(Request { shifts: [monday, shift_at(33, 37)], staff: [part_timer, zed] })
+  expect built.assignments == [on(0, 0), on(1, 1)]
+  expect built.hours[1].scheduled_minutes == 4 * 60
+}
+
+test "an agency worker's contract doesn't get them a shift" {
+  built = roster.build(Request {
+    shifts: [monday],
+    staff: [Person { ..ann, contracted_minutes: 0 }, Person { ..zed, contracted_minutes: 8 * 60 }],
+  })
+
+  expect built.assignments == [on(0, 0)]
+  expect built.hours[1].minutes_under_contract == 8 * 60
+}
+
+test "nor does sharing unpopular shifts" {
+  last_monday = PastShift { time: hours(-159, -151), unpopularity: 9 }
+  unlucky = Person { ..ann, contracted_minutes: 0, history: [last_monday] }
+  expect assign([Shift { ..monday, unpopularity: 3 }], [unlucky, zed]) == [on(0, 0)]
+}
+
+test "an agency worker gets a shift that only they have the skill for" {
+  built = roster.build(Request {
+    shifts: [Shift { ..monday, skills: ["keys"] }, shift_at(9, 13)],
+    staff: [ann, Person { ..zed, skills: ["keys"] }],
+  })
+
+  expect built.assignments == [on(0, 1), on(1, 0)] and built.gaps == []
+}
+
+test "a gap says what ruled each agency worker out" {
+  built = roster.build(Request {
+    shifts: [Shift { ..monday, people_needed: 3 }],
+    staff: [ann, zed, Person { ..yan, availability: [] }],
+  })
+
+  expect built.assignments == [on(0, 0), on(0, 1)]
+  expect built.gaps.map(gap => gap.open_places) == [1]
+  expect built.gaps[0].exclusions.map(exclusion => exclusion.obstacles) == [
+    Obstacles { is_already_on_it: true },
+    Obstacles { is_already_on_it: true },
+    Obstacles { is_unavailable: true },
+  ]
+}
+
+test "no hours are left open to save agency hours" {
+  built = roster.build(Request { shifts: [monday, shift_at(9, 13)], staff: [zed] })
+  expect built.assignments == [on(0, 0)]
+  expect built.gaps.map(gap => gap.shift) == [1]
+}
+
+test "a shift that's lost in a revision goes to the store's own staff" {
+  built = roster.build(Request {
+    shifts: [monday, tuesday],
+    staff: [ann, Person { ..bo, availability: [] }, Person { ..zed, contracted_minutes: 8 * 60 }],
+    published: [on(0, 0), on(1, 1)],
+  })
+
+  expect built.assignments == [on(0, 0), on(1, 0)] and built.added == [on(1, 0)]
+  expect built.dropped.map(each => each.assignment) == [on(1, 1)]
+}
+
+test "an agency worker keeps a shift that's fixed or published for them, closed or not" {
+  store = Request { shifts: [monday], staff: [ann, zed], cutoff: each(0, 24 * 60) }
+  expect roster.build(Request { ..store, fixed: [on(0, 1)] }).assignments == [on(0, 1)]
+  expect roster.build(Request { ..store, published: [on(0, 1)] }).assignments == [on(0, 1)]
+}
+
+test "if a shift now needs fewer people than were published, it's the agency worker who goes" {
+  built = roster.build(Request {
+    shifts: [monday],
+    staff: [Person { ..zed, contracted_minutes: 8 * 60 }, Person { ..ann, contracted_minutes: 0 }],
+    published: [on(0, 0), on(0, 1)],
+  })
+
+  expect built.assignments == [on(0, 1)]
+  expect built.dropped.map(each => each.reason) == [:shift_is_full]
+}
+
+test "a revision calls in an agency worker sooner than drop a published assignment" {
+  // Ann could take over Bo's office, and leave her till to Cy.
+  keyholders = [ann, Person { ..bo, availability: [] }, zed].map(person => Person {
+    ..person,
+    skills: ["keys"],
+  })
+
+  store = Request {
+    shifts: [Shift { ..monday, skills: ["keys"] }, monday],
+    staff: keyholders + [worker("Cy")],
+  }
+
+  expect roster.build(store).assignments == [on(0, 0), on(1, 3)]
+  expect roster.build(Request { ..store, published: [on(0, 1), on(1, 0)] }).assignments
+    == [on(0, 2), on(1, 0)]
+}
