@@ -61,6 +61,7 @@ class Lender {
     lent.max_minutes = person.maximum.count();
     lent.rest_minutes = person.rest.count();
     lent.history = list<roster_PastShiftList>(person.history);
+    lent.is_agency = person.is_agency;
     return lent;
   }
 

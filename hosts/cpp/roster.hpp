@@ -46,6 +46,8 @@ struct Person {
   Minutes rest;                    // The least time between two of their shifts.
   // These count toward their rest and their share of unpopular shifts, but not this week's hours.
   std::vector<PastShift> history = {};
+  // An agency worker is only called in as a last resort. Anyone else is one of the store's own.
+  bool is_agency = false;
 };
 
 struct Assignment {

@@ -112,6 +112,17 @@ void test_unpopular_shifts() {
   EXPECT(build(request).assignments == std::vector<Assignment>{{0, 1}});
 }
 
+void test_agency_workers() {
+  Request request{{{"Mon", {9h, 17h}}}, {worker("Ann"), worker("Zed")}};
+  request.staff[1].contracted = 8h;
+  EXPECT(build(request).assignments == std::vector<Assignment>{{0, 1}});
+
+  request.staff[1].is_agency = true;
+  Roster roster = build(request);
+  EXPECT(roster.assignments == std::vector<Assignment>{{0, 0}});
+  EXPECT(roster.hours[1].under_contract == 8h);
+}
+
 void test_bad_fixed_assignments() {
   auto refusal_with = [](Assignment second) {
     Request request = short_staffed();
@@ -192,6 +203,7 @@ int main() {
   test_closed_shifts();
   test_changes();
   test_unpopular_shifts();
+  test_agency_workers();
   test_bad_fixed_assignments();
   test_bad_published_assignments();
   test_bad_values_are_named();
