@@ -54,6 +54,12 @@ pub fn improve(edit draft: Draft) {
   }
 }
 
+// Improves a roster that was built with no thought for who's an agency worker.
+pub fn spare_agency_workers(edit draft: Draft) {
+  var rng = random.new(0)
+  share_new_work(edit draft, edit rng)
+}
+
 // On its way to someone who can fill it, a gap may have to pass through a shift that needs only one
 // person. No goal allows that, since it empties the shift. So this lets a copy of the draft wander
 // with only its open hours to judge it, and takes the copy only if it ends up with no gaps.

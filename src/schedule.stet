@@ -4,7 +4,7 @@
 part schedule_proofs
 
 import ./promises
-import ./request { Request, Assignment }
+import ./request { Request, Assignment, Person }
 import ./rules
 
 pub type Schedule {
@@ -102,6 +102,12 @@ spec fn are_the_bookings(request: Request, booked: [List<Bool>]) -> Bool {
       booked[shift][person] == promises.is_booked(request, Assignment { shift, person })
     }
   }
+}
+
+// Returns the same schedule, for a request in which nobody is marked as an agency worker.
+pub fn Schedule.unmarked(self) -> Schedule {
+  staff = @request.staff.map(person => Person { ..person, is_agency: false })
+  Schedule { ..self, request: Request { ..@request, staff } }
 }
 
 // Whether the request has such a person and such a shift.

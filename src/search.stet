@@ -17,11 +17,35 @@ pub fn complete(take schedule: Schedule) -> Schedule {
   claim published.nobody_is_displaced(result.request, result.listed)
 
   var draft = Draft(schedule)
+  if draft.schedule.request.staff.any(person => person.is_agency) {
+    start_as_if_unmarked(edit draft)
+    chains.spare_agency_workers(edit draft)
+  } else {
+    explore(edit draft)
+  }
+
+  settle(edit draft)
+  draft.schedule
+}
+
+// Fills the hardest shifts first, and then improves the roster by chains of swaps.
+fn explore(edit draft: Draft) {
   _ = published.restore_all(edit draft)
   for shift in scarcest_first(draft) { _ = draft.fill(shift) }
   chains.improve(edit draft)
-  settle(edit draft)
-  draft.schedule
+}
+
+// Gives the draft the very roster that the store would get with nobody marked. A search that shuns
+// agency workers from the start finds less cover, while this one can only improve on that roster's.
+fn start_as_if_unmarked(edit draft: Draft) {
+  proved require draft.schedule.is_all_fixed()
+
+  var unmarked = Draft(draft.schedule.unmarked())
+  explore(edit unmarked)
+  settle(edit unmarked)
+  for shift, people in unmarked.movable {
+    for person in people { _ = draft.add(person, shift) }
+  }
 }
 
 // Makes swaps until none helps and nobody can be added. A swap can free someone for a published

@@ -4,6 +4,8 @@ import /roster
 import /src/gaps { Obstacles }
 import /src/request { Assignment, PastShift, Person, Request, Shift }
 import /src/samples { hours, on, shift_at, worker }
+import ./model
+import ./stores
 
 const ann = Person { ..worker("Ann"), contracted_minutes: 8 * 60 }
 const bo = Person { ..ann, name: "Bo" }
@@ -124,4 +126,24 @@ test "a revision calls in an agency worker sooner than drop a published assignme
   expect roster.build(store).assignments == [on(0, 0), on(1, 3)]
   expect roster.build(Request { ..store, published: [on(0, 1), on(1, 0)] }).assignments
     == [on(0, 2), on(1, 0)]
+}
+
+fn expect_no_less_cover(request: Request) {
+  staff = request.staff.map(person => Person { ..person, is_agency: false })
+  unmarked = roster.build(Request { ..request, staff }).assignments
+  expect model.shortcomings(request, roster.build(request).assignments)
+    <= model.shortcomings(request, unmarked)
+}
+
+test "marking people never costs a short-staffed store any cover, in a fresh build or a revision" {
+  set_time_limit(120s)
+  spare_minutes = each(120, 480)
+  for seed in 0..20 {
+    var request = stores.short_store_with_agency(seed, 18, spare_minutes)
+    expect_no_less_cover(request)
+
+    request.published = roster.build(request).assignments
+    request.staff[9].availability = []
+    expect_no_less_cover(request)
+  }
 }

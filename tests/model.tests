@@ -236,6 +236,11 @@ fn badness(request: Request, assignments: [Assignment]) -> List<Int> {
   ]
 }
 
+// Returns all that matters more than agency hours, with what matters most first.
+pub fn shortcomings(request: Request, assignments: [Assignment]) -> List<Int> {
+  badness(request, assignments)[..4]
+}
+
 // Returns whether roster `a` is better than `b`. Sharing can only be compared between rosters that
 // cover the same amount of unpopular work.
 pub fn is_better(request: Request, a: [Assignment], b: [Assignment]) -> Bool {

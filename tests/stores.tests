@@ -27,6 +27,19 @@ pub fn fair_store(seed: Int, staff_count: Size, spare_minutes: Int) -> Request {
   store.request
 }
 
+// Returns the same store, with a quarter of its people marked as agency workers on contracts of 0
+// h, and a sixth of them away.
+pub fn short_store_with_agency(seed: Int, staff_count: Size, spare_minutes: Int) -> Request {
+  var request = fillable_store(seed, staff_count, spare_minutes)
+  for edit person in request.staff[..staff_count / 4] {
+    person.is_agency = true
+    person.contracted_minutes = 0
+  }
+
+  request.staff.truncate(staff_count - staff_count / 6)
+  request
+}
+
 // A request, and the points that each person gets from this week's shifts in its hidden roster.
 data Planted { request: Request, hidden_points: List<Int> }
 
