@@ -24,10 +24,14 @@ const most_steps_for_last_gaps = 30_000
 // The search works on one goal at a time, in this order. A step is kept unless it's a loss for that
 // goal or an earlier one, so the roster can wander until it finds a way forward. Fairness is to
 // the shifts, in spreading the gaps, and then to the people.
-type Goal = cover | contracts | fairness | everything
+type Goal = cover | agency | contracts | fairness | everything
+
+// Agency hours have a search of their own, which most stores don't need.
+const main_goals = [Goal.cover, Goal.contracts, Goal.fairness, Goal.everything]
 
 table Goal.part_of(self, price: Cost) -> Cost {
   :cover      | _ => Cost { empty_shifts: price.empty_shifts, open_places: price.open_places, unbooked: price.unbooked }
+  :agency     | _ => Cost { ..price.without_fairness(), minutes_under_contract: 0 }
   :contracts  | _ => price.without_fairness()
   :fairness   | _ => Cost { ..price, uneven_hours: 0 }
   :everything | _ => price
@@ -40,7 +44,7 @@ pub fn improve(edit draft: Draft) {
   if not draft.schedule.request.published.is_empty() { return revise(edit draft, edit rng) }
 
   steps = step_count(draft)
-  for goal in Goal.all {
+  for goal in main_goals {
     for _ in 0..steps {
       if goal is :cover and draft.open_shifts.is_empty() { break }
 
@@ -57,7 +61,38 @@ pub fn improve(edit draft: Draft) {
 // Improves a roster that was built with no thought for who's an agency worker.
 pub fn spare_agency_workers(edit draft: Draft) {
   var rng = random.new(0)
+  cut_agency_hours(edit draft, edit rng)
   share_new_work(edit draft, edit rng)
+}
+
+// Half of the steps are on a shift that an agency worker has, as if it were a gap. Those shifts
+// change as it goes, so they're listed again for each round of steps.
+fn cut_agency_hours(edit draft: Draft, edit rng: Rng) {
+  shifts = new_work(draft)
+  for _ in 0..least_steps / steps_per_assignment + shifts.size {
+    called_in = agency_work(draft)
+    if called_in.is_empty() { return }
+
+    for _ in 0..steps_per_assignment {
+      shift = rng.choice(if rng.chance(0.5) { called_in } else { shifts }) else return
+      step(edit draft, edit rng, :agency, shift)
+    }
+  }
+}
+
+// Returns the shift of each agency worker's assignment that's neither fixed nor published.
+fn agency_work(draft: Draft) -> List<Size> {
+  claim every shift in result { shift < draft.candidates.size }
+
+  var shifts = List<Size>()
+  for person, week in draft.schedule.weeks {
+    if not draft.schedule.request.staff[person].is_agency { continue }
+    for shift in week {
+      if not draft.schedule.booked[shift][person] { shifts.push(shift) }
+    }
+  }
+
+  shifts
 }
 
 // On its way to someone who can fill it, a gap may have to pass through a shift that needs only one

@@ -118,7 +118,7 @@ fn share_new_work(edit draft: Draft, edit rng: Rng) {
   var shifts = new_work(draft)
   steps = least_steps / 10 + steps_per_assignment * shifts.size
   shifts.extend(draft.open_shifts)
-  for goal in Goal.all[1..] {
+  for goal in main_goals[1..] {
     for _ in 0..steps {
       shift = rng.choice(shifts) else return
       step(edit draft, edit rng, goal, shift)

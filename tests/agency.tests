@@ -53,6 +53,26 @@ test "nor does sharing unpopular shifts" {
   expect assign([Shift { ..monday, unpopularity: 3 }], [unlucky, zed]) == [on(0, 0)]
 }
 
+test "nor does spreading the open places" {
+  // Either the deli or the till will be one short. The till can bear it better, as it needs more
+  // people, but Zed then has to work the long shift. Nobody has a contract to meet.
+  var request = Request {
+    shifts: [
+      monday,
+      Shift { ..shift_at(9, 13), skills: ["deli"], people_needed: 2 },
+      Shift { ..shift_at(9, 13), skills: ["till"], people_needed: 3 },
+    ],
+    staff: List.filled(2, Person { ..worker("Cy"), skills: ["deli"] })
+      + List.filled(2, Person { ..worker("Di"), skills: ["till"] })
+      + [Person { ..zed, skills: ["till"] }],
+    fixed: [on(1, 0), on(2, 2), on(2, 3)],
+  }
+
+  expect roster.build(request).added.filter(each => each.person == 4) == [on(2, 4)]
+  request.staff[4].is_agency = false
+  expect roster.build(request).added.filter(each => each.person == 4) == [on(0, 4)]
+}
+
 test "an agency worker gets a shift that only they have the skill for" {
   built = roster.build(Request {
     shifts: [Shift { ..monday, skills: ["keys"] }, shift_at(9, 13)],

@@ -51,6 +51,28 @@ test "so do tiny revisions, and they drop as little as that cover allows" {
   expect best_count >= 198
 }
 
+test "with agency workers too, both nearly always get the best roster, and so the fewest hours" {
+  set_time_limit(120s)
+  is_revision = each(false, true)
+  var best_count = 0
+  for seed in 0..200 {
+    var rng = random.new(seed)
+    store = if is_revision {
+      model.random_revision(edit rng, 7, 4)
+    } else {
+      model.random_request(edit rng, 7, 4)
+    }
+
+    request = model.with_agency_workers(edit rng, store)
+    found = roster.build(request).assignments
+    others = all_rosters(request, model.immovable(request, request.published), 0)
+    expect others.map(other => upset(request, other)).min() == upset(request, found)
+    if not others.any(other => model.is_better(request, other, found)) { best_count += 1 }
+  }
+
+  expect best_count >= 198
+}
+
 // Returns the lack of cover, and then how many published assignments are dropped.
 fn upset(request: Request, assignments: [Assignment]) -> ((Int, Int), Int) {
   (model.lack_of_cover(request, assignments), model.dropped_from(request, assignments).size)
@@ -60,6 +82,15 @@ test "a store is filled if it can be, when everyone may work two hours over thei
   set_time_limit(120s)
   for seed in 0..5 {
     expect roster.build(stores.fillable_store(seed, 30, 120)).gaps == []
+  }
+}
+
+test "such a store calls in no agency worker" {
+  set_time_limit(120s)
+  for seed in 0..30 {
+    request = stores.store_with_agency(seed, 18, 120)
+    built = roster.build(request)
+    expect built.gaps == [] and model.agency_minutes(request, built.assignments) == 0
   }
 }
 

@@ -27,7 +27,23 @@ pub fn fair_store(seed: Int, staff_count: Size, spare_minutes: Int) -> Request {
   store.request
 }
 
-// Returns the same store, with a quarter of its people marked as agency workers on contracts of 0
+// Returns the same store, and one agency worker for every six people. They can work any shift.
+pub fn store_with_agency(seed: Int, staff_count: Size, spare_minutes: Int) -> Request {
+  var request = fillable_store(seed, staff_count, spare_minutes)
+  request.staff.grow_by(staff_count / 6, Person {
+    name: "agency worker",
+    skills: departments.map(skill => Text(skill)),
+    availability: [Span { start: 0, end: 7 * day }],
+    contracted_minutes: 0,
+    max_minutes: 40 * hour,
+    rest_minutes: 11 * hour,
+    is_agency: true,
+  })
+
+  request
+}
+
+// Returns a fillable store, with a quarter of its people marked as agency workers on contracts of 0
 // h, and a sixth of them away.
 pub fn short_store_with_agency(seed: Int, staff_count: Size, spare_minutes: Int) -> Request {
   var request = fillable_store(seed, staff_count, spare_minutes)
