@@ -39,3 +39,6 @@ compile large -O2
 $out/large 500 2200 1 10
 $out/large 500 5000 1
 $out/large 500 2000 4
+
+# A superstore, built and revised again with ten of its people marked as agency workers.
+$out/large 200 880 1 4 10

@@ -1,9 +1,11 @@
 // Times a big store, and checks its roster as a caller would.
-// Usage: large PEOPLE SHIFTS MOST [SICK]
+// Usage: large PEOPLE SHIFTS MOST [SICK [AGENCY]]
 // Each shift needs from one to MOST people. There have to be enough places to meet every contract,
 // which is a little over four per person. With SICK, the roster is then revised for that many
-// people being sick on Wednesday.
+// people being sick on Wednesday. With AGENCY, all of that is done again, with that many of the
+// people marked as agency workers.
 #include <algorithm>
+#include <array>
 #include <cstdlib>
 #include <ctime>
 #include <iostream>
@@ -155,11 +157,51 @@ void check_revision(roster::Request request, const roster::Roster &published, in
   }
 }
 
+// `unmarked` is the store's roster with nobody marked.
+void check_agency(roster::Request request, const roster::Roster &unmarked, int sick, int agency) {
+  for (int i = 1; i <= agency; i++) request.staff[request.staff.size() - i].is_agency = true;
+  auto agency_hours = [&](const roster::Roster &result) {
+    roster::Minutes total = 0h;
+    for (int i = 1; i <= agency; i++) total += result.hours[result.hours.size() - i].scheduled;
+    return total / 1h;
+  };
+
+  // Empty shifts, open places and open minutes, which are compared in that order.
+  auto lack_of_cover = [&](const roster::Roster &result) {
+    std::array<std::int64_t, 3> lack{};
+    for (const roster::Gap &gap : result.gaps) {
+      const roster::Shift &shift = request.shifts[gap.shift];
+      lack[0] += gap.open_places == shift.people_needed;
+      lack[1] += gap.open_places;
+      lack[2] += gap.open_places * (shift.time.end - shift.time.start).count();
+    }
+    return lack;
+  };
+
+  std::clock_t began = std::clock();
+  roster::Roster result = roster::build(request);
+  std::clock_t time = std::clock() - began;
+  std::cout << "with " << agency << " agency workers: " << result.gaps.size() << " gaps, "
+            << agency_hours(result) << " of their " << agency_hours(unmarked) << " h, in "
+            << time * 1000 / CLOCKS_PER_SEC << " ms\n";
+
+  expect(lack_of_cover(result) <= lack_of_cover(unmarked), "marking people costs no cover");
+  expect(!result.gaps.empty() || agency_hours(result) == 0, "enough own staff need no agency");
+  check_gaps(request, result);
+
+  std::vector<Week> weeks = weeks_of(request, result);
+  for (std::size_t person = 0; person < weeks.size(); person++) {
+    check_rules(request.staff[person], weeks[person], result.hours[person]);
+  }
+
+  check_revision(request, result, sick, time);
+}
+
 }  // namespace
 
 int main(int argc, char **argv) {
-  if (argc != 4 && argc != 5) {
-    std::cerr << "usage: large PEOPLE SHIFTS MOST [SICK]\n";
+  if (argc < 4 || argc > 6) {
+    std::cerr << "usage: large PEOPLE SHIFTS MOST [SICK [AGENCY]]\n";
     return 2;
   }
 
@@ -180,5 +222,6 @@ int main(int argc, char **argv) {
   }
 
   check_fairness(request, weeks, !result.gaps.empty());
-  if (argc == 5) check_revision(request, result, std::stoi(argv[4]), fresh_time);
+  if (argc >= 5) check_revision(request, result, std::stoi(argv[4]), fresh_time);
+  if (argc == 6) check_agency(request, result, std::stoi(argv[4]), std::stoi(argv[5]));
 }
