@@ -120,3 +120,42 @@ pub proof fn nobody_is_sent_home_for_a_stand_in(
     }
   }
 }
+
+// The store doesn't pay an agency for a shift while one of its own staff, who could have worked it,
+// sits at home all week, unless the manager asked for that worker or has already promised them it.
+pub proof fn nobody_is_idle_beside_an_agency_worker(
+  request: Request,
+  own: Size,
+  hired: Assignment,
+) {
+  require promises.exists(request, hired), own < request.staff.size
+  require request.staff[hired.person].is_agency, not request.staff[own].is_agency
+  require not request.fixed.has(hired), not request.published.has(hired)
+  require promises.may_work(request.staff[own], request.shifts[hired.shift])
+  require promises.length_of(request, hired.shift) <= request.staff[own].max_minutes
+  claim if roster.build(request) returns built {
+    if built.assignments.has(hired) {
+      any each in built.assignments { each.person == own }
+    }
+  }
+
+  if roster.build(request) returns built {
+    rest = built.assignments.filter(each => each != hired)
+    leaving(request, built.assignments, hired)
+    adding(request, rest, Assignment { shift: hired.shift, person: own })
+    prove if built.assignments.has(hired) {
+      promises.people_on(rest, hired.shift) < promises.people_on(built.assignments, hired.shift)
+    }
+
+    prove if built.assignments.has(hired) {
+      not promises.is_closed(request, hired.shift)
+        and not promises.could_take_over(request, built.assignments, hired, own)
+    }
+
+    prove if every each in built.assignments { each.person != own } {
+      promises.minutes_worked(request, rest, own) == 0 and every each in rest { each.person != own }
+    } by {
+      prove every each in rest { each.person != own }
+    }
+  }
+}

@@ -1,5 +1,6 @@
 // Fills a week's shifts from the staff's skills, availability and contracted hours.
 
+import ./src/agency { reordering_keeps_last_resort }
 import ./src/chains
 import ./src/changes { Dropped }
 import ./src/cost { Cost, Load }
@@ -116,6 +117,9 @@ export fn build(request: Request) -> Roster fails BadFixedAssignment | BadPublis
     promises.are_the_dropped(request, result.assignments, result.dropped)
   }
 
+  // Rule 14.
+  claim if succeeds { promises.agency_is_last_resort(request, result.assignments) }
+
   // The order that a Roster's fields promise.
   claim if succeeds { promises.are_in_order(result.assignments) }
   claim if succeeds { promises.gaps_are_in_order(result.gaps) }
@@ -130,6 +134,7 @@ export fn build(request: Request) -> Roster fails BadFixedAssignment | BadPublis
   proof reordering_leaves_no_room(request, schedule.listed, assignments)
   proof reordering_spares_nobody(schedule, assignments)
   proof reordering_puts_nobody_back(request, schedule.listed, assignments)
+  proof reordering_keeps_last_resort(schedule, assignments)
 
   hours = all_hours(schedule)
   found = gaps.find(schedule)

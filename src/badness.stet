@@ -36,6 +36,18 @@ pub spec fn Badness.in_order(self) -> (Int, Int, Int, Int, Int, Int, Int, Int, I
 
 pub spec fn Badness.is_less_than(self, other: Badness) -> Bool { @in_order() < other.in_order() }
 
+// Whether it's less even before contracts and fairness are counted.
+pub spec fn Badness.is_plainly_less_than(self, other: Badness) -> Bool {
+  (@empty_shifts, @open_places, @unbooked, @open_minutes, @agency_minutes)
+    < (
+      other.empty_shifts,
+      other.open_places,
+      other.unbooked,
+      other.open_minutes,
+      other.agency_minutes,
+    )
+}
+
 pub spec fn Badness.minus(self, other: Badness) -> Badness {
   Badness {
     empty_shifts: @empty_shifts - other.empty_shifts,
@@ -97,8 +109,11 @@ spec fn open_minutes(request: Request, listed: [Assignment], shift: Int) -> Int 
 spec fn agency_minutes(request: Request, assignment: Assignment) -> Int {
   claim result >= 0
 
-  worker = request.staff.get(assignment.person) else return 0
-  if worker.is_agency { promises.length_of(request, assignment.shift) } else { 0 }
+  if promises.is_agency(request, assignment.person) {
+    promises.length_of(request, assignment.shift)
+  } else {
+    0
+  }
 }
 
 spec fn gap_weight(request: Request, listed: [Assignment], shift: Int) -> Int {

@@ -197,6 +197,41 @@ pub spec fn nobody_can_be_put_back(request: Request, assignments: [Assignment]) 
   }
 }
 
+pub spec fn is_agency(request: Request, person: Int) -> Bool {
+  request.staff.get(person) is some(found) and found.is_agency
+}
+
+// An agency worker holds the assignment, and the person is one of the store's own staff, who could
+// take their place without breaking a rule.
+pub spec fn could_take_over(
+  request: Request,
+  assignments: [Assignment],
+  held: Assignment,
+  person: Size,
+) -> Bool {
+  rest = assignments.filter(each => each != held)
+  is_agency(request, held.person)
+    and not is_agency(request, person)
+    and keeps_rules(request, rest + [Assignment { shift: held.shift, person }])
+}
+
+// Rule 4, 11 or 12 keeps the assignment from being given to the person.
+pub spec fn outranks(request: Request, held: Assignment, person: Size) -> Bool {
+  request.fixed.has(held)
+    or is_closed(request, held.shift)
+    or (request.published.has(held)
+      and not request.published.has(Assignment { shift: held.shift, person }))
+}
+
+// No agency worker has a shift that one of the store's own staff could simply take in their place.
+pub spec fn agency_is_last_resort(request: Request, assignments: [Assignment]) -> Bool {
+  every held in assignments {
+    every person: Size {
+      if could_take_over(request, assignments, held, person) { outranks(request, held, person) }
+    }
+  }
+}
+
 // The obstacles are all that rules the person out of the shift, and each of them is real.
 pub spec fn are_exact(
   request: Request,

@@ -29,7 +29,7 @@ pub spec fn nobody_is_displaced(request: Request, listed: [Assignment]) -> Bool 
 }
 
 // Once someone has left the shift, a person who was free for it can join it.
-proof fn making_way(before: Schedule, after: Schedule, wanted: Assignment, left: Assignment) {
+pub proof fn making_way(before: Schedule, after: Schedule, wanted: Assignment, left: Assignment) {
   require before.request == after.request, is_permutation(before.listed, after.listed + [left])
   require is_free(before.request, before.listed, wanted), left.shift == wanted.shift
   claim promises.keeps_rules(after.request, after.listed + [wanted])

@@ -106,6 +106,9 @@ spec fn are_the_bookings(request: Request, booked: [List<Bool>]) -> Bool {
 
 // Returns the same schedule, for a request in which nobody is marked as an agency worker.
 pub fn Schedule.unmarked(self) -> Schedule {
+  claim result.request.staff.size == @request.staff.size
+    and result.request.shifts == @request.shifts
+
   staff = @request.staff.map(person => Person { ..person, is_agency: false })
   Schedule { ..self, request: Request { ..@request, staff } }
 }

@@ -1,5 +1,6 @@
 // Looks for a good roster.
 
+import ./agency { none_is_needless, still_none_needless }
 import ./badness
 import ./chains
 import ./draft { Draft, is_progress }
@@ -15,37 +16,42 @@ pub fn complete(take schedule: Schedule) -> Schedule {
   claim promises.nobody_can_be_added(result.request, result.listed)
   claim result.can_spare_nobody()
   claim published.nobody_is_displaced(result.request, result.listed)
+  claim none_is_needless(result)
 
-  var draft = Draft(schedule)
-  if draft.schedule.request.staff.any(person => person.is_agency) {
-    start_as_if_unmarked(edit draft)
-    chains.spare_agency_workers(edit draft)
-  } else {
-    explore(edit draft)
-  }
-
+  has_agency = schedule.request.staff.any(person => person.is_agency)
+  var draft = if has_agency { explore_with_agency(schedule) } else { explore(schedule) }
   settle(edit draft)
   draft.schedule
 }
 
 // Fills the hardest shifts first, and then improves the roster by chains of swaps.
-fn explore(edit draft: Draft) {
+fn explore(take schedule: Schedule) -> Draft {
+  proved require schedule.is_all_fixed(), are_requested(schedule.request, schedule.fixed)
+  claim result.schedule.request == old schedule.request
+  claim result.schedule.fixed == old schedule.fixed
+
+  var draft = Draft(schedule)
   _ = published.restore_all(edit draft)
   for shift in scarcest_first(draft) { _ = draft.fill(shift) }
   chains.improve(edit draft)
+  draft
 }
 
-// Gives the draft the very roster that the store would get with nobody marked. A search that shuns
-// agency workers from the start finds less cover, while this one can only improve on that roster's.
-fn start_as_if_unmarked(edit draft: Draft) {
-  proved require draft.schedule.is_all_fixed()
+// Starts from the very roster that the store would get with nobody marked, so it can only improve
+// on that one's cover. A search that shuns agency workers from its first step often finds less.
+fn explore_with_agency(take schedule: Schedule) -> Draft {
+  proved require schedule.is_all_fixed(), are_requested(schedule.request, schedule.fixed)
+  claim result.schedule.request == old schedule.request
+  claim result.schedule.fixed == old schedule.fixed
 
-  var unmarked = Draft(draft.schedule.unmarked())
-  explore(edit unmarked)
+  var unmarked = explore(schedule.unmarked())
   settle(edit unmarked)
-  for shift, people in unmarked.movable {
-    for person in people { _ = draft.add(person, shift) }
-  }
+
+  // The fixed assignments are in the draft already, and all of the others fit.
+  var draft = Draft(schedule)
+  for each in unmarked.schedule.assignments() { _ = draft.add(each.person, each.shift) }
+  chains.spare_agency_workers(edit draft)
+  draft
 }
 
 // Makes swaps until none helps and nobody can be added. A swap can free someone for a published
@@ -55,6 +61,7 @@ fn settle(edit draft: Draft) {
   claim promises.nobody_can_be_added(draft.schedule.request, draft.schedule.listed)
   claim draft.schedule.can_spare_nobody()
   claim published.nobody_is_displaced(draft.schedule.request, draft.schedule.listed)
+  claim none_is_needless(draft.schedule)
 
   loop {
     decreases (
@@ -76,6 +83,7 @@ fn settle(edit draft: Draft) {
     has_filled = fill_all(edit draft)
     if not has_swapped and not has_restored and not has_filled {
       proof still_spares_nobody(before, draft.schedule)
+      proof still_none_needless(before, draft.schedule)
       return
     }
   }

@@ -1,6 +1,9 @@
 // The swaps that a manager would think of: giving a shift to someone else, trading two shifts, and
 // leaving one shift for another that's open.
 
+import ./agency {
+  could_relieve, is_needless, none_is_needless, relieving, reordering_keeps_relief, still_needless,
+}
 import ./badness
 import ./draft { Draft, is_progress }
 import ./promises
@@ -13,6 +16,7 @@ pub fn make_all(edit draft: Draft) -> Bool {
 
   claim is_progress(old draft, draft, result)
   claim result or before.can_spare_nobody()
+  claim result or none_is_needless(before)
 
   var has_swapped = false
   for shift in 0..draft.movable.size {
@@ -21,10 +25,17 @@ pub fn make_all(edit draft: Draft) -> Bool {
       each.shift >= shift or not before.can_spare(each.person, each.shift)
     }
 
+    invariant has_swapped
+      or every each: Assignment { each.shift >= shift or not is_needless(before, each) }
+
     people = copy draft.movable[shift]
     for at, person in people {
       invariant has_swapped or every tried in people[..at] { not before.can_spare(tried, shift) }
+      invariant has_swapped or every tried in people[..at] {
+        not is_needless(before, Assignment { shift, person: tried })
+      }
 
+      proof still_needless(before, draft.schedule, Assignment { shift, person })
       proof reordering_adds_no_move(
         before.request,
         draft.schedule.listed,
@@ -44,6 +55,7 @@ fn make_one(edit draft: Draft, person: Size, shift: Size) -> Bool {
 
   claim is_progress(old draft, draft, result)
   claim result or not before.can_spare(person, shift)
+  claim result or not is_needless(before, Assignment { shift, person })
 
   if swap_with_colleague(edit draft, person, shift) { return true }
 
@@ -57,18 +69,38 @@ fn make_one(edit draft: Draft, person: Size, shift: Size) -> Bool {
 
 fn swap_with_colleague(edit draft: Draft, person: Size, shift: Size) -> Bool {
   proved require draft.schedule.has_pair(person, shift)
+  spec before = (old draft).schedule
+  spec held = Assignment { shift, person }
+
   claim is_progress(old draft, draft, result)
+  claim result or not is_needless(before, held)
 
   for at in 0..draft.candidates[shift].size {
     invariant is_progress(old draft, draft, false)
+    invariant if before.is_movable(person, shift) {
+      every tried in (old draft).candidates[shift][..at] {
+        not could_relieve(before.request, before.listed, held, tried)
+      }
+    }
 
     colleague = draft.candidates[shift][at]
     if colleague == person { continue }
+
+    proof reordering_keeps_relief(
+      before.request, before.listed, draft.schedule.listed, held, colleague,
+    )
     if hand_over(edit draft, person, shift, colleague) { return true }
 
     // A trade that's undone reorders the colleague's week, so this goes through a copy.
     for other in copy draft.schedule.weeks[colleague] {
       if trade(edit draft, person, shift, colleague, other) { return true }
+    }
+  }
+
+  // Anyone who could relieve them is a candidate, and so was tried.
+  prove every colleague: Size {
+    if could_relieve(before.request, before.listed, held, colleague) {
+      before.eligible[colleague][shift] and (old draft).candidates[shift].has(colleague)
     }
   }
 
@@ -78,14 +110,23 @@ fn swap_with_colleague(edit draft: Draft, person: Size, shift: Size) -> Bool {
 fn hand_over(edit draft: Draft, person: Size, shift: Size, colleague: Size) -> Bool {
   proved require draft.schedule.has_pair(person, shift)
   proved require draft.schedule.has_pair(colleague, shift)
+  spec before = (old draft).schedule
+  spec held = Assignment { shift, person }
+
   claim is_progress(old draft, draft, result)
+  claim if before.is_movable(person, shift)
+      and could_relieve(before.request, before.listed, held, colleague) {
+    result
+  }
 
   leaving = draft.cost_of(person, draft.shift_load(person, shift).negated())
   price = leaving.plus(draft.cost_of(colleague, draft.shift_load(colleague, shift)))
   if not price.is_gain() { return false }
 
   draft.keep()
-  is_done = draft.remove(person, shift) and draft.add(colleague, shift)
+  has_left = draft.remove(person, shift)
+  proof relieving(before, draft.schedule, held, colleague)
+  is_done = has_left and draft.add(colleague, shift)
   finish_swap(edit draft, is_done)
 }
 
@@ -173,7 +214,7 @@ fn move(edit draft: Draft, person: Size, shift: Size, other: Size) -> Bool {
 fn finish_swap(edit draft: Draft, is_done: Bool) -> Bool {
   spec before = badness.of((old draft).schedule.request, (old draft).kept())
 
-  claim if is_done and (old draft).badness().empty_shifts < before.empty_shifts { result }
+  claim if is_done and (old draft).badness().is_plainly_less_than(before) { result }
   claim if result { draft.badness().is_less_than(before) } else { draft.badness() == before }
   claim result or is_permutation(draft.schedule.listed, (old draft).kept())
 
