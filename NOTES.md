@@ -41,6 +41,8 @@
   those come back.
 - Fewer agency hours in all come after open hours, and before anyone's contract, including an agency
   worker's own. So a revision calls in an agency worker sooner than drop a published assignment.
+- Marking agency workers never gives a roster that's worse, in empty shifts, open places, drops and
+  open hours taken in that order, than the one that the same request gets with nobody marked.
 - A published assignment that's repeated, or is also fixed, counts once. The order of the published
   list only matters to a refusal.
 - Being on a closed shift is no fault, so a refusal never gives that obstacle. A refusal of a

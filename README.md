@@ -69,6 +69,26 @@ published assignment that now breaks a rule is dropped. On a closed one it throw
 someone available for the shifts that they've already worked. If they missed a closed shift, leave
 that assignment out of `published`, and send whoever stood in as fixed.
 
+## Agency workers
+Mark anyone who should only be called in as a last resort. Everyone else is one of the store's own
+staff.
+
+```cpp
+week.staff[zed].is_agency = true;
+```
+
+An agency worker doesn't get a shift that one of the store's own staff could simply take in their
+place, even if that takes the person over their contract, or their share of unpopular shifts. Cover
+still comes first, so agency workers fill what would otherwise be left open. The search then gives
+them as few hours in all as it can, whatever their contracts say. In other ways they're like anyone
+else: the same rules apply, their hours are reported, and a gap says what ruled them out.
+
+An agency worker keeps a shift that's fixed for them. A revision treats what was published for them
+like anyone else's, and doesn't drop it to save agency hours. Nor does it drop anyone else's, so it
+may call in an agency worker where a fresh build wouldn't. To offer an agency worker's shift to the
+store's own staff, leave that assignment out of `published`. It then can't be listed in `dropped`,
+so tell the worker yourself if they lose it.
+
 ## Building
 This builds and runs the demo. For your own program, put its source in place of demo.cpp.
 
@@ -87,11 +107,13 @@ rosters that keep the rules, it prefers these, in order:
    someone and has nobody.
 2. Fewer open places.
 3. Fewer published assignments dropped.
-4. Fewer open hours, and then fewer contracted hours left unworked.
-5. Open places spread over the shifts in proportion to what each needs. [NOTES.md](NOTES.md) has
+4. Fewer open hours.
+5. Fewer agency hours in all.
+6. Fewer contracted hours left unworked.
+7. Open places spread over the shifts in proportion to what each needs. [NOTES.md](NOTES.md) has
    the exact measure.
-6. Unpopular shifts shared more evenly, counting each person's history.
-7. Any extra or missing hours shared more evenly.
+8. Unpopular shifts shared more evenly, counting each person's history.
+9. Any extra or missing hours shared more evenly.
 
 The last two only compare rosters that cover the same amount of unpopular work. So unpopularity
 decides who works a shift, and the search doesn't leave one open to make the sharing look better.
@@ -111,7 +133,8 @@ The search may miss the best roster, so a gap doesn't mean that no roster could 
 request always gives the same roster. A store of 50 people takes about 0.2 s, one of 500 about 7 s,
 and one of 1,000 about 35 s. With 500 people and 2,000 gaps it takes 10 to 20 s, and 600 MB for the
 million explanations. A revision is usually much quicker than a fresh build, and takes about as long
-if gaps remain or little was published.
+if gaps remain or little was published. With agency workers, a call takes about twice as long, since
+it first builds the roster that the store would get with nobody marked, and then improves on that.
 
 ## What's proved
 These hold for every request whose numbers, spans and text are valid. The claims are on `build` in
@@ -125,6 +148,9 @@ These hold for every request whose numbers, spans and text are valid. The claims
   up one shift that isn't fixed for them or closed, and that has someone else on it.
 - A published assignment is dropped only if putting it back would break one of those rules, even in
   place of someone who's neither fixed nor published on that shift.
+- No agency worker has a shift that one of the store's own staff could take in their place without
+  breaking one of those rules, unless it's fixed for them, or closed, or was published for them and
+  not for that person.
 - The added and dropped lists are exactly the changes from what was published. A dropped one's
   obstacles are as exact as a gap's. If it has none, its shift is full of fixed or published people.
 - Each shift that's short of people has one gap, and no other has. The gap gives at least one
@@ -151,7 +177,7 @@ The proofs stop here:
 - They cover obstacles, reasons and faults, but not the English that goes with them.
 - They show that the search adds up its own score correctly. They don't show that the score is the
   right one, or that the search finds a good roster. They'd hold if its only swaps were those
-  moves to an empty shift, and putting published people back.
+  moves to an empty shift, putting published people back, and taking an agency worker's place.
 - They take Stet's own libraries as given, and don't reach the C++ layer.
 
 ## What's only tested
@@ -171,6 +197,12 @@ The proofs stop here:
   - With 18 people and only 2 h each to spare, a sick day usually takes a chain of moves. Cover is
     as good as a fresh build's, and on average at most three other assignments are dropped. A fresh
     build changes over ten times as many.
+- How few agency hours there are, and that they're never saved at the cost of cover.
+  - Tiny stores and revisions with agency workers get the best roster there is, 99 times in 100.
+  - Stores of 18 whose own staff can fill every place, with 2 h each to spare, call in nobody. Nor
+    do stores of 200 and, by `slow/revisions.sh`, of 1,000, that have enough staff of their own.
+  - In short-staffed stores, marking people never makes a roster worse by the first four things
+    that the search prefers.
 - That open places are spread. In a shop with 14 shifts for three people, and a staff of up to 11,
   the shifts are within one person of each other.
 - That gaps aren't steered toward unpopular shifts, or away from them. In short-staffed stores of
