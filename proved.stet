@@ -33,6 +33,10 @@ pub proof fn nobody_is_idle_beside_a_gap(request: Request, person: Size, shift: 
 
   if roster.build(request) returns built {
     adding(request, built.assignments, Assignment { shift, person })
+    prove not promises.keeps_rules(request, built.assignments + [Assignment { shift, person }])
+    prove if every each in built.assignments { each.person != person } {
+      promises.minutes_worked(request, built.assignments, person) == 0
+    }
   }
 }
 
@@ -64,6 +68,7 @@ pub proof fn no_shift_is_shut_beside_a_pair(request: Request, only: Assignment, 
     }
 
     prove not promises.is_shut_out(request, Assignment { shift, person: only.person })
+    prove promises.people_on(rest, shift) <= promises.people_on(built.assignments, shift)
     prove if built.assignments.has(only) {
       promises.covers_nothing(request, built.assignments, only)
     }

@@ -176,6 +176,7 @@ pub fn Draft.add(edit self, person: Size, shift: Size) -> Bool {
   claim @badness().open_places == (old self).badness().open_places - Int(result)
   claim @badness().unbooked
     == (old self).badness().unbooked + Int(result and not @schedule.booked[shift][person])
+  claim @schedule.staffed[shift] == (old @schedule).staffed[shift] + Int(result)
   claim @open_shifts.size >= (old @open_shifts).size - 1
 
   if not @schedule.add(person, shift) { return false }
