@@ -159,8 +159,6 @@ pub proof fn nobody_is_idle_beside_an_agency_worker(
 
     prove if every each in built.assignments { each.person != own } {
       promises.minutes_worked(request, rest, own) == 0 and every each in rest { each.person != own }
-    } by {
-      prove every each in rest { each.person != own }
     }
   }
 }

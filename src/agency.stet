@@ -4,7 +4,7 @@ import ./badness
 import ./promises
 import ./published { making_way }
 import ./request { Assignment, Request }
-import ./schedule { Schedule, adding, are_requested, is_free, leaving, reordering }
+import ./schedule { Schedule, adding, are_requested, is_free }
 
 // The colleague is one of the store's own staff, and is free for a shift that an agency worker
 // holds. Taking it over wouldn't drop a published assignment for one that isn't.
@@ -21,7 +21,7 @@ pub spec fn could_relieve(
     and (promises.is_booked(request, taken) or not promises.is_booked(request, held))
 }
 
-// The person could leave the shift, and a colleague could relieve them of it.
+// The assignment isn't fixed or closed, and a colleague could relieve its agency worker.
 pub spec fn is_needless(schedule: Schedule, held: Assignment) -> Bool {
   schedule.is_movable(held.person, held.shift) and any colleague: Size {
     could_relieve(schedule.request, schedule.listed, held, colleague)
@@ -42,8 +42,6 @@ pub proof fn reordering_keeps_relief(
 ) {
   claim if is_permutation(a, b) and could_relieve(request, a, held, colleague) {
     could_relieve(request, b, held, colleague)
-  } by {
-    reordering(request, a, b)
   }
 }
 
@@ -51,14 +49,6 @@ pub proof fn still_needless(before: Schedule, after: Schedule, held: Assignment)
   require before.request == after.request, before.fixed == after.fixed
   claim if is_permutation(before.listed, after.listed) and is_needless(before, held) {
     is_needless(after, held)
-  } by {
-    prove every colleague: Size {
-      if could_relieve(before.request, before.listed, held, colleague) {
-        could_relieve(after.request, after.listed, held, colleague)
-      }
-    } by {
-      reordering_keeps_relief(before.request, before.listed, after.listed, held, colleague)
-    }
   }
 }
 
@@ -67,9 +57,7 @@ pub proof fn still_none_needless(before: Schedule, after: Schedule) {
   require is_permutation(before.listed, after.listed), none_is_needless(before)
   claim none_is_needless(after)
 
-  prove every held: Assignment { not is_needless(after, held) } by {
-    still_needless(after, before, held)
-  }
+  prove every held: Assignment { not is_needless(after, held) }
 }
 
 // Once the agency worker has left, the colleague can join, and that lowers the roster's badness.
@@ -98,7 +86,6 @@ proof fn taking_over(request: Request, listed: [Assignment], held: Assignment, c
     is_free(request, listed, Assignment { shift: held.shift, person: colleague })
   } by {
     rest = listed.filter(each => each != held)
-    leaving(request, listed, held)
     adding(request, rest, Assignment { shift: held.shift, person: colleague })
   }
 }
@@ -119,7 +106,6 @@ pub proof fn reordering_keeps_last_resort(schedule: Schedule, reordered: [Assign
     }
   } by {
     taking_over(request, reordered, held, person)
-    reordering_keeps_relief(request, reordered, schedule.listed, held, person)
     prove not is_needless(schedule, held)
   }
 }
