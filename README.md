@@ -83,11 +83,12 @@ still comes first, so agency workers fill what would otherwise be left open. The
 them as few hours in all as it can, whatever their contracts say. In other ways they're like anyone
 else: the same rules apply, their hours are reported, and a gap says what ruled them out.
 
-An agency worker keeps a shift that's fixed for them. A revision treats what was published for them
-like anyone else's, and doesn't drop it to save agency hours. Nor does it drop anyone else's, so it
-may call in an agency worker where a fresh build wouldn't. To offer an agency worker's shift to the
-store's own staff, leave that assignment out of `published`. It then can't be listed in `dropped`,
-so tell the worker yourself if they lose it.
+An agency worker keeps a shift that's fixed for them. A revision doesn't drop more published
+assignments, theirs or anyone else's, to save agency hours. So it may call in an agency worker where
+a fresh build wouldn't. If a shift now needs fewer people than were published, an agency worker goes
+before any of the store's own staff who's still free for it. To offer an agency worker's shift to
+the store's own staff, leave that assignment out of `published`. It then can't be listed in
+`dropped`, so tell the worker yourself if they lose it.
 
 ## Building
 This builds and runs the demo. For your own program, put its source in place of demo.cpp.
@@ -139,45 +140,55 @@ it first builds the roster that the store would get with nobody marked, and then
 ## What's proved
 These hold for every request whose numbers, spans and text are valid. The claims are on `build` in
 [roster.stet](roster.stet), in the terms of [src/promises.stet](src/promises.stet).
-- Nobody is scheduled while unavailable, without a required skill, beyond their maximum hours, or
-  without their required rest, including rest from the shifts in their history.
+
+Every roster keeps these rules:
+- Nobody is scheduled while unavailable, or without a required skill.
+- Nobody goes beyond their maximum hours. Shifts in their history don't count toward it.
+- Everyone gets their required rest, including rest from the shifts in their history.
 - Every fixed assignment is kept. No shift has more people than it needs, or anyone twice.
 - A closed shift has exactly its fixed and published people.
-- Nobody could be added to any shift without breaking one of those rules.
-- A shift is empty only if nobody could move to it, without breaking one of those rules, by giving
-  up one shift that isn't fixed for them or closed, and that has someone else on it.
-- A published assignment is dropped only if putting it back would break one of those rules, even in
-  place of someone who's neither fixed nor published on that shift.
-- No agency worker has a shift that one of the store's own staff could take in their place without
-  breaking one of those rules, unless it's fixed for them, or closed, or was published for them and
-  not for that person.
-- The added and dropped lists are exactly the changes from what was published. A dropped one's
-  obstacles are as exact as a gap's. If it has none, its shift is full of fixed or published people.
-- Each shift that's short of people has one gap, and no other has. The gap gives at least one
-  obstacle for each person. Each obstacle is real and none is left out, except that someone who's
-  already on the shift gets only that one.
+
+None of these changes could be made to the finished roster without breaking one of the rules:
+- Adding someone to a shift.
+- Moving someone to an empty shift, from one that has someone else on it.
+- Putting back a published assignment that was dropped, either in an open place or in place of
+  someone who's neither fixed nor published on that shift.
+- Giving an agency worker's shift to one of the store's own staff. The exception is a shift that was
+  published for the agency worker, and not for that person.
+
+That covers one change at a time, with everyone's other shifts left as they are. So a shift that the
+search has just given someone can be what keeps them out of a gap, off their published shift, or
+from taking an agency worker's place. It isn't proved that a gap, a drop or an agency worker's shift
+was unavoidable. How few there are is only tested.
+
+What's reported is true of the finished roster:
+- Each shift that's short of people has one gap, with its number of open places. No other has a gap.
+- A gap gives at least one obstacle for each person. Each obstacle is real and none is left out,
+  except that someone who's already on the shift gets only that one.
+- The added and dropped lists are exactly the changes from what was published. A dropped assignment
+  has all of its real obstacles. If it has none, its shift is full of fixed or published people.
 - Each person's scheduled hours are the total of their shifts, and their hours under or over
   contract are the difference from it.
 - The assignments and both lists of changes are in order of shift and then of person, and the gaps
   in order of shift.
-- `BadFixedAssignment` is raised exactly when the fixed assignments break a rule by themselves, or
-  name a shift or a person that doesn't exist. It blames the first one that does, and its fault is
-  true of that one, given those before it. Its obstacles are as exact as a gap's.
-- Failing that, `BadPublishedAssignment` is raised exactly when a published assignment names a shift
-  or a person that doesn't exist, or is on a closed shift and breaks a rule, given the fixed ones
-  and the earlier published ones on closed shifts. It blames the first, and its fault is true.
-- Every call ends, with a roster or one of those refusals, and never with an internal error such as
-  a bad index. There's one exception, below.
+
+Every call ends, with a roster or one of two refusals:
+- `BadFixedAssignment` is thrown exactly when a fixed assignment names a shift or a person that
+  doesn't exist, or breaks a rule, given the fixed ones before it.
+- Failing that, `BadPublishedAssignment` is thrown exactly when a published assignment names a shift
+  or a person that doesn't exist, or is on a closed shift and breaks a rule. It's judged with the
+  fixed ones, and the earlier published ones on closed shifts.
+- A refusal blames the first such assignment, and its fault is true. If it gives obstacles, they're
+  all real, and none is left out.
 
 The proofs stop here:
-- The sums that guide the search aren't proved free of overflow, and are checked as they run. It
-  would take billions of shifts or assignments, counting the history, to overflow one. That would
+- They rule out internal errors, such as a bad index, apart from an overflow in the sums that guide
+  the search. That would take billions of shifts or assignments, counting the history, and would
   throw `std::runtime_error`.
 - They don't limit a call's time or memory. Running out of memory throws `std::bad_alloc`.
 - They cover obstacles, reasons and faults, but not the English that goes with them.
-- They show that the search adds up its own score correctly. They don't show that the score is the
-  right one, or that the search finds a good roster. They'd hold if its only swaps were those
-  moves to an empty shift, putting published people back, and taking an agency worker's place.
+- They don't show that the search follows the order in "How it chooses", or finds a good roster.
+  Meeting contracts and sharing unpopular shifts are only tested.
 - They take Stet's own libraries as given, and don't reach the C++ layer.
 
 ## What's only tested
