@@ -1,10 +1,7 @@
 # Notes
 
 ## Open questions about the spec
-- Should a revision take a published shift away from an agency worker, if one of the store's own
-  staff could simply take it? The ticket on agency workers makes no exception, but rule 12 forbids
-  the drop, so the agency worker stays. To offer the shift to the store's own staff, the caller
-  leaves that assignment out of `published`, and tells the agency worker if they lose it.
+None.
 
 ## Rules that must always hold
 1. Nobody is scheduled while they're unavailable, or for a shift that they lack a skill for.
@@ -37,8 +34,11 @@
   then open in all. Spreading the open places comes after cover, agency hours and contracts, and
   before sharing unpopular shifts. Unpopularity has no say in which shifts are left open.
 - Dropping fewer published assignments comes after empty shifts and open places, and before open
-  hours. If the published and fixed assignments together keep every rule and leave no gap, exactly
-  those come back.
+  hours. There's no limit on how many are dropped for cover. If the published and fixed assignments
+  together keep every rule and leave no gap, exactly those come back.
+- An agency worker keeps a published shift, even if one of the store's own staff is free for it,
+  unless that person is published on it too.
+- The search may leave a shift empty that only several moves would cover.
 - Fewer agency hours in all come after open hours, and before anyone's contract, including an agency
   worker's own. So a revision calls in an agency worker sooner than drop a published assignment.
 - Marking agency workers never gives a roster that's worse, in empty shifts, open places, drops and
