@@ -28,6 +28,8 @@ None.
     their place, which means without breaking a rule or changing any other assignment. Rules 4, 11
     and 12 come first. So an agency worker keeps a shift that's fixed for them or closed, and only
     gives up a published one in this way to someone who's published on it too.
+15. If handing one published assignment to a colleague would keep every rule and leave no gap, a
+    revision leaves no gap, and drops one at most.
 
 ## Other rules
 - Fewer empty shifts matter more than anything else that the search prefers, even if more places are

@@ -120,6 +120,11 @@ export fn build(request: Request) -> Roster fails BadFixedAssignment | BadPublis
   // Rule 14.
   claim if succeeds { promises.agency_is_last_resort(request, result.assignments) }
 
+  // Rule 15.
+  claim if succeeds and promises.one_drop_would_do(request) {
+    result.gaps.size == 0 and result.dropped.size <= 1
+  }
+
   // The order that a Roster's fields promise.
   claim if succeeds { promises.are_in_order(result.assignments) }
   claim if succeeds { promises.gaps_are_in_order(result.gaps) }

@@ -197,6 +197,48 @@ pub spec fn nobody_can_be_put_back(request: Request, assignments: [Assignment]) 
   }
 }
 
+pub spec fn once_each(assignments: [Assignment]) -> [Assignment] {
+  claim every each: Assignment { result.count_of(each) == Int(assignments.has(each)) }
+
+  last = assignments.last() else return []
+  earlier = once_each(assignments[..assignments.size - 1])
+  if earlier.has(last) { earlier } else { earlier + [last] }
+}
+
+// The fixed and published assignments, as one roster.
+pub spec fn bookings(request: Request) -> [Assignment] {
+  once_each(request.fixed + request.published)
+}
+
+pub spec fn has_no_gap(request: Request, assignments: [Assignment]) -> Bool {
+  every shift in 0..request.shifts.size {
+    people_on(assignments, shift) == request.shifts[shift].people_needed
+  }
+}
+
+// That roster, with the colleague on the lost assignment's shift in its place. They may be someone
+// who's already fixed or published there.
+pub spec fn handed_over(request: Request, lost: Assignment, colleague: Size) -> [Assignment] {
+  rest = bookings(request).filter(each => each != lost)
+  once_each(rest + [Assignment { shift: lost.shift, person: colleague }])
+}
+
+// Handing the published assignment to the colleague, and changing nothing else, would keep every
+// rule and leave no gap.
+pub spec fn could_hand_over(request: Request, lost: Assignment, colleague: Size) -> Bool {
+  handed = handed_over(request, lost, colleague)
+  exists(request, lost)
+    and request.published.has(lost)
+    and not request.fixed.has(lost)
+    and not is_closed(request, lost.shift)
+    and keeps_rules(request, handed)
+    and has_no_gap(request, handed)
+}
+
+pub spec fn one_drop_would_do(request: Request) -> Bool {
+  any lost in request.published { any colleague: Size { could_hand_over(request, lost, colleague) } }
+}
+
 pub spec fn is_agency(request: Request, person: Int) -> Bool {
   request.staff.get(person) is some(found) and found.is_agency
 }

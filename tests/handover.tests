@@ -1,8 +1,12 @@
 // Revisions in which a colleague can simply take the one assignment that has to go.
 
+import random { Rng }
 import /roster
-import /src/request { Person, Request }
+import /src/gaps { Obstacles }
+import /src/request { Assignment, Person, Request }
 import /src/samples { on, shift_at, worker }
+import ./model
+import ./stores
 
 fn person(name: Str, contracted_hours: Int, max_hours: Int) -> Person {
   Person { ..worker(name), contracted_minutes: contracted_hours * 60, max_minutes: max_hours * 60 }
@@ -37,4 +41,73 @@ test "Di's lower maximum costs only her Tuesday, in every order of the staff" {
 
   expect built.dropped.map(each => each.assignment) == [on(0, di)]
   expect built.added == [on(0, bo)] and built.gaps == []
+}
+
+// Returns the store with a roster published, and with no place or hour to spare beyond that roster.
+fn just_filled(take store: Request) -> Request {
+  store.published = roster.build(store).assignments
+  for at, edit shift in store.shifts {
+    shift.people_needed = store.published.count(each => each.shift == at)
+  }
+
+  for at in 0..store.staff.size {
+    store.staff[at].max_minutes = model.minutes_of(store, store.published, at)
+  }
+
+  store
+}
+
+// Publishes one of the places to the wrong person, who may break any rule by it. Handing it back
+// would give the store's roster again, so the revision has to be at least as good as that.
+fn check_one_handover(edit rng: Rng, store: Request) {
+  right = rng.choice(store.published) else return
+  if store.fixed.has(right) or model.is_closed(store, right.shift) { return }
+
+  var wrong = Assignment { ..right, person: rng.below(store.staff.size) }
+  for _ in 0..rng.below(2) * store.staff.size {
+    // Half of the time it's someone whose only obstacle is their maximum, if there's anyone.
+    found = model.obstacles(store, store.published, wrong)
+    if found.minutes_over_max > 0
+        and found == Obstacles { minutes_over_max: found.minutes_over_max } {
+      break
+    }
+
+    wrong.person = (wrong.person + 1) % store.staff.size
+  }
+
+  if store.published.has(wrong) { return }
+
+  // Sometimes the manager has already fixed the right person there.
+  var request = Request {
+    ..store,
+    published: store.published.filter(each => each != right) + [wrong],
+  }
+
+  if rng.chance(0.2) { request.fixed.push(right) }
+
+  built = roster.build(request)
+  expect built.gaps == [] and built.dropped.size <= 1
+  expect model.agency_minutes(request, built.assignments)
+    <= model.agency_minutes(request, store.published)
+}
+
+test "whatever changed in a tiny store, one drop is enough if a colleague can take the shift" {
+  set_time_limit(120s)
+  for seed in 0..500 {
+    var rng = random.new(seed)
+    tiny = model.random_request(edit rng, 12, 6)
+    var store = just_filled(model.with_agency_workers(edit rng, tiny))
+    if rng.chance(0.3) { store.cutoff = rng.below(20) }
+    for _ in 0..4 { check_one_handover(edit rng, store) }
+  }
+}
+
+test "so it is in a store of a real size, where only that colleague has the hours" {
+  set_time_limit(120s)
+  staff_count = each(18, 50)
+  for seed in 0..4 {
+    var rng = random.new(seed)
+    store = just_filled(stores.store_with_agency(seed, staff_count, 120))
+    for _ in 0..100 { check_one_handover(edit rng, store) }
+  }
 }
