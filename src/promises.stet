@@ -236,7 +236,9 @@ pub spec fn could_hand_over(request: Request, lost: Assignment, colleague: Size)
 }
 
 pub spec fn one_drop_would_do(request: Request) -> Bool {
-  any lost in request.published { any colleague: Size { could_hand_over(request, lost, colleague) } }
+  any lost in request.published {
+    any colleague: Size { could_hand_over(request, lost, colleague) }
+  }
 }
 
 pub spec fn is_agency(request: Request, person: Int) -> Bool {

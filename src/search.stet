@@ -4,6 +4,7 @@ import ./agency { none_is_needless, still_none_needless }
 import ./badness
 import ./chains
 import ./draft { Draft, is_progress }
+import ./handover
 import ./promises
 import ./published
 import ./schedule { Schedule, all_saturated, are_requested, still_spares_nobody }
@@ -19,7 +20,8 @@ pub fn complete(take schedule: Schedule) -> Schedule {
   claim none_is_needless(result)
 
   has_agency = schedule.request.staff.any(person => person.is_agency)
-  var draft = if has_agency { explore_with_agency(schedule) } else { explore(schedule) }
+  var draft = handover.find(schedule)
+    else if has_agency { explore_with_agency(schedule) } else { explore(schedule) }
   settle(edit draft)
   draft.schedule
 }
