@@ -5,6 +5,7 @@ import ./src/chains
 import ./src/changes { Dropped }
 import ./src/cost { Cost, Load }
 import ./src/gaps { Gap, Obstacles }
+import ./src/handover
 import ./src/promises
 import ./src/published { binding_less, reordering_puts_nobody_back }
 import ./src/request { Request, Assignment, Person, Shift, Time }
@@ -145,6 +146,7 @@ export fn build(request: Request) -> Roster fails BadFixedAssignment | BadPublis
   found = gaps.find(schedule)
   added = changes.added(request, assignments)
   dropped = changes.dropped(schedule)
+  proof handover.reporting_small_change(request, schedule.listed, found, dropped)
   Roster { assignments, hours, gaps: found, added, dropped }
 }
 

@@ -254,6 +254,42 @@ pub proof fn of_one_more(
   )
 }
 
+pub proof fn of_cover(request: Request, listed: [Assignment]) {
+  require promises.none_overstaffed(request, listed)
+  claim (of(request, listed).open_places == 0) == promises.has_no_gap(request, listed)
+  claim if promises.has_no_gap(request, listed) { of(request, listed).empty_shifts == 0 }
+
+  shifts = range_list(0, request.shifts.size)
+  if promises.has_no_gap(request, listed) {
+    sum_bounds(shifts, shift => open_places(request, listed, shift), 0, 0)
+    sum_bounds(shifts, shift => Int(promises.is_empty(request, listed, shift)), 0, 0)
+  }
+
+  prove every shift in 0..request.shifts.size {
+    open_places(request, listed, shift) <= of(request, listed).open_places
+  }
+}
+
+pub proof fn of_bookings(request: Request, listed: [Assignment]) {
+  spec booked = listed.filter(each => promises.is_booked(request, each))
+
+  claim of(request, listed).unbooked == listed.size - booked.size
+  claim (of(request, listed).unbooked == 0)
+    == every each in listed { promises.is_booked(request, each) }
+}
+
+// Each assignment fills one place.
+pub proof fn of_size(request: Request, listed: [Assignment]) {
+  require every each in listed { promises.exists(request, each) }
+  claim of(request, listed).open_places == of(request, []).open_places - listed.size
+  decreases listed.size
+
+  if listed.last() is some(last) {
+    of_size(request, listed[..listed.size - 1])
+    of_one_more(request, listed[..listed.size - 1], listed, last)
+  }
+}
+
 // It can't go down forever.
 pub proof fn is_never_negative(request: Request, listed: [Assignment]) {
   require promises.none_overstaffed(request, listed)

@@ -384,6 +384,9 @@ pub fn Draft.fill(edit self, shift: Size) -> Bool {
   claim result or (identical(@schedule, old @schedule) and @schedule.is_saturated(shift))
   claim @badness().empty_shifts <= (old self).badness().empty_shifts
   claim if result { @badness().open_places < (old self).badness().open_places }
+  claim @badness().unbooked - (old self).badness().unbooked
+    <= (old self).badness().open_places - @badness().open_places
+  claim @kept() == (old self).kept()
 
   var has_added = false
   while @schedule.open_places(shift) > 0 {

@@ -293,14 +293,15 @@ pub fn Schedule.assignments(self) -> List<Assignment> {
 // Lists the fixed and published assignments that it lacks, by shift and then by person.
 pub fn Schedule.dropped(self) -> List<Assignment> {
   claim every each: Assignment { result.has(each) == @lacks(each) }
-  claim are_rising(result)
+  claim are_rising(result) and promises.none_repeated(result)
 
   var dropped = List<Assignment>()
   for shift, people in @booked {
-    invariant are_rising(dropped)
+    invariant are_rising(dropped) and promises.none_repeated(dropped)
     invariant every each: Assignment { dropped.has(each) == (each.shift < shift and @lacks(each)) }
 
     for person, is_booked in people {
+      invariant promises.none_repeated(dropped)
       invariant every each: Assignment {
         dropped.has(each)
           == ((each.shift < shift or (each.shift == shift and each.person < person))

@@ -73,6 +73,40 @@ pub proof fn shortening(request: Request, listed: [Assignment], size: Int) {
   }
 }
 
+pub spec fn is_within(some_of: [Assignment], listed: [Assignment]) -> Bool {
+  every each: Assignment { some_of.count_of(each) <= listed.count_of(each) }
+}
+
+pub proof fn thinning_totals(request: Request, listed: [Assignment], some_of: [Assignment]) {
+  require is_within(some_of, listed)
+  claim some_of.size <= listed.size
+  claim every person in 0..request.staff.size {
+    promises.minutes_worked(request, some_of, person)
+      <= promises.minutes_worked(request, listed, person)
+  }
+
+  claim every shift in 0..request.shifts.size {
+    promises.people_on(some_of, shift) <= promises.people_on(listed, shift)
+  }
+
+  decreases some_of.size
+
+  if some_of.last() is some(last) {
+    prove listed.count_of(last) >= some_of.count_of(last) > 0
+    at = listed.find(last) else 0
+    thinning_totals(request, listed.without(at), some_of[..some_of.size - 1])
+  }
+}
+
+// If a list keeps the rules, so do any of its assignments, in any order.
+pub proof fn thinning(request: Request, listed: [Assignment], some_of: [Assignment]) {
+  require promises.keeps_rules(request, listed), is_within(some_of, listed)
+  claim promises.keeps_rules(request, some_of)
+
+  thinning_totals(request, listed, some_of)
+  prove every each in some_of { listed.has(each) }
+}
+
 // The order of the assignments makes no difference.
 pub proof fn reordering(request: Request, a: [Assignment], b: [Assignment]) {
   require is_permutation(a, b)

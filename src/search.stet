@@ -18,11 +18,16 @@ pub fn complete(take schedule: Schedule) -> Schedule {
   claim result.can_spare_nobody()
   claim published.nobody_is_displaced(result.request, result.listed)
   claim none_is_needless(result)
+  claim if promises.one_drop_would_do(result.request) {
+    handover.is_small_change(result.request, result.listed)
+  }
 
   has_agency = schedule.request.staff.any(person => person.is_agency)
   var draft = handover.find(schedule)
     else if has_agency { explore_with_agency(schedule) } else { explore(schedule) }
   settle(edit draft)
+  proof badness.is_never_negative(draft.schedule.request, draft.schedule.listed)
+  proof badness.of_cover(draft.schedule.request, draft.schedule.listed)
   draft.schedule
 }
 
@@ -64,8 +69,10 @@ fn settle(edit draft: Draft) {
   claim draft.schedule.can_spare_nobody()
   claim published.nobody_is_displaced(draft.schedule.request, draft.schedule.listed)
   claim none_is_needless(draft.schedule)
+  claim not (old draft).badness().is_less_than(draft.badness())
 
   loop {
+    invariant not (old draft).badness().is_less_than(draft.badness())
     decreases (
       draft.badness().empty_shifts,
       draft.badness().open_places,
