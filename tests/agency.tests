@@ -1,6 +1,7 @@
 // Calling in agency workers only as a last resort.
 
 import /roster
+import /src/changes { DropReason }
 import /src/gaps { Obstacles }
 import /src/request { Assignment, PastShift, Person, Request, Shift }
 import /src/samples { hours, on, shift_at, worker }
@@ -166,4 +167,42 @@ test "marking people never costs a short-staffed store any cover, in a fresh bui
     request.staff[9].availability = []
     expect_no_less_cover(request)
   }
+}
+
+// Till needed two people each day, and was published to Ann and Zed. Now Deli has one of them.
+fn till_and_deli(days: Size) -> Request {
+  var request = Request {
+    shifts: [],
+    staff: [
+      Person { ..ann, skills: ["till", "deli"], contracted_minutes: 40 * 60 },
+      Person { ..bo, skills: ["deli"], contracted_minutes: 0 },
+      Person { ..zed, skills: ["till"] },
+    ],
+  }
+
+  for day in 0..days {
+    for skill in ["till", "deli"] {
+      request.shifts.push(Shift { ..shift_at(day * 24 + 9, day * 24 + 17), skills: [skill] })
+    }
+
+    request.published += [on(2 * day, 0), on(2 * day, 2)]
+  }
+
+  request
+}
+
+test "Ann keeps her published till, as Bo can simply take the new deli" {
+  days = each(5, 1)
+  built = roster.build(till_and_deli(days))
+  expect built.assignments == List.filled_by(2 * days, shift => on(shift, shift % 2))
+  expect built.dropped.map(each => (each.assignment, each.reason))
+    == List.filled_by(days, day => (on(2 * day, 2), DropReason.shift_is_full))
+}
+
+test "if he can't, she's moved to it, and the agency worker keeps the till" {
+  var request = till_and_deli(1)
+  request.staff[1].availability = []
+  built = roster.build(request)
+  expect built.assignments == [on(0, 2), on(1, 0)] and built.gaps == []
+  expect built.dropped.map(each => each.assignment) == [on(0, 0)]
 }
