@@ -12,6 +12,7 @@ fn check_against_model(request: Request) {
   expect model.immovable(request, request.published).all(each => assignments.has(each))
   expect assignments.map(each => (each.shift, each.person)).is_sorted()
   expect not model.can_spare_agency_worker(request, assignments)
+  expect not model.is_anyone_ousted_by_agency(request, assignments)
   check_changes(request, built)
 
   expect built.hours.size == request.staff.size
@@ -89,6 +90,22 @@ test "so do both kinds with agency workers, and no single swap would improve the
     request = model.with_agency_workers(edit rng, store)
     check_against_model(request)
     expect model.better_neighbor(request, roster.build(request).assignments) is none
+  }
+}
+
+test "so do revisions with new work, where shifts no longer need both own staff and agency" {
+  set_time_limit(120s)
+  spare_minutes = each(120, 960)
+  for seed in 0..15 {
+    var rng = random.new(seed), request = stores.store_with_agency(seed, 18, spare_minutes)
+    filled = roster.build(request).assignments
+    request.published = filled.filter(_ => rng.chance(0.8))
+    for own in rng.sample(request.published, 12) {
+      request.published.push(Assignment { ..own, person: rng.between(18, 20) })
+    }
+
+    for edit person in request.staff { person.contracted_minutes = rng.below(41) * 60 }
+    check_against_model(request)
   }
 }
 

@@ -195,6 +195,34 @@ pub fn can_spare_agency_worker(request: Request, assignments: [Assignment]) -> B
   false
 }
 
+// Returns whether one of the store's own staff has lost a published place to an agency worker, and
+// could have it back if another of its own simply took one of their new shifts.
+pub fn is_anyone_ousted_by_agency(request: Request, assignments: [Assignment]) -> Bool {
+  for lost in dropped_from(request, assignments) {
+    if request.staff[lost.person].is_agency { continue }
+
+    for held in assignments {
+      if held.shift != lost.shift or not request.staff[held.person].is_agency { continue }
+      if immovable(request, request.published).has(held) { continue }
+
+      for new in assignments {
+        if new.person != lost.person or is_fixed_or_published(request, new) { continue }
+
+        rest = assignments.filter(each => each != held and each != new)
+        if not can_add(request, rest, lost) { continue }
+
+        for person, own in request.staff {
+          if not own.is_agency and can_add(request, rest + [lost], Assignment { ..new, person }) {
+            return true
+          }
+        }
+      }
+    }
+  }
+
+  false
+}
+
 // How bad a roster is, with what matters most first.
 fn badness(request: Request, assignments: [Assignment]) -> List<Int> {
   // Multiplying by this keeps the fractions exact.
