@@ -124,6 +124,8 @@ pub fn Schedule.is_closed(self, shift: Size) -> Bool {
   rules.is_closed(@request, shift)
 }
 
+pub fn Schedule.is_agency(self, person: Size) -> Bool { @request.staff[person].is_agency }
+
 // Returns how many more people the shift needs.
 pub fn Schedule.open_places(self, shift: Size) -> Int {
   @request.shifts[shift].people_needed - @staffed[shift]

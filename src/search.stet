@@ -88,9 +88,10 @@ fn settle(edit draft: Draft) {
     proof badness.is_never_negative(draft.schedule.request, draft.schedule.listed)
     spec before = draft.schedule
     has_swapped = swaps.make_all(edit draft)
+    has_taken_back = swaps.take_back_from_agency(edit draft)
     has_restored = published.restore_all(edit draft)
     has_filled = fill_all(edit draft)
-    if not has_swapped and not has_restored and not has_filled {
+    if not has_swapped and not has_taken_back and not has_restored and not has_filled {
       proof still_spares_nobody(before, draft.schedule)
       proof still_none_needless(before, draft.schedule)
       return

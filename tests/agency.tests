@@ -206,3 +206,13 @@ test "if he can't, she's moved to it, and the agency worker keeps the till" {
   expect built.assignments == [on(0, 2), on(1, 0)] and built.gaps == []
   expect built.dropped.map(each => each.assignment) == [on(0, 0)]
 }
+
+test "she keeps it too if several new shifts are in the way, by their times or by her maximum" {
+  var request = till_and_deli(1)
+  (first, second) = each((hours(9, 13), hours(25, 29)), (hours(33, 37), hours(57, 61)))
+  request.shifts[1].time = first
+  request.shifts.push(Shift { ..request.shifts[1], time: second })
+  request.staff[0].max_minutes = 8 * 60
+  request.staff[2].contracted_minutes = 8 * 60
+  expect roster.build(request).assignments == [on(0, 0), on(1, 1), on(2, 1)]
+}
