@@ -97,11 +97,12 @@ fn agency_work(draft: Draft) -> List<Size> {
 
 // On its way to someone who can fill it, a gap may have to pass through a shift that needs only one
 // person. No goal allows that, since it empties the shift. So this lets a copy of the draft wander
-// with only its open hours to judge it, and takes the copy only if it ends up with no gaps.
+// with only its open hours to judge it, and takes the copy whenever it has better cover. Some of
+// the gaps may be beyond any roster, so it doesn't hold out for all of them.
 fn fill_last_gaps(edit draft: Draft, edit rng: Rng, steps: Int) {
   proved require draft.candidates.size > 0
 
-  var attempt = copy draft
+  var attempt = copy draft, lead = Cost {}
   for _ in 0..steps {
     shift = pick_shift(attempt, edit rng, gap_chance: 0.25)
     var person = rng.choice(attempt.candidates[shift]) else continue
@@ -113,9 +114,11 @@ fn fill_last_gaps(edit draft: Draft, edit rng: Rng, steps: Int) {
       attempt.undo()
     }
 
-    if attempt.open_shifts.is_empty() {
-      draft = attempt
-      return
+    lead = lead.plus(attempt.cost_of_changes)
+    if Goal.cover.part_of(lead).is_gain() {
+      draft = copy attempt
+      lead = Cost {}
+      if draft.open_shifts.is_empty() { return }
     }
   }
 }

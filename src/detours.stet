@@ -101,12 +101,13 @@ fn pass_gap_on(edit draft: Draft, edit rng: Rng) {
   }
 }
 
-// Returns the last shift that someone left, of those that are still short of people.
+// Returns the last shift that someone left, of those that could still get more people.
 fn newest_gap(draft: Draft) -> Size? {
   claim if result is some(shift) { shift < draft.candidates.size }
 
   for change in reverse draft.changes {
-    if change is :removed(left) and draft.schedule.open_places(left.shift) > 0 { return left.shift }
+    :removed(left) = change else continue
+    if draft.schedule.staffed[left.shift] < draft.most_staffed[left.shift] { return left.shift }
   }
 
   none

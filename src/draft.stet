@@ -6,7 +6,7 @@ import ./badness { Badness }
 import ./cost { Cost, Load }
 import ./promises
 import ./request { Assignment, Person, Request, Shift }
-import ./schedule { Schedule, are_requested, reordering }
+import ./schedule { Schedule, are_requested, is_out_of_reach, out_of_reach, reordering }
 
 pub type Draft {
   pub readonly schedule: Schedule,
@@ -16,7 +16,10 @@ pub type Draft {
   pub readonly candidates: List<List<Size>>,
   // The people on each shift who aren't fixed there.
   pub readonly movable: List<List<Size>>,
-  // The shifts that need more people, that aren't closed, and that someone is eligible for.
+  // The most people that each shift could get. That's fewer than it needs if too few could work it,
+  // even with only their fixed shifts in the way.
+  pub readonly most_staffed: List<Int>,
+  // The shifts that have fewer people than that. No roster could do better on the other gaps.
   pub readonly open_shifts: List<Size>,
   // What has changed since the last `keep` or `undo`, oldest first.
   pub readonly changes: List<Change> = [],
@@ -42,13 +45,13 @@ pub type Draft {
       @movable[shift].count_of(person) == Int(@schedule.is_movable(person, shift))
     }
   }
+  claim @most_staffed.size == @candidates.size and every shift, most in @most_staffed {
+    most <= @schedule.request.shifts[shift].people_needed
+      and (most > 0 or is_out_of_reach(@schedule.request, shift))
+  }
   claim every shift: Size {
-    @open_shifts.count_of(shift) == Int(
-      shift < @candidates.size
-        and @schedule.staffed[shift] < @schedule.request.shifts[shift].people_needed
-        and not promises.is_closed(@schedule.request, shift)
-        and @candidates[shift].size > 0
-    )
+    @open_shifts.count_of(shift)
+      == Int(shift < @candidates.size and @schedule.staffed[shift] < @most_staffed[shift])
   }
   // The changes lead from what was kept to the schedule.
   claim @versions.size == @changes.size + 1 and @versions[@changes.size] == @schedule.listed
@@ -67,19 +70,16 @@ pub fn Draft.new(take schedule: Schedule) -> Draft {
   loads = loads_of(schedule)
   candidates = List.filled_by(schedule.staffed.size, shift => candidates_for(schedule, shift))
   movable = List.filled(schedule.staffed.size, List<Size>())
+  most_staffed = List.filled_by(schedule.staffed.size, shift => schedule.most_staffed(shift))
+  proof out_of_reach(schedule)
   var open_shifts = List<Size>()
-  for shift, people in candidates {
+  for shift, most in most_staffed {
     invariant every each: Size {
-      open_shifts.count_of(each) == Int(
-        each < shift
-          and schedule.staffed[each] < schedule.request.shifts[each].people_needed
-          and not promises.is_closed(schedule.request, each)
-          and candidates[each].size > 0
-      )
+      open_shifts.count_of(each)
+        == Int(each < shift and schedule.staffed[each] < most_staffed[each])
     }
 
-    if schedule.is_closed(shift) { continue }
-    if schedule.open_places(shift) > 0 and not people.is_empty() { open_shifts.push(shift) }
+    if schedule.staffed[shift] < most { open_shifts.push(shift) }
   }
 
   Draft {
@@ -87,6 +87,7 @@ pub fn Draft.new(take schedule: Schedule) -> Draft {
     loads,
     candidates,
     movable,
+    most_staffed,
     open_shifts,
     versions: proof_only([schedule.listed]),
   }
@@ -203,7 +204,10 @@ pub fn Draft.add(edit self, person: Size, shift: Size) -> Bool {
     @loads[person],
   )
   proof dropping(@open_shifts, shift)
-  if @schedule.open_places(shift) == 0 { @open_shifts.retain(other => other != shift) }
+  if @schedule.staffed[shift] == @most_staffed[shift] {
+    @open_shifts.retain(other => other != shift)
+  }
+
   @movable[shift].push(person)
   @changes.push(:added(Assignment { shift, person }))
   @versions = proof_only(@versions + [@schedule.listed])
@@ -253,7 +257,7 @@ pub fn Draft.remove(edit self, person: Size, shift: Size) -> Bool {
     @loads[person],
     (old @loads)[person],
   )
-  if @schedule.open_places(shift) == 1 { @open_shifts.push(shift) }
+  if @schedule.staffed[shift] + 1 == @most_staffed[shift] { @open_shifts.push(shift) }
   @movable[shift].retain(other => other != person)
   @changes.push(:removed(Assignment { shift, person }))
   @versions = proof_only(@versions + [@schedule.listed])

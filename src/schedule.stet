@@ -164,6 +164,25 @@ pub inline fn Schedule.is_free_for(self, person: Size, shift: Size) -> Bool {
     and @eligible[person][shift]
 }
 
+// Returns how many people the shift would have if everyone who's free for it joined, up to its
+// need.
+pub fn Schedule.most_staffed(self, shift: Size) -> Int {
+  proved require shift < @request.shifts.size
+  claim 0 <= result <= @request.shifts[shift].people_needed
+  claim result > 0 or @is_saturated(shift)
+
+  var most = @staffed[shift]
+  for person in 0..@request.staff.size {
+    invariant most > 0 or every earlier in 0..person {
+      not promises.keeps_rules(@request, @listed + [Assignment { shift, person: earlier }])
+    }
+
+    if most < @request.shifts[shift].people_needed and @can_add(person, shift) { most += 1 }
+  }
+
+  most
+}
+
 // Whether nobody could be added to the shift.
 pub spec fn Schedule.is_saturated(self, shift: Size) -> Bool {
   every person: Size {

@@ -143,6 +143,66 @@ pub proof fn all_saturated(schedule: Schedule) {
   }
 }
 
+// The assignments that are fixed, or are published on a closed shift.
+spec fn immovable(request: Request) -> [Assignment] {
+  promises.bookings(request)
+    .filter(each => request.fixed.has(each) or promises.is_closed(request, each.shift))
+}
+
+// Nobody could join the shift, even if they gave up everything that they're allowed to.
+pub spec fn is_out_of_reach(request: Request, shift: Size) -> Bool {
+  opaque
+
+  every person: Size {
+    not promises.keeps_rules(request, immovable(request) + [Assignment { shift, person }])
+  }
+}
+
+proof fn immovable_are_fixed(schedule: Schedule) {
+  require are_requested(schedule.request, schedule.fixed)
+  claim every each: Assignment {
+    immovable(schedule.request).count_of(each) == Int(is_among(schedule.fixed, each))
+  }
+}
+
+pub proof fn out_of_reach(schedule: Schedule) {
+  spec request = schedule.request
+
+  require schedule.is_all_fixed(), are_requested(request, schedule.fixed)
+
+  claim every shift: Size {
+    if schedule.is_saturated(shift) { is_out_of_reach(request, shift) }
+  } by {
+    prove every person: Size {
+      not promises.keeps_rules(request, immovable(request) + [Assignment { shift, person }])
+    } by {
+      immovable_are_fixed(schedule)
+      fixed_are_listed(schedule)
+      added = Assignment { shift, person }
+      prove is_permutation(immovable(request), schedule.listed)
+      reordering(request, immovable(request) + [added], schedule.listed + [added])
+    }
+  }
+}
+
+pub proof fn within_reach(schedule: Schedule, given_up: Assignment, shift: Size) {
+  spec request = schedule.request
+
+  require are_requested(request, schedule.fixed)
+
+  claim if schedule.is_movable(given_up.person, given_up.shift)
+      and promises.could_cover(request, schedule.listed, given_up, shift) {
+    not is_out_of_reach(request, shift)
+  } by {
+    immovable_are_fixed(schedule)
+    fixed_are_listed(schedule)
+    added = Assignment { shift, person: given_up.person }
+    rest = schedule.listed.filter(each => each != given_up)
+    prove is_within(immovable(request), rest)
+    thinning(request, rest + [added], immovable(request) + [added])
+  }
+}
+
 pub proof fn fixed_are_listed(schedule: Schedule) {
   claim every each: Assignment {
     if each.person < schedule.fixed.size and schedule.fixed[each.person].has(each.shift) {

@@ -8,7 +8,7 @@ import ./badness
 import ./draft { Draft, is_progress }
 import ./promises
 import ./request { Assignment }
-import ./schedule { covering, reordering_adds_no_move, reordering_keeps_move }
+import ./schedule { covering, reordering_adds_no_move, reordering_keeps_move, within_reach }
 
 // Makes one swap for each assignment that has a good one. Returns whether it made any.
 pub fn make_all(edit draft: Draft) -> Bool {
@@ -174,11 +174,13 @@ fn leave_for_open_shift(edit draft: Draft, person: Size, shift: Size) -> Bool {
 
   // Any empty shift that the person could cover is open, and so it was tried.
   prove every other: Size {
-    if promises.could_cover(before.request, before.listed, given_up, other) {
-      before.eligible[person][other]
-        and (old draft).candidates[other].has(person)
-        and open_shifts.has(other)
+    if before.is_movable(person, shift)
+        and promises.could_cover(before.request, before.listed, given_up, other) {
+      open_shifts.has(other)
     }
+  } by {
+    within_reach(before, given_up, other)
+    prove (old draft).most_staffed[other] > 0
   }
 
   false
