@@ -43,6 +43,8 @@ None.
 - None of the store's own staff loses a published place to an agency worker, just to do new work that
   another of its own could simply take. New work is what's neither fixed nor published for them.
 - Gaps elsewhere are about as rare with a shift that can't be filled as without it.
+- A shift that needs nobody, with nobody fixed or published on it, makes no difference to who works
+  what, wherever it's listed.
 - The search may leave a shift empty that only several moves would cover.
 - Fewer agency hours in all come after open hours, and before anyone's contract, including an agency
   worker's own. So a revision calls in an agency worker sooner than drop a published assignment.
