@@ -38,7 +38,7 @@ table Goal.part_of(self, price: Cost) -> Cost {
 }
 
 pub fn improve(edit draft: Draft) {
-  if draft.candidates.is_empty() { return }
+  if draft.used_shifts.is_empty() { return }
 
   var rng = random.new(0)
   if not draft.schedule.request.published.is_empty() { return revise(edit draft, edit rng) }
@@ -100,7 +100,7 @@ fn agency_work(draft: Draft) -> List<Size> {
 // with only its open hours to judge it, and takes the copy whenever it has better cover. Some of
 // the gaps may be beyond any roster, so it doesn't hold out for all of them.
 fn fill_last_gaps(edit draft: Draft, edit rng: Rng, steps: Int) {
-  proved require draft.candidates.size > 0
+  proved require draft.used_shifts.size > 0
 
   var attempt = copy draft, lead = Cost {}
   for _ in 0..steps {
@@ -179,13 +179,14 @@ fn force(edit draft: Draft, edit rng: Rng, person: Size, shift: Size) -> Bool {
   true
 }
 
-// With a chance of `gap_chance` this picks a gap, if there is one. Otherwise it picks any shift.
+// With a chance of `gap_chance` this picks a gap, if there is one. Otherwise it picks any shift
+// that needs people. The others mustn't use up steps, or even change which numbers are drawn.
 fn pick_shift(draft: Draft, edit rng: Rng, gap_chance: F64) -> Size {
-  proved require draft.candidates.size > 0
+  proved require draft.used_shifts.size > 0
   claim result < draft.candidates.size
 
   if rng.chance(gap_chance) and rng.choice(draft.open_shifts) is some(shift) { return shift }
-  rng.below(draft.candidates.size)
+  draft.used_shifts[rng.below(draft.used_shifts.size)]
 }
 
 // Takes the person off other shifts until they could work this one, and returns those shifts.

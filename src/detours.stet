@@ -10,7 +10,7 @@ const lengths_for_drops = [1, 4, 16, 1, 4, 16, 1, 4, 16]
 
 // Even if every part runs to its end, this takes about as long as a fresh build's four goals.
 fn revise(edit draft: Draft, edit rng: Rng) {
-  proved require draft.candidates.size > 0
+  proved require draft.used_shifts.size > 0
 
   // New work has steps of its own at the end, so it gets fewer here.
   steps = step_count(draft) - steps_per_assignment / 2 * new_work(draft).size
@@ -21,7 +21,7 @@ fn revise(edit draft: Draft, edit rng: Rng) {
 
 // Spends `steps` on detours that begin by forcing someone into a gap.
 fn fill_gaps(edit draft: Draft, edit rng: Rng, length: Size, steps: Int) {
-  proved require draft.candidates.size > 0, length > 0
+  proved require draft.used_shifts.size > 0, length > 0
 
   // These matter most, and chance would seldom pick them in a store that has many gaps.
   empty_shifts = draft.open_shifts.filter(shift => draft.schedule.staffed[shift] == 0)
@@ -42,7 +42,7 @@ fn fill_gaps(edit draft: Draft, edit rng: Rng, length: Size, steps: Int) {
 
 // Spends `steps` on detours that begin by forcing someone back onto a published shift.
 fn win_back_drops(edit draft: Draft, edit rng: Rng, length: Size, steps: Int) {
-  proved require draft.candidates.size > 0, length > 0
+  proved require draft.used_shifts.size > 0, length > 0
 
   dropped =
     draft.schedule.dropped().filter(each => draft.schedule.eligible[each.person][each.shift])
@@ -60,7 +60,7 @@ fn win_back_drops(edit draft: Draft, edit rng: Rng, length: Size, steps: Int) {
 fn detour(edit draft: Draft, edit rng: Rng, first: Assignment, length: Size) -> Size {
   proved require first.shift < draft.candidates.size,
     draft.candidates[first.shift].has(first.person)
-  proved require length > 0
+  proved require draft.used_shifts.size > 0, length > 0
   claim result > 0
 
   draft.keep()
@@ -81,7 +81,7 @@ fn detour(edit draft: Draft, edit rng: Rng, first: Assignment, length: Size) -> 
 // Takes one step of a detour, usually into the gap that it last left. The step may drop anything,
 // and may leave one more shift empty than the detour found, but it mustn't add to the open places.
 fn pass_gap_on(edit draft: Draft, edit rng: Rng) {
-  proved require draft.candidates.size > 0
+  proved require draft.used_shifts.size > 0
 
   shift = if rng.chance(0.8) and newest_gap(draft) is some(gap) {
     gap

@@ -12,6 +12,8 @@ pub type Draft {
   pub readonly schedule: Schedule,
   // Each person's load. Its points include their history's.
   loads: List<Load>,
+  // The shifts that need anyone, in order.
+  pub readonly used_shifts: List<Size>,
   // The people who are eligible for each shift.
   pub readonly candidates: List<List<Size>>,
   // The people on each shift who aren't fixed there.
@@ -34,6 +36,7 @@ pub type Draft {
   claim every person in 0..@loads.size {
     is_load(@schedule.request, @schedule.listed, person, @loads[person])
   }
+  claim every shift in @used_shifts { shift < @candidates.size }
   claim every shift in 0..@candidates.size {
     every person: Size {
       @candidates[shift].has(person)
@@ -68,6 +71,7 @@ pub fn Draft.new(take schedule: Schedule) -> Draft {
   proved require schedule.is_all_fixed(), are_requested(schedule.request, schedule.fixed)
 
   loads = loads_of(schedule)
+  used_shifts = used_shifts_of(schedule.request)
   candidates = List.filled_by(schedule.staffed.size, shift => candidates_for(schedule, shift))
   movable = List.filled(schedule.staffed.size, List<Size>())
   most_staffed = List.filled_by(schedule.staffed.size, shift => schedule.most_staffed(shift))
@@ -85,6 +89,7 @@ pub fn Draft.new(take schedule: Schedule) -> Draft {
   Draft {
     schedule,
     loads,
+    used_shifts,
     candidates,
     movable,
     most_staffed,
@@ -114,6 +119,17 @@ fn loads_of(schedule: Schedule) -> List<Load> {
   }
 
   loads
+}
+
+fn used_shifts_of(request: Request) -> List<Size> {
+  claim every shift in result { shift < request.shifts.size }
+
+  var used = List<Size>()
+  for at, shift in request.shifts {
+    if shift.people_needed > 0 { used.push(at) }
+  }
+
+  used
 }
 
 fn candidates_for(schedule: Schedule, shift: Size) -> List<Size> {
