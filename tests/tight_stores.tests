@@ -100,3 +100,18 @@ test "listing a Sunday that needs nobody opens no gap, wherever it's listed" {
   expect built.assignments.map(each => on(each.shift - listed_before, each.person))
     == [on(0, 2), on(1, 0), on(2, 0), on(2, 1), on(3, 2), on(4, 2), on(5, 0)]
 }
+
+test "listing an agency worker doesn't make a store pay for one" {
+  built = roster.build(Request {
+    shifts: [until(0, 13), until(1, 13), until(1, 17), until(3, 13), until(3, 15), until(4, 12)],
+    staff: [
+      working("Ann", 12),
+      working("Bo", 4),
+      working("Cy", 13),
+      Person { ..worker("Zed"), is_agency: true },
+    ],
+  })
+
+  expect built.gaps == []
+  expect built.hours.map(worked => worked.scheduled_minutes) == [12 * 60, 4 * 60, 13 * 60, 0]
+}
