@@ -30,6 +30,8 @@ None.
     gives up a published one in this way to someone who's published on it too.
 15. If handing one published assignment to a colleague would keep every rule and leave no gap, a
     revision leaves no gap, and drops one at most.
+16. Say that a request has nothing published, and nothing fixed for an agency worker. If it gets no
+    gap with its agency workers left off the staff, it gets no gap and no agency hours with them.
 
 ## Other rules
 - Fewer empty shifts matter more than anything else that the search prefers, even if more places are

@@ -1,5 +1,6 @@
 // Calling in agency workers only as a last resort.
 
+import random { Rng }
 import /roster
 import /src/changes { DropReason }
 import /src/gaps { Obstacles }
@@ -215,4 +216,50 @@ test "she keeps it too if several new shifts are in the way, by their times or b
   request.staff[0].max_minutes = 8 * 60
   request.staff[2].contracted_minutes = 8 * 60
   expect roster.build(request).assignments == [on(0, 0), on(1, 1), on(2, 1)]
+}
+
+// Lists agency workers anywhere among the staff of a store that has none, and nothing published.
+// Returns false if there's nothing to check, because the store has a gap without them.
+fn check_nobody_is_called_in(edit rng: Rng, take request: Request, workers: [Person]) -> Bool {
+  if roster.build(request).gaps != [] { return false }
+
+  for hired in workers {
+    at = rng.between(0, request.staff.size)
+    request.staff.insert(at, Person { ..hired, is_agency: true })
+    for edit fixed in request.fixed { fixed.person += Int(fixed.person >= at) }
+  }
+
+  built = roster.build(request)
+  expect built.gaps == [] and model.agency_minutes(request, built.assignments) == 0
+  true
+}
+
+test "a tight store that's filled without agency workers calls in none when they're listed" {
+  set_time_limit(120s)
+  var filled_count = 0
+  for seed in 0..40 {
+    var rng = random.new(seed), request = stores.fillable_store(seed, 18, 0)
+    if rng.chance(0.5) {
+      request.fixed = rng.sample(roster.build(request).assignments, 3)
+    }
+
+    workers = rng.sample(stores.store_with_agency(seed, 18, 480).staff[15..], 3)
+    filled_count += Int(check_nobody_is_called_in(edit rng, request, workers))
+  }
+
+  expect filled_count >= 25
+}
+
+test "nor does a tiny one" {
+  set_time_limit(120s)
+  var filled_count = 0
+  for seed in 0..300 {
+    var rng = random.new(seed)
+    store = model.random_request(edit rng, 12, 6)
+    request = model.cut_to_fit(store, roster.build(store).assignments)
+    workers = model.random_request(edit rng, 0, 3).staff
+    filled_count += Int(check_nobody_is_called_in(edit rng, request, workers))
+  }
+
+  expect filled_count >= 250
 }

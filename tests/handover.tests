@@ -44,17 +44,9 @@ test "Di's lower maximum costs only her Tuesday, in every order of the staff" {
 }
 
 // Returns the store with a roster published, and with no place or hour to spare beyond that roster.
-fn just_filled(take store: Request) -> Request {
-  store.published = roster.build(store).assignments
-  for at, edit shift in store.shifts {
-    shift.people_needed = store.published.count(each => each.shift == at)
-  }
-
-  for at in 0..store.staff.size {
-    store.staff[at].max_minutes = model.minutes_of(store, store.published, at)
-  }
-
-  store
+fn just_filled(store: Request) -> Request {
+  published = roster.build(store).assignments
+  Request { ..model.cut_to_fit(store, published), published }
 }
 
 // Publishes one of the places to the wrong person, who may break any rule by it. Handing it back

@@ -347,6 +347,16 @@ pub fn random_revision(edit rng: Rng, shift_count: Size, staff_count: Size) -> R
   request
 }
 
+// Leaves the store with no place or hour to spare beyond these assignments.
+pub fn cut_to_fit(take store: Request, assignments: [Assignment]) -> Request {
+  for at, edit shift in store.shifts {
+    shift.people_needed = assignments.count(each => each.shift == at)
+  }
+
+  for at in 0..store.staff.size { store.staff[at].max_minutes = minutes_of(store, assignments, at) }
+  store
+}
+
 // Marks about a third of the staff as agency workers.
 pub fn with_agency_workers(edit rng: Rng, take request: Request) -> Request {
   for edit person in request.staff { person.is_agency = rng.below(3) == 0 }
