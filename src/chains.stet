@@ -58,8 +58,10 @@ pub fn improve(edit draft: Draft) {
   }
 }
 
-// Improves a roster that was built with no thought for who's an agency worker.
+// Improves a finished roster, if it calls in agency workers whose hours were given no thought.
 pub fn spare_agency_workers(edit draft: Draft) {
+  if agency_work(draft).is_empty() { return }
+
   var rng = random.new(0)
   cut_agency_hours(edit draft, edit rng)
   share_new_work(edit draft, edit rng)

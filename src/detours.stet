@@ -19,6 +19,14 @@ fn revise(edit draft: Draft, edit rng: Rng) {
   share_new_work(edit draft, edit rng)
 }
 
+// Makes a brief try at any gaps, and leaves the rest of the roster nearly as it is.
+pub fn try_short_detours(edit draft: Draft) {
+  if draft.used_shifts.is_empty() { return }
+
+  var rng = random.new(0)
+  fill_gaps(edit draft, edit rng, length: 16, steps: least_steps)
+}
+
 // Spends `steps` on detours that begin by forcing someone into a gap.
 fn fill_gaps(edit draft: Draft, edit rng: Rng, length: Size, steps: Int) {
   proved require draft.used_shifts.size > 0, length > 0

@@ -113,6 +113,27 @@ pub fn Schedule.unmarked(self) -> Schedule {
   Schedule { ..self, request: Request { ..@request, staff } }
 }
 
+// Returns the same schedule, for a request in which no agency worker is ever available.
+pub fn Schedule.without_agency(self) -> Schedule {
+  proved require every each in @listed { not promises.is_agency(@request, each.person) }
+  claim result.request.staff.size == @request.staff.size
+    and result.request.shifts == @request.shifts
+
+  staff = @request.staff.map(person => if person.is_agency {
+    Person { ..person, availability: [] }
+  } else {
+    person
+  })
+
+  eligible = List.filled_by(staff.size, person => if staff[person].is_agency {
+    List.filled(@request.shifts.size, false)
+  } else {
+    @eligible[person]
+  })
+
+  Schedule { ..self, request: Request { ..@request, staff }, eligible }
+}
+
 // Whether the request has such a person and such a shift.
 pub spec fn Schedule.has_pair(self, person: Size, shift: Size) -> Bool {
   person < @request.staff.size and shift < @request.shifts.size

@@ -5,6 +5,7 @@ import ./badness
 import ./chains
 import ./draft { Draft, is_progress }
 import ./handover
+import ./own_staff
 import ./promises
 import ./published
 import ./schedule { Schedule, all_saturated, are_requested, still_spares_nobody }
@@ -44,21 +45,44 @@ fn explore(take schedule: Schedule) -> Draft {
   draft
 }
 
-// Starts from the very roster that the store would get with nobody marked, so it can only improve
-// on that one's cover. A search that shuns agency workers from its first step often finds less.
+// Starts from a roster that was built without the agency workers, or as if they were own staff, and
+// then saves agency hours. A search that shuns them from its first step often finds less cover.
 fn explore_with_agency(take schedule: Schedule) -> Draft {
   proved require schedule.is_all_fixed(), are_requested(schedule.request, schedule.fixed)
   claim result.schedule.request == old schedule.request
   claim result.schedule.fixed == old schedule.fixed
 
-  var unmarked = explore(schedule.unmarked())
-  settle(edit unmarked)
-
-  // The fixed assignments are in the draft already, and all of the others fit.
+  // Rule 16 rests on this being the very roster that the store gets with no agency workers listed.
+  // So someone who's never available mustn't change anything that the search does.
   var draft = Draft(schedule)
-  for each in unmarked.schedule.assignments() { _ = draft.add(each.person, each.shift) }
+  if own_staff.are_worth_trying(schedule) {
+    adopt_roster_of(schedule.without_agency(), edit draft)
+    _ = fill_all(edit draft)
+    chains.try_short_detours(edit draft)
+  }
+
+  // Marking people mustn't cost any cover, so unless that's as good as can be, this takes the very
+  // roster that the store would get with nobody marked.
+  if not draft.open_shifts.is_empty() {
+    draft = Draft(schedule)
+    adopt_roster_of(schedule.unmarked(), edit draft)
+  }
+
   chains.spare_agency_workers(edit draft)
   draft
+}
+
+// Gives a new draft the finished roster of a schedule that differs only in its agency workers.
+fn adopt_roster_of(take other: Schedule, edit draft: Draft) {
+  proved require other.is_all_fixed(), are_requested(other.request, other.fixed)
+  proved require other.request.staff.size == draft.schedule.request.staff.size
+  proved require other.request.shifts == draft.schedule.request.shifts
+
+  var finished = explore(other)
+  settle(edit finished)
+
+  // The fixed assignments are in the draft already, and all of the others fit.
+  for each in finished.schedule.assignments() { _ = draft.add(each.person, each.shift) }
 }
 
 // Makes swaps until none helps and nobody can be added. A swap can free someone for a published

@@ -353,7 +353,10 @@ pub fn cut_to_fit(take store: Request, assignments: [Assignment]) -> Request {
     shift.people_needed = assignments.count(each => each.shift == at)
   }
 
-  for at in 0..store.staff.size { store.staff[at].max_minutes = minutes_of(store, assignments, at) }
+  for at in 0..store.staff.size {
+    store.staff[at].max_minutes = minutes_of(store, assignments, at)
+  }
+
   store
 }
 
