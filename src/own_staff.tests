@@ -1,0 +1,41 @@
+import random
+import /roster
+import /tests/model
+import ./request { Person, Request, Shift }
+import ./samples { shift_at, worker }
+
+const zed = Person { ..worker("Zed"), skills: ["keys"], is_agency: true }
+
+fn would_try(shifts: [Shift], own: [Person]) -> Bool {
+  are_worth_trying(Schedule(Request { shifts, staff: own + [zed] }))
+}
+
+test "own staff aren't tried if they lack the hours, a skill, or the people for one day" {
+  ann = Person { ..worker("Ann"), max_minutes: 16 * 60 }
+  monday = shift_at(9, 17)
+  expect would_try([monday, shift_at(28, 36)], [ann])
+  expect not would_try([monday, shift_at(28, 37)], [ann])
+  expect not would_try([Shift { ..monday, skills: ["keys"] }], [ann])
+  expect not would_try([monday, shift_at(27, 35)], [ann])
+}
+
+test "a shift that no agency worker could fill doesn't count against them" {
+  expect would_try(
+    [shift_at(9, 17), Shift { ..shift_at(9, 17), skills: ["bake"] }],
+    [worker("Ann")],
+  )
+}
+
+test "they're always tried if they could fill every place, with not a minute to spare" {
+  set_time_limit(120s)
+  for seed in 0..300 {
+    var rng = random.new(seed)
+    store = model.random_request(edit rng, 12, 6)
+    var request = model.cut_to_fit(store, roster.build(store).assignments)
+    request.staff.push(zed)
+
+    var schedule = Schedule(request)
+    for fixed in request.fixed { expect schedule.add_fixed(fixed.person, fixed.shift) }
+    expect are_worth_trying(schedule)
+  }
+}
