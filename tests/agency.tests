@@ -133,6 +133,17 @@ test "if a shift now needs fewer people than were published, it's the agency wor
   expect built.dropped.map(each => each.reason) == [:shift_is_full]
 }
 
+test "an agency worker keeps a published shift, even if own staff have just lost theirs" {
+  built = roster.build(Request {
+    shifts: [Shift { ..monday, people_needed: 0 }, tuesday],
+    staff: [ann, zed],
+    published: [on(0, 0), on(1, 1)],
+  })
+
+  expect built.assignments == [on(1, 1)] and built.added == []
+  expect built.dropped.map(each => (each.assignment, each.reason)) == [(on(0, 0), :shift_is_full)]
+}
+
 test "a revision calls in an agency worker sooner than drop a published assignment" {
   // Ann could take over Bo's office, and leave her till to Cy.
   keyholders = [ann, Person { ..bo, availability: [] }, zed].map(person => Person {
