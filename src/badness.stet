@@ -254,6 +254,7 @@ pub proof fn of_one_more(
   )
 }
 
+// No places are open just when no shift has a gap.
 pub proof fn of_cover(request: Request, listed: [Assignment]) {
   require promises.none_overstaffed(request, listed)
   claim (of(request, listed).open_places == 0) == promises.has_no_gap(request, listed)
@@ -262,7 +263,6 @@ pub proof fn of_cover(request: Request, listed: [Assignment]) {
   shifts = range_list(0, request.shifts.size)
   if promises.has_no_gap(request, listed) {
     sum_bounds(shifts, shift => open_places(request, listed, shift), 0, 0)
-    sum_bounds(shifts, shift => Int(promises.is_empty(request, listed, shift)), 0, 0)
   }
 
   prove every shift in 0..request.shifts.size {

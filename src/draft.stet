@@ -259,7 +259,6 @@ pub fn Draft.remove(edit self, person: Size, shift: Size) -> Bool {
 
   if not @schedule.remove(person, shift) { return false }
 
-  prove not promises.is_closed(@schedule.request, shift)
   proof one_apart(@schedule.request, @schedule.listed, old @schedule.listed, removed)
   proof load_is_in_range(old @schedule, person, @loads[person])
   change = load_of(@schedule, person, shift).negated()

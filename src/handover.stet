@@ -112,7 +112,6 @@ fn drop_only(edit draft: Draft, lost: Assignment, left_out: [Assignment]) -> Boo
   proof all_exist(request, lost)
   _ = draft.remove(lost.person, lost.shift)
   for at, each in left_out {
-    invariant draft.kept() == (old draft).kept()
     invariant if can_be_lost(request, lost) {
       every other: Assignment {
         draft.schedule.listed.count_of(other)
@@ -132,10 +131,6 @@ fn drop_only(edit draft: Draft, lost: Assignment, left_out: [Assignment]) -> Boo
           } else {
             before.count_of(other) + left_out[..at + 1].count_of(other)
           }
-      }
-
-      prove every other: Assignment {
-        left_out[..at + 1].count_of(other) <= left_out.count_of(other)
       }
 
       the_others_fit(request, lost, extended)

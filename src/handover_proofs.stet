@@ -25,6 +25,7 @@ spec fn is_split(request: Request, listed: [Assignment], left_out: [Assignment])
   }
 }
 
+// The list has every fixed and published assignment apart from `lost`, and nothing else.
 spec fn is_all_but(request: Request, listed: [Assignment], lost: Assignment) -> Bool {
   every each: Assignment {
     listed.count_of(each) == Int(promises.is_booked(request, each) and each != lost)
@@ -54,6 +55,7 @@ proof fn the_others_fit(request: Request, lost: Assignment, listed: [Assignment]
   }
 }
 
+// Such an assignment can be moved, and every fixed or published one names a shift and a person.
 proof fn all_exist(request: Request, lost: Assignment) {
   claim if can_be_lost(request, lost) {
     request.published.has(lost)
@@ -62,20 +64,6 @@ proof fn all_exist(request: Request, lost: Assignment) {
       and every each: Assignment {
         if promises.is_booked(request, each) { promises.exists(request, each) }
       }
-  }
-
-  prove every colleague: Size {
-    if promises.could_hand_over(request, lost, colleague) {
-      every each: Assignment {
-        if promises.is_booked(request, each) { promises.exists(request, each) }
-      }
-    }
-  } by {
-    prove every each: Assignment {
-      if promises.is_booked(request, each) and each != lost {
-        promises.handed_over(request, lost, colleague).has(each)
-      }
-    }
   }
 }
 
@@ -105,7 +93,6 @@ proof fn handing_over(request: Request, lost: Assignment, colleague: Size, liste
     badness.ignores_order(request, listed, handed)
   } else {
     prove every each: Assignment { handed.count_of(each) == (listed + [taken]).count_of(each) }
-    prove is_permutation(handed, listed + [taken])
     reordering(request, handed, listed + [taken])
     badness.of_one_more(request, listed, handed, taken)
   }
@@ -157,26 +144,17 @@ proof fn nothing_is_lost(request: Request, listed: [Assignment]) {
       if promises.could_hand_over(request, lost, colleague) { is_small_change(request, listed) }
     }
   } by {
-    prove can_be_lost(request, lost)
     all_exist(request, lost)
-    prove is_permutation(listed, promises.bookings(request))
     badness.ignores_order(request, listed, promises.bookings(request))
     handing_over(request, lost, colleague, listed.filter(each => each != lost))
   }
 }
 
+// The assignment that could be handed over is among those that are tried.
 proof fn one_was_tried(request: Request, listed: [Assignment], left_out: [Assignment]) {
   require is_split(request, listed, left_out)
   claim if promises.one_drop_would_do(request) {
     any lost in listed + left_out { can_be_lost(request, lost) }
-  }
-
-  prove every lost in request.published {
-    every colleague: Size {
-      if promises.could_hand_over(request, lost, colleague) {
-        can_be_lost(request, lost) and (listed + left_out).has(lost)
-      }
-    }
   }
 }
 
@@ -191,12 +169,12 @@ proof fn lacking_two(request: Request, listed: [Assignment], a: Assignment, b: A
   badness.of_size(request, listed)
   badness.of_size(request, promises.bookings(request))
   badness.of_bookings(request, listed)
-  prove kept.size >= promises.bookings(request).size - 1
   if a != b and not listed.has(a) and not listed.has(b) {
     thinning_totals(request, promises.bookings(request), kept + [a, b])
   }
 }
 
+// What a small change means for the lists that the caller sees.
 pub proof fn reporting_small_change(
   request: Request,
   listed: [Assignment],
@@ -223,9 +201,6 @@ pub proof fn reporting_small_change(
 
     if gaps.size > 0 { prove promises.is_explained(request, listed, gaps[0]) }
     if dropped.size > 1 {
-      prove promises.precedes(dropped[0].assignment, dropped[1].assignment)
-      prove request.published.has(dropped[0].assignment) and not listed.has(dropped[0].assignment)
-      prove request.published.has(dropped[1].assignment) and not listed.has(dropped[1].assignment)
       lacking_two(request, listed, dropped[0].assignment, dropped[1].assignment)
     }
   }

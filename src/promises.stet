@@ -197,6 +197,7 @@ pub spec fn nobody_can_be_put_back(request: Request, assignments: [Assignment]) 
   }
 }
 
+// The same assignments, without any repeats.
 pub spec fn once_each(assignments: [Assignment]) -> [Assignment] {
   claim every each: Assignment { result.count_of(each) == Int(assignments.has(each)) }
 

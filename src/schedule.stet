@@ -339,11 +339,9 @@ pub fn Schedule.dropped(self) -> List<Assignment> {
 
   var dropped = List<Assignment>()
   for shift, people in @booked {
-    invariant are_rising(dropped) and promises.none_repeated(dropped)
     invariant every each: Assignment { dropped.has(each) == (each.shift < shift and @lacks(each)) }
 
     for person, is_booked in people {
-      invariant promises.none_repeated(dropped)
       invariant every each: Assignment {
         dropped.has(each)
           == ((each.shift < shift or (each.shift == shift and each.person < person))

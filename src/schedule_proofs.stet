@@ -73,6 +73,7 @@ pub proof fn shortening(request: Request, listed: [Assignment], size: Int) {
   }
 }
 
+// The first list has no assignment more often than the second does.
 pub spec fn is_within(some_of: [Assignment], listed: [Assignment]) -> Bool {
   every each: Assignment { some_of.count_of(each) <= listed.count_of(each) }
 }
@@ -92,7 +93,6 @@ pub proof fn thinning_totals(request: Request, listed: [Assignment], some_of: [A
   decreases some_of.size
 
   if some_of.last() is some(last) {
-    prove listed.count_of(last) >= some_of.count_of(last) > 0
     at = listed.find(last) else 0
     thinning_totals(request, listed.without(at), some_of[..some_of.size - 1])
   }

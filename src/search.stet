@@ -28,7 +28,6 @@ pub fn complete(take schedule: Schedule) -> Schedule {
     else if has_agency { explore_with_agency(schedule) } else { explore(schedule) }
   settle(edit draft)
   proof badness.is_never_negative(draft.schedule.request, draft.schedule.listed)
-  proof badness.of_cover(draft.schedule.request, draft.schedule.listed)
   draft.schedule
 }
 

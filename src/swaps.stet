@@ -180,7 +180,6 @@ fn leave_for_open_shift(edit draft: Draft, person: Size, shift: Size) -> Bool {
     }
   } by {
     within_reach(before, given_up, other)
-    prove (old draft).most_staffed[other] > 0
   }
 
   false
@@ -217,8 +216,6 @@ pub fn take_back_from_agency(edit draft: Draft) -> Bool {
 
   var has_swapped = false
   for each in draft.schedule.dropped() {
-    invariant is_progress(old draft, draft, has_swapped)
-
     if take_back(edit draft, each.person, each.shift) { has_swapped = true }
   }
 
