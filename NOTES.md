@@ -40,13 +40,9 @@ None.
 - Dropping fewer published assignments comes after empty shifts and open places, and before open
   hours. There's no limit on how many are dropped for cover. If the published and fixed assignments
   together keep every rule and leave no gap, exactly those come back.
-- An agency worker keeps a published shift, even if one of the store's own staff is free for it,
-  unless that person is published on it too.
-- None of the store's own staff loses a published place to an agency worker, just to do new work that
-  another of its own could simply take. New work is what's neither fixed nor published for them.
+- None of the store's own staff loses a published place to an agency worker, just to do new work
+  that another of its own could simply take. New work is what's neither fixed nor published.
 - Gaps elsewhere are about as rare with a shift that can't be filled as without it.
-- A shift that needs nobody, with nobody fixed or published on it, makes no difference to who works
-  what, wherever it's listed.
 - The search may leave a shift empty that only several moves would cover.
 - Fewer agency hours in all come after open hours, and before anyone's contract, including an agency
   worker's own. So a revision calls in an agency worker sooner than drop a published assignment.

@@ -63,6 +63,9 @@ Tell Ann they're on Wed office
 Tell Cy they're on Wed till
 ```
 
+Whatever changed, if handing one published assignment to a colleague would keep every rule and leave
+no gap, at most one is dropped.
+
 A closed shift keeps its fixed and published people, and gets nobody else. On any other shift, a
 published assignment that now breaks a rule is dropped. On a closed one it throws
 `BadPublishedAssignment`, and so does one anywhere that names no such shift or person. So leave
@@ -83,12 +86,16 @@ still comes first, so agency workers fill what would otherwise be left open. The
 them as few hours in all as it can, whatever their contracts say. In other ways they're like anyone
 else: the same rules apply, their hours are reported, and a gap says what ruled them out.
 
+Listing agency workers costs nothing if the store gets no gap without them. It then gets no gap and
+no agency hours with them, so long as nothing is published and nothing is fixed for them.
+
 An agency worker keeps a shift that's fixed for them. A revision doesn't drop more published
 assignments, theirs or anyone else's, to save agency hours. So it may call in an agency worker where
 a fresh build wouldn't. If a shift now needs fewer people than were published, an agency worker goes
-before any of the store's own staff who's still free for it. To offer an agency worker's shift to
-the store's own staff, leave that assignment out of `published`. It then can't be listed in
-`dropped`, so tell the worker yourself if they lose it.
+before any of the store's own staff who's still free for it, or who would be if another of its own
+simply took their new work. To offer an agency worker's shift to the store's own staff, leave that
+assignment out of `published`. It then can't be listed in `dropped`, so tell the worker yourself if
+they lose it.
 
 ## Building
 This builds and runs the demo. For your own program, put its source in place of demo.cpp.
@@ -130,12 +137,17 @@ of history, one got 7 to 9 points where they'd otherwise have had 3 or 4. To sta
 put one old shift in their history that carries the store's average total of points. With that, the
 same starter got 2 or 3. Date it well before this week, since they need their rest after it too.
 
+You can send a whole template, with 0 people for the shifts that you aren't using. If nobody is
+fixed or published on such a shift, it makes no difference to who works what, wherever it's listed.
+
 The search may miss the best roster, so a gap doesn't mean that no roster could fill it. The same
 request always gives the same roster. A store of 50 people takes about 0.2 s, one of 500 about 7 s,
 and one of 1,000 about 35 s. With 500 people and 2,000 gaps it takes 10 to 20 s, and 600 MB for the
 million explanations. A revision is usually much quicker than a fresh build, and takes about as long
-if gaps remain or little was published. With agency workers, a call takes about twice as long, since
-it first builds the roster that the store would get with nobody marked, and then improves on that.
+if gaps remain or little was published. Agency workers add no time if the store's own staff fill a
+fresh roster. Otherwise a call takes about twice as long, since it builds a roster and then saves
+agency hours. It can take three times as long if the store's own staff nearly suffice, and the
+agency workers can't fill their gaps, since it then builds a second roster with nobody marked.
 
 ## What's proved
 These hold for every request whose numbers, spans and text are valid. The claims are on `build` in
@@ -158,8 +170,12 @@ None of these changes could be made to the finished roster without breaking one 
 
 That covers one change at a time, with everyone's other shifts left as they are. So a shift that the
 search has just given someone can be what keeps them out of a gap, off their published shift, or
-from taking an agency worker's place. It isn't proved that a gap, a drop or an agency worker's shift
-was unavoidable. How few there are is only tested.
+from taking an agency worker's place.
+
+A revision leaves no gap and drops at most one assignment, if the fixed and published ones would
+keep every rule and leave no gap once one was handed to a colleague. That one can't be fixed or on a
+closed shift. Apart from this, it isn't proved that a gap, a drop or an agency worker's shift was
+unavoidable. How few there are is only tested.
 
 What's reported is true of the finished roster:
 - Each shift that's short of people has one gap, with its number of open places. No other has a gap.
@@ -203,8 +219,6 @@ The proofs stop here:
 - How little a revision changes.
   - A published roster that keeps the rules and has no gap comes back as it is, whatever its order.
   - Tiny revisions have the best cover there is, and drop as little as that allows.
-  - In stores of 18 or 50 people, someone is sick for a day, or their maximum is lowered. Whenever a
-    colleague can simply take the one shift, nothing else is dropped.
   - With 18 people and only 2 h each to spare, a sick day usually takes a chain of moves. Cover is
     as good as a fresh build's, and on average at most three other assignments are dropped. A fresh
     build changes over ten times as many.
@@ -212,8 +226,17 @@ The proofs stop here:
   - Tiny stores and revisions with agency workers get the best roster there is, 99 times in 100.
   - Stores of 18 whose own staff can fill every place, with 2 h each to spare, call in nobody. Nor
     do stores of 200 and, by `slow/revisions.sh`, of 1,000, that have enough staff of their own.
+  - A store that gets no gap without its agency workers gets no gap and no agency hours with them,
+    if nothing is published, and nothing is fixed for them. That's tried on tiny stores, and on
+    stores of 18 with no hour to spare.
+  - None of the store's own staff loses a published place to an agency worker, to work a new shift
+    that another of its own could simply take. Nor is an agency worker called in if one drop would
+    do without.
   - In short-staffed stores, marking people never makes a roster worse by the first four things
     that the search prefers.
+- That a shift which can't be filled leaves the others alone. In stores of 18 with no hour to spare,
+  gaps elsewhere are at most a quarter more common with one, over five reasons why it can't be.
+- That shifts which need nobody make no difference, in tiny stores and in stores of 18.
 - That open places are spread. In a shop with 14 shifts for three people, and a staff of up to 11,
   the shifts are within one person of each other.
 - That gaps aren't steered toward unpopular shifts, or away from them. In short-staffed stores of
