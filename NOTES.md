@@ -1,8 +1,5 @@
 # Notes
 
-## Open questions about the spec
-None.
-
 ## Rules that must always hold
 1. Nobody is scheduled while they're unavailable, or for a shift that they lack a skill for.
 2. Nobody is scheduled beyond their maximum hours.
@@ -34,48 +31,47 @@ None.
     gap with its agency workers left off the staff, it gets no gap and no agency hours with them.
 
 ## Other rules
-- Fewer empty shifts matter more than anything else that the search prefers, even if more places are
-  then open in all. Spreading the open places comes after cover, agency hours and contracts, and
-  before sharing unpopular shifts. Unpopularity has no say in which shifts are left open.
-- Dropping fewer published assignments comes after empty shifts and open places, and before open
-  hours. There's no limit on how many are dropped for cover. If the published and fixed assignments
-  together keep every rule and leave no gap, exactly those come back.
-- None of the store's own staff loses a published place to an agency worker, just to do new work
-  that another of its own could simply take. New work is what's neither fixed nor published.
-- Gaps elsewhere are about as rare with a shift that can't be filled as without it.
-- The search may leave a shift empty that only several moves would cover.
-- Fewer agency hours in all come after open hours, and before anyone's contract, including an agency
-  worker's own. So a revision calls in an agency worker sooner than drop a published assignment.
-- Marking agency workers never gives a roster that's worse, in empty shifts, open places, drops and
-  open hours taken in that order, than the one that the same request gets with nobody marked.
-- A published assignment that's repeated, or is also fixed, counts once. The order of the published
-  list only matters to a refusal.
-- Being on a closed shift is no fault, so a refusal never gives that obstacle. A refusal of a
-  published assignment has a fixed one's English, word for word, so it too says "fixed".
-- A shift that now needs nobody counts as full, as the reason for dropping someone from it.
-- With nothing published, every assignment is listed as added.
+- Among rosters that keep the rules, the search prefers these, in order. No gain in a later one
+  makes up for a loss in an earlier one.
+  - Fewer empty shifts.
+  - Fewer open places.
+  - Fewer published assignments dropped.
+  - Fewer open hours.
+  - Fewer agency hours in all.
+  - Fewer contracted hours left unworked, including an agency worker's.
+  - Open places spread in proportion to what each shift needs.
+  - Unpopular shifts shared more evenly, over the history and this week together.
+  - Any extra or missing hours shared more evenly.
+
+  The last two only compare rosters that cover the same amount of unpopular work, so unpopularity
+  has no say in which shifts are left open.
 - Open places are best spread when the sum over the shifts of (open places)² / (people needed) is
   least. To be exact, a shift's kth open place counts (2k − 1) / (people needed), rounded down to a
   multiple of 1 / 219,060,189,739,591,200. Nothing is rounded for a shift that needs up to 42.
-- A fixed assignment that breaks a rule refuses the request, even for a missing skill. A position
-  such as -1 is an invalid number.
-- Rest is the least time between two of a person's shifts. There's no weekly day off, no exception
-  for split shifts, and no unpaid break.
-- Contracted hours are a target. Only the maximum is a rule.
-- A fair share of unpopular shifts is the same points for everyone, over the history and this week
-  together, whatever their contract. No agency hours are added to make the shares even.
-- Stores of over 1,000 people, a time limit on a call, and a proof against overflow in the search's
-  sums aren't needed.
+- Marking agency workers never gives a roster that's worse, in the first four of those preferences,
+  than the one that the same request gets with nobody marked.
+- None of the store's own staff loses a published place to an agency worker, just to do new work
+  that another of its own could simply take. New work is what's neither fixed nor published. So if a
+  shift now needs fewer people, its agency workers go before any own staff who are free for it.
+- Gaps elsewhere are about as rare with a shift that can't be filled as without it.
+- Every shift in a history counts in full toward rest and unpopular shifts, whenever it was, so the
+  caller decides what's recent. None counts toward the hours or the maximum, even in this week.
 - A shift's whole length counts toward the hours of the request that it's in, even if it runs past
   the end of the week. The library has no calendar, so the week is whatever shifts it's sent.
+- A contract is only a target. If it's above the person's maximum, the maximum wins, and the rest
+  shows as hours under contract.
+- Rest is the least time between two of a person's shifts. There's no weekly day off, no exception
+  for split shifts, and no unpaid break.
 - Someone with no availability is never scheduled.
 - Skills match only if they're spelled exactly alike, including their case.
-- If a contract is above the person's maximum, the maximum wins, and the rest shows as hours under
-  contract.
-- Every shift in a history counts in full, whenever it was, so the caller decides what's recent.
-- A shift in a history never counts toward the maximum, even if it's in this week. To plan the rest
-  of a week again, the caller sends the whole week, with what was published and a cutoff.
+- A published assignment that's repeated, or is also fixed, counts once. The order of the published
+  list only matters to a refusal.
+- Every assignment that wasn't published is listed as added, even if it's fixed or nothing was
+  published.
+- A shift that now needs nobody counts as full, as the reason for dropping someone from it.
 - A fixed assignment that's listed twice is refused, as it may have been meant for a second person.
   The reason given is that they're already on the shift, even if it's also full.
+- Being on a closed shift is no fault, so a refusal never gives that obstacle. A refusal of a
+  published assignment has a fixed one's English, word for word, so it too says "fixed".
 - Times, the cutoff, contracts, maximums, rests and unpopularity can't be beyond 2,147,483,647, and
-  only times and the cutoff can be negative.
+  only times and the cutoff can be negative. A position above 2^56, such as -1, is invalid too.
