@@ -49,6 +49,18 @@ test "an agency worker's contract doesn't get them a shift" {
   expect built.hours[1].minutes_under_contract == 8 * 60
 }
 
+test "an agency worker who's fixed on one shift gets no other to meet their contract" {
+  built = roster.build(Request {
+    shifts: [monday, tuesday],
+    staff: [worker("Ann"), Person { ..zed, contracted_minutes: 16 * 60 }],
+    fixed: [on(0, 1)],
+  })
+
+  expect built.assignments == [on(0, 1), on(1, 0)] and built.added == built.assignments
+  expect built.hours[0].minutes_over_contract == 8 * 60
+  expect built.hours[1].minutes_under_contract == 8 * 60
+}
+
 test "nor does sharing unpopular shifts" {
   last_monday = PastShift { time: hours(-159, -151), unpopularity: 9 }
   unlucky = Person { ..ann, contracted_minutes: 0, history: [last_monday] }
@@ -142,6 +154,19 @@ test "an agency worker keeps a published shift, even if own staff have just lost
 
   expect built.assignments == [on(1, 1)] and built.added == []
   expect built.dropped.map(each => (each.assignment, each.reason)) == [(on(0, 0), :shift_is_full)]
+}
+
+test "shifts that now need nobody are full, for own staff and agency workers alike" {
+  built = roster.build(Request {
+    shifts: [monday, tuesday].map(shift => Shift { ..shift, people_needed: 0 }),
+    staff: [ann, zed],
+    published: [on(0, 0), on(1, 1)],
+  })
+
+  expect built.assignments == [] and built.gaps == [] and built.added == []
+  expect built.dropped.map(each => (each.assignment, each.reason))
+    == [(on(0, 0), :shift_is_full), (on(1, 1), :shift_is_full)]
+  expect built.hours[0].minutes_under_contract == 8 * 60
 }
 
 test "a revision calls in an agency worker sooner than drop a published assignment" {

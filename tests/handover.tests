@@ -3,7 +3,7 @@
 import random { Rng }
 import /roster
 import /src/gaps { Obstacles }
-import /src/request { Assignment, Person, Request }
+import /src/request { Assignment, Person, Request, Shift }
 import /src/samples { on, shift_at, worker }
 import ./model
 import ./stores
@@ -12,20 +12,15 @@ fn person(name: Str, contracted_hours: Int, max_hours: Int) -> Person {
   Person { ..worker(name), contracted_minutes: contracted_hours * 60, max_minutes: max_hours * 60 }
 }
 
-test "Di's lower maximum costs only her Tuesday, in every order of the staff" {
-  // These are each person's position in the staff.
-  var positions: List<Size> = [0, 1, 2, 3]
-  ann = positions.remove(each(0..4))
-  bo = positions.remove(each(0..3))
-  cy = positions.remove(each(0..2))
-  di = positions[0]
-
+// Di's maximum is now 8 h less than her published shifts. The arguments are each person's position
+// in the staff.
+fn lower_maximum_for_di(ann: Size, bo: Size, cy: Size, di: Size) -> Request {
   var staff = List.filled(4, worker(""))
   staff[ann] = person("Ann", 8, 8)
   staff[bo] = person("Bo", 8, 16)
   staff[cy] = person("Cy", 0, 0)
   staff[di] = person("Di", 18, 18)
-  built = roster.build(Request {
+  Request {
     shifts: [
       shift_at(30, 38),
       shift_at(57, 63),
@@ -37,10 +32,28 @@ test "Di's lower maximum costs only her Tuesday, in every order of the staff" {
     ],
     staff,
     published: [on(4, ann), on(6, ann), on(2, bo), on(0, di), on(1, di), on(3, di), on(5, di)],
-  })
+  }
+}
 
+test "Di's lower maximum costs only her Tuesday, in every order of the staff" {
+  var positions: List<Size> = [0, 1, 2, 3]
+  ann = positions.remove(each(0..4))
+  bo = positions.remove(each(0..3))
+  cy = positions.remove(each(0..2))
+  di = positions[0]
+
+  built = roster.build(lower_maximum_for_di(ann, bo, cy, di))
   expect built.dropped.map(each => each.assignment) == [on(0, di)]
   expect built.added == [on(0, bo)] and built.gaps == []
+}
+
+test "Di's lower maximum costs only her Tuesday, even beside a shift that nobody can work" {
+  var request = lower_maximum_for_di(ann: 0, bo: 1, cy: 2, di: 3)
+  request.shifts.push(Shift { ..shift_at(153, 157), skills: ["bake"] })
+
+  built = roster.build(request)
+  expect built.dropped.map(each => each.assignment) == [on(0, 3)]
+  expect built.added == [on(0, 1)] and built.gaps.map(gap => gap.shift) == [7]
 }
 
 // Returns the store with a roster published, and with no place or hour to spare beyond that roster.

@@ -29,6 +29,18 @@ test "a shift is closed if it starts before the cutoff, but not if it starts at 
   expect roster.build(Request { ..request, cutoff: 9 * 60 + 1 }).assignments == [on(1, 0)]
 }
 
+test "a negative cutoff closes just the shifts that start before it" {
+  request = Request {
+    shifts: [shift_at(-6, -2)],
+    staff: [Person { ..worker("Ann"), availability: [hours(-24, 0)] }],
+  }
+
+  expect roster.build(Request { ..request, cutoff: -6 * 60 }).assignments == [on(0, 0)]
+
+  [gap] = roster.build(Request { ..request, cutoff: -6 * 60 + 1 }).gaps else panic("it's closed")
+  expect gap.exclusions[0].explanation == "Ann can't be added, as the shift is closed"
+}
+
 test "a closed shift's gap says so, besides any other obstacles" {
   built = roster.build(Request {
     shifts: [Shift { ..monday, people_needed: 3 }],
@@ -126,6 +138,25 @@ test "a published assignment has to name a shift and a person, even with no cuto
 test "the fixed assignments are judged first" {
   request = Request { ..overbooked(), fixed: [on(0, 1), on(0, 0)], published: [on(9, 9)] }
   expect roster.build(request) fails BadFixedAssignment { position: 1, .. }
+}
+
+test "a published shift that's now over the maximum is dropped, or refused if it's closed" {
+  request = Request {
+    shifts: [Shift { ..monday, name: "Mon" }],
+    staff: [Person { ..worker("Ann"), max_minutes: 4 * 60 }, worker("Bo")],
+    published: [on(0, 0)],
+  }
+
+  built = roster.build(request)
+  expect built.added == [on(0, 1)]
+  expect built.dropped.map(each => (each.assignment, each.explanation))
+    == [(on(0, 0), "Ann would be 4h over the maximum of 4h")]
+
+  expect roster.build(Request { ..request, cutoff: 24 * 60 }) fails BadPublishedAssignment {
+    position: 0,
+    explanation: `"Mon" can't be fixed: Ann would be 4h over the maximum of 4h`,
+    ..,
+  }
 }
 
 // Ann has too little rest between her two shifts, and the first is closed.
