@@ -1,61 +1,33 @@
 // Random chains of swaps, which reach rosters that no single swap leads to. Each step forces
-// someone onto a shift, takes away whatever is in the way, and offers that to others.
-
-part detours
+// someone onto a shift, takes away whatever is in the way, and offers that to others. The
+// searches in fresh.stet, revision.stet and agency.stet are all made of these steps.
 
 import random { Rng }
 import ./cost { Cost }
 import ./draft { Draft }
-import ./request { Assignment }
 
 // Steps are counted and not timed, so that a request gives the same roster on every machine.
-const steps_per_assignment = 100
-const least_steps = 2_000
+pub const steps_per_assignment = 100
+pub const least_steps = 2_000
 
 // This keeps a step quick in a store that has thousands of gaps. Each gap still gets every chance
 // later, when the roster is settled.
 const offers_per_step = 64
 
-// A store with this few gaps gets a second try at filling them, of at most this many steps. A large
-// store has so many ways to fill a gap that it gains little from more.
-const few_gaps = 3
-const most_steps_for_last_gaps = 30_000
-
 // The search works on one goal at a time, in this order. A step is kept unless it's a loss for that
 // goal or an earlier one, so the roster can wander until it finds a way forward. Fairness is to
 // the shifts, in spreading the gaps, and then to the people.
-type Goal = cover | agency | contracts | fairness | everything
+pub type Goal = cover | agency | contracts | fairness | everything
 
 // Agency hours have a search of their own, which most stores don't need.
-const main_goals = [Goal.cover, Goal.contracts, Goal.fairness, Goal.everything]
+pub const main_goals = [Goal.cover, Goal.contracts, Goal.fairness, Goal.everything]
 
-table Goal.part_of(self, price: Cost) -> Cost {
+pub table Goal.part_of(self, price: Cost) -> Cost {
   :cover      | _ => Cost { empty_shifts: price.empty_shifts, open_places: price.open_places, unbooked: price.unbooked }
   :agency     | _ => Cost { ..price.without_fairness(), minutes_under_contract: 0 }
   :contracts  | _ => price.without_fairness()
   :fairness   | _ => Cost { ..price, uneven_hours: 0 }
   :everything | _ => price
-}
-
-pub fn improve(edit draft: Draft) {
-  if draft.used_shifts.is_empty() { return }
-
-  var rng = random.new(0)
-  if not draft.schedule.request.published.is_empty() { return revise(edit draft, edit rng) }
-
-  steps = step_count(draft)
-  for goal in main_goals {
-    for _ in 0..steps {
-      if goal is :cover and draft.open_shifts.is_empty() { break }
-
-      shift = pick_shift(draft, edit rng, gap_chance: 0.5)
-      step(edit draft, edit rng, goal, shift)
-    }
-
-    if goal is :cover and 1 <= draft.open_shifts.size <= few_gaps {
-      fill_last_gaps(edit draft, edit rng, 2 * min(steps, most_steps_for_last_gaps / 2))
-    }
-  }
 }
 
 // Improves a finished roster, if it calls in agency workers whose hours were given no thought.
@@ -97,49 +69,6 @@ fn agency_work(draft: Draft) -> List<Size> {
   shifts
 }
 
-// On its way to someone who can fill it, a gap may have to pass through a shift that needs only one
-// person. No goal allows that, since it empties the shift. So this lets a copy of the draft wander
-// with only its open hours to judge it, and takes the copy whenever it has better cover. Some of
-// the gaps may be beyond any roster, so it doesn't hold out for all of them.
-fn fill_last_gaps(edit draft: Draft, edit rng: Rng, steps: Int) {
-  proved require draft.used_shifts.size > 0
-
-  var attempt = copy draft, lead = Cost {}
-  for _ in 0..steps {
-    shift = pick_shift(attempt, edit rng, gap_chance: 0.25)
-    var person = rng.choice(attempt.candidates[shift]) else continue
-    if rng.chance(0.5) { person = with_most_room(attempt, shift, person) }
-
-    attempt.keep()
-    if not force(edit attempt, edit rng, person, shift)
-        or attempt.cost_of_changes.open_minutes > 0 {
-      attempt.undo()
-    }
-
-    lead = lead.plus(attempt.cost_of_changes)
-    if Goal.cover.part_of(lead).is_gain() {
-      draft = copy attempt
-      lead = Cost {}
-      if draft.open_shifts.is_empty() { return }
-    }
-  }
-}
-
-// Returns the candidate whom the shift would take least far over their maximum, or `person` in a
-// tie. Few people have hours to spare in a roster that's nearly full, so chance seldom picks them.
-fn with_most_room(draft: Draft, shift: Size, person: Size) -> Size {
-  proved require shift < draft.candidates.size, draft.candidates[shift].has(person)
-  claim draft.candidates[shift].has(result)
-
-  var best = person, least = draft.schedule.minutes_over_max(person, shift)
-  for other in draft.candidates[shift] {
-    excess = draft.schedule.minutes_over_max(other, shift)
-    if excess < least { (best, least) = (other, excess) }
-  }
-
-  best
-}
-
 // Returns how many steps to spend on each goal.
 pub fn step_count(draft: Draft) -> Int {
   var steps = least_steps
@@ -147,8 +76,37 @@ pub fn step_count(draft: Draft) -> Int {
   steps
 }
 
+// Works on the goals after cover, as the last part of a revision or of saving agency hours. A step
+// onto a shift that's full of published people could only drop one of them, so this keeps to the
+// gaps and the shifts that have someone new.
+pub fn share_new_work(edit draft: Draft, edit rng: Rng) {
+  var shifts = new_work(draft)
+  steps = least_steps / 10 + steps_per_assignment * shifts.size
+  shifts.extend(draft.open_shifts)
+  for goal in main_goals[1..] {
+    for _ in 0..steps {
+      shift = rng.choice(shifts) else return
+      step(edit draft, edit rng, goal, shift)
+    }
+  }
+}
+
+// Returns the shift of each assignment that's neither fixed nor published.
+pub fn new_work(draft: Draft) -> List<Size> {
+  claim every shift in result { shift < draft.candidates.size }
+
+  var shifts = List<Size>()
+  for shift, people in draft.movable {
+    for person in people {
+      if not draft.schedule.booked[shift][person] { shifts.push(shift) }
+    }
+  }
+
+  shifts
+}
+
 // Forces someone onto the shift, unless that's a loss for the goal.
-fn step(edit draft: Draft, edit rng: Rng, goal: Goal, shift: Size) {
+pub fn step(edit draft: Draft, edit rng: Rng, goal: Goal, shift: Size) {
   proved require shift < draft.candidates.size
 
   person = rng.choice(draft.candidates[shift]) else return
@@ -160,7 +118,7 @@ fn step(edit draft: Draft, edit rng: Rng, goal: Goal, shift: Size) {
 }
 
 // Puts the person on the shift, whatever is in the way. Returns false if it had to give up partway.
-fn force(edit draft: Draft, edit rng: Rng, person: Size, shift: Size) -> Bool {
+pub fn force(edit draft: Draft, edit rng: Rng, person: Size, shift: Size) -> Bool {
   proved require shift < draft.candidates.size, draft.candidates[shift].has(person)
 
   if draft.schedule.weeks[person].has(shift) { return false }
@@ -183,12 +141,27 @@ fn force(edit draft: Draft, edit rng: Rng, person: Size, shift: Size) -> Bool {
 
 // With a chance of `gap_chance` this picks a gap, if there is one. Otherwise it picks any shift
 // that needs people. The others mustn't use up steps, or even change which numbers are drawn.
-fn pick_shift(draft: Draft, edit rng: Rng, gap_chance: F64) -> Size {
+pub fn pick_shift(draft: Draft, edit rng: Rng, gap_chance: F64) -> Size {
   proved require draft.used_shifts.size > 0
   claim result < draft.candidates.size
 
   if rng.chance(gap_chance) and rng.choice(draft.open_shifts) is some(shift) { return shift }
   draft.used_shifts[rng.below(draft.used_shifts.size)]
+}
+
+// Returns the candidate whom the shift would take least far over their maximum, or `person` in a
+// tie. Few people have hours to spare in a roster that's nearly full, so chance seldom picks them.
+pub fn with_most_room(draft: Draft, shift: Size, person: Size) -> Size {
+  proved require shift < draft.candidates.size, draft.candidates[shift].has(person)
+  claim draft.candidates[shift].has(result)
+
+  var best = person, least = draft.schedule.minutes_over_max(person, shift)
+  for other in draft.candidates[shift] {
+    excess = draft.schedule.minutes_over_max(other, shift)
+    if excess < least { (best, least) = (other, excess) }
+  }
+
+  best
 }
 
 // Takes the person off other shifts until they could work this one, and returns those shifts.

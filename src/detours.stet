@@ -1,23 +1,10 @@
-// The search for a revision. Nearly every step drops a published assignment, so the roster can't
-// wander as a fresh one does. It takes detours instead, which are runs of steps that are judged
-// together, and taken back unless they pay.
+// A detour is a run of steps that are judged together, and taken back unless they pay. It mends one
+// thing in a roster that should otherwise stay as it is.
 
-part of chains
-
-// Short detours go first, since they move the fewest people.
-const lengths_for_gaps = [4, 16, 64, 256, 1_024]
-const lengths_for_drops = [1, 4, 16, 1, 4, 16, 1, 4, 16]
-
-// Even if every part runs to its end, this takes about as long as a fresh build's four goals.
-fn revise(edit draft: Draft, edit rng: Rng) {
-  proved require draft.used_shifts.size > 0
-
-  // New work has steps of its own at the end, so it gets fewer here.
-  steps = step_count(draft) - steps_per_assignment / 2 * new_work(draft).size
-  for length in lengths_for_gaps { fill_gaps(edit draft, edit rng, length, steps / 2) }
-  for length in lengths_for_drops { win_back_drops(edit draft, edit rng, length, steps / 10) }
-  share_new_work(edit draft, edit rng)
-}
+import random { Rng }
+import ./chains { Goal, force, least_steps, pick_shift, with_most_room }
+import ./draft { Draft }
+import ./request { Assignment }
 
 // Makes a brief try at any gaps, and leaves the rest of the roster nearly as it is.
 pub fn try_short_detours(edit draft: Draft) {
@@ -28,7 +15,7 @@ pub fn try_short_detours(edit draft: Draft) {
 }
 
 // Spends `steps` on detours that begin by forcing someone into a gap.
-fn fill_gaps(edit draft: Draft, edit rng: Rng, length: Size, steps: Int) {
+pub fn fill_gaps(edit draft: Draft, edit rng: Rng, length: Size, steps: Int) {
   proved require draft.used_shifts.size > 0, length > 0
 
   // These matter most, and chance would seldom pick them in a store that has many gaps.
@@ -49,7 +36,7 @@ fn fill_gaps(edit draft: Draft, edit rng: Rng, length: Size, steps: Int) {
 }
 
 // Spends `steps` on detours that begin by forcing someone back onto a published shift.
-fn win_back_drops(edit draft: Draft, edit rng: Rng, length: Size, steps: Int) {
+pub fn win_back_drops(edit draft: Draft, edit rng: Rng, length: Size, steps: Int) {
   proved require draft.used_shifts.size > 0, length > 0
 
   dropped =
@@ -119,32 +106,4 @@ fn newest_gap(draft: Draft) -> Size? {
   }
 
   none
-}
-
-// Works on the goals after cover. A step onto a shift that's full of published people could only
-// drop one of them, so this keeps to the gaps and the shifts that have someone new.
-fn share_new_work(edit draft: Draft, edit rng: Rng) {
-  var shifts = new_work(draft)
-  steps = least_steps / 10 + steps_per_assignment * shifts.size
-  shifts.extend(draft.open_shifts)
-  for goal in main_goals[1..] {
-    for _ in 0..steps {
-      shift = rng.choice(shifts) else return
-      step(edit draft, edit rng, goal, shift)
-    }
-  }
-}
-
-// Returns the shift of each assignment that's neither fixed nor published.
-fn new_work(draft: Draft) -> List<Size> {
-  claim every shift in result { shift < draft.candidates.size }
-
-  var shifts = List<Size>()
-  for shift, people in draft.movable {
-    for person in people {
-      if not draft.schedule.booked[shift][person] { shifts.push(shift) }
-    }
-  }
-
-  shifts
 }

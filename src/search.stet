@@ -3,11 +3,14 @@
 import ./agency { none_is_needless, still_none_needless }
 import ./badness
 import ./chains
+import ./detours
 import ./draft { Draft, is_progress }
+import ./fresh
 import ./handover
 import ./own_staff
 import ./promises
 import ./published
+import ./revision
 import ./schedule { Schedule, all_saturated, are_requested, still_spares_nobody }
 import ./swaps
 
@@ -40,7 +43,9 @@ fn explore(take schedule: Schedule) -> Draft {
   var draft = Draft(schedule)
   _ = published.restore_all(edit draft)
   for shift in scarcest_first(draft) { _ = draft.fill(shift) }
-  chains.improve(edit draft)
+
+  is_revision = not draft.schedule.request.published.is_empty()
+  if is_revision { revision.improve(edit draft) } else { fresh.improve(edit draft) }
   draft
 }
 
@@ -57,7 +62,7 @@ fn explore_with_agency(take schedule: Schedule) -> Draft {
   if own_staff.are_worth_trying(schedule) {
     adopt_roster_of(schedule.without_agency(), edit draft)
     _ = fill_all(edit draft)
-    chains.try_short_detours(edit draft)
+    detours.try_short_detours(edit draft)
   }
 
   // Marking people mustn't cost any cover, so unless that's as good as can be, this takes the very
