@@ -30,45 +30,6 @@ pub table Goal.part_of(self, price: Cost) -> Cost {
   :everything | _ => price
 }
 
-// Improves a finished roster, if it calls in agency workers whose hours were given no thought.
-pub fn spare_agency_workers(edit draft: Draft) {
-  if agency_work(draft).is_empty() { return }
-
-  var rng = random.new(0)
-  cut_agency_hours(edit draft, edit rng)
-  share_new_work(edit draft, edit rng)
-}
-
-// Half of the steps are on a shift that an agency worker has, as if it were a gap. Those shifts
-// change as it goes, so they're listed again for each round of steps.
-fn cut_agency_hours(edit draft: Draft, edit rng: Rng) {
-  shifts = new_work(draft)
-  for _ in 0..least_steps / steps_per_assignment + shifts.size {
-    called_in = agency_work(draft)
-    if called_in.is_empty() { return }
-
-    for _ in 0..steps_per_assignment {
-      shift = rng.choice(if rng.chance(0.5) { called_in } else { shifts }) else return
-      step(edit draft, edit rng, :agency, shift)
-    }
-  }
-}
-
-// Returns the shift of each agency worker's assignment that's neither fixed nor published.
-fn agency_work(draft: Draft) -> List<Size> {
-  claim every shift in result { shift < draft.candidates.size }
-
-  var shifts = List<Size>()
-  for person, week in draft.schedule.weeks {
-    if not draft.schedule.request.staff[person].is_agency { continue }
-    for shift in week {
-      if not draft.schedule.booked[shift][person] { shifts.push(shift) }
-    }
-  }
-
-  shifts
-}
-
 // Returns how many steps to spend on each goal.
 pub fn step_count(draft: Draft) -> Int {
   var steps = least_steps

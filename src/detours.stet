@@ -2,17 +2,9 @@
 // thing in a roster that should otherwise stay as it is.
 
 import random { Rng }
-import ./chains { Goal, force, least_steps, pick_shift, with_most_room }
+import ./chains { Goal, force, pick_shift, with_most_room }
 import ./draft { Draft }
 import ./request { Assignment }
-
-// Makes a brief try at any gaps, and leaves the rest of the roster nearly as it is.
-pub fn try_short_detours(edit draft: Draft) {
-  if draft.used_shifts.is_empty() { return }
-
-  var rng = random.new(0)
-  fill_gaps(edit draft, edit rng, length: 16, steps: least_steps)
-}
 
 // Spends `steps` on detours that begin by forcing someone into a gap.
 pub fn fill_gaps(edit draft: Draft, edit rng: Rng, length: Size, steps: Int) {

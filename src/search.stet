@@ -1,13 +1,17 @@
-// Looks for a good roster.
+// Looks for a good roster. This file chooses the search, and a request gets the first that applies:
+// 1. `handover.find`, if a published roster can be mended with one drop at most.
+// 2. `agency.explore`, if any agency workers are listed. It runs 3 or 4 on a copy of the request
+//    in which they're absent or unmarked, and then saves agency hours.
+// 3. `revision.improve`, if anything is published.
+// 4. `fresh.improve`.
+// Whichever it was, `settle` then finishes the roster. The proofs rest on that, on the handover and
+// on a Schedule's own rules, so 2, 3 and 4 only decide how good the roster is.
 
 import ./agency { none_is_needless, still_none_needless }
 import ./badness
-import ./chains
-import ./detours
 import ./draft { Draft, is_progress }
 import ./fresh
 import ./handover
-import ./own_staff
 import ./promises
 import ./published
 import ./revision
@@ -28,14 +32,15 @@ pub fn complete(take schedule: Schedule) -> Schedule {
 
   has_agency = schedule.request.staff.any(person => person.is_agency)
   var draft = handover.find(schedule)
-    else if has_agency { explore_with_agency(schedule) } else { explore(schedule) }
+    else if has_agency { agency.explore(schedule) } else { explore(schedule) }
   settle(edit draft)
   proof badness.is_never_negative(draft.schedule.request, draft.schedule.listed)
   draft.schedule
 }
 
-// Fills the hardest shifts first, and then improves the roster by chains of swaps.
-fn explore(take schedule: Schedule) -> Draft {
+// Keeps what it can of the published roster, fills the hardest shifts first, and then improves the
+// result. It makes no special effort to save agency hours.
+pub fn explore(take schedule: Schedule) -> Draft {
   proved require schedule.is_all_fixed(), are_requested(schedule.request, schedule.fixed)
   claim result.schedule.request == old schedule.request
   claim result.schedule.fixed == old schedule.fixed
@@ -49,50 +54,10 @@ fn explore(take schedule: Schedule) -> Draft {
   draft
 }
 
-// Starts from a roster that was built without the agency workers, or as if they were own staff, and
-// then saves agency hours. A search that shuns them from its first step often finds less cover.
-fn explore_with_agency(take schedule: Schedule) -> Draft {
-  proved require schedule.is_all_fixed(), are_requested(schedule.request, schedule.fixed)
-  claim result.schedule.request == old schedule.request
-  claim result.schedule.fixed == old schedule.fixed
-
-  // Rule 16 rests on this being the very roster that the store gets with no agency workers listed.
-  // So someone who's never available mustn't change anything that the search does.
-  var draft = Draft(schedule)
-  if own_staff.are_worth_trying(schedule) {
-    adopt_roster_of(schedule.without_agency(), edit draft)
-    _ = fill_all(edit draft)
-    detours.try_short_detours(edit draft)
-  }
-
-  // Marking people mustn't cost any cover, so unless that's as good as can be, this takes the very
-  // roster that the store would get with nobody marked.
-  if not draft.open_shifts.is_empty() {
-    draft = Draft(schedule)
-    adopt_roster_of(schedule.unmarked(), edit draft)
-  }
-
-  chains.spare_agency_workers(edit draft)
-  draft
-}
-
-// Gives a new draft the finished roster of a schedule that differs only in its agency workers.
-fn adopt_roster_of(take other: Schedule, edit draft: Draft) {
-  proved require other.is_all_fixed(), are_requested(other.request, other.fixed)
-  proved require other.request.staff.size == draft.schedule.request.staff.size
-  proved require other.request.shifts == draft.schedule.request.shifts
-
-  var finished = explore(other)
-  settle(edit finished)
-
-  // The fixed assignments are in the draft already, and all of the others fit.
-  for each in finished.schedule.assignments() { _ = draft.add(each.person, each.shift) }
-}
-
-// Makes swaps until none helps and nobody can be added. A swap can free someone for a published
-// shift or an open place, so those come last. This ends because each change lowers the roster's
-// badness.
-fn settle(edit draft: Draft) {
+// Makes swaps, takes published places back from agency workers, restores dropped assignments and
+// fills open places, until none of those helps. The first two can free someone for the others, so
+// they come first. This ends because each change lowers the roster's badness.
+pub fn settle(edit draft: Draft) {
   claim promises.nobody_can_be_added(draft.schedule.request, draft.schedule.listed)
   claim draft.schedule.can_spare_nobody()
   claim published.nobody_is_displaced(draft.schedule.request, draft.schedule.listed)
@@ -116,7 +81,7 @@ fn settle(edit draft: Draft) {
     proof badness.is_never_negative(draft.schedule.request, draft.schedule.listed)
     spec before = draft.schedule
     has_swapped = swaps.make_all(edit draft)
-    has_taken_back = swaps.take_back_from_agency(edit draft)
+    has_taken_back = agency.take_back_published(edit draft)
     has_restored = published.restore_all(edit draft)
     has_filled = fill_all(edit draft)
     if not has_swapped and not has_taken_back and not has_restored and not has_filled {
@@ -128,7 +93,7 @@ fn settle(edit draft: Draft) {
 }
 
 // Returns whether it added anyone.
-fn fill_all(edit draft: Draft) -> Bool {
+pub fn fill_all(edit draft: Draft) -> Bool {
   claim result or promises.nobody_can_be_added(draft.schedule.request, draft.schedule.listed)
   claim result or identical(draft.schedule, (old draft).schedule)
   claim is_progress(old draft, draft, result)

@@ -1,5 +1,6 @@
 // The swaps that a manager would think of: giving a shift to someone else, trading two shifts, and
-// leaving one shift for another that's open.
+// leaving one shift for another that's open. Taking a published place back from an agency worker is
+// a swap too, but it's in agency.stet.
 
 import ./agency {
   could_relieve, is_needless, none_is_needless, relieving, reordering_keeps_relief, still_needless,
@@ -209,62 +210,10 @@ fn move(edit draft: Draft, person: Size, shift: Size, other: Size) -> Bool {
   finish_swap(edit draft, is_done)
 }
 
-// Gives the store's own staff back any published places that agency workers have, if the new work
-// that's in the way can go to others of its own. Returns whether it gave any back.
-pub fn take_back_from_agency(edit draft: Draft) -> Bool {
-  claim is_progress(old draft, draft, result)
-
-  var has_swapped = false
-  for each in draft.schedule.dropped() {
-    if take_back(edit draft, each.person, each.shift) { has_swapped = true }
-  }
-
-  has_swapped
-}
-
-fn take_back(edit draft: Draft, person: Size, shift: Size) -> Bool {
-  proved require draft.schedule.has_pair(person, shift)
-  claim is_progress(old draft, draft, result)
-
-  if draft.schedule.is_agency(person) { return false }
-  worker =
-    draft.movable[shift].first_where(other => draft.schedule.is_agency(other)) else return false
-
-  // Any that clash have to go. After those, the longest does the most to free their hours.
-  var new_work =
-    draft.schedule.weeks[person].filter(other => not draft.schedule.booked[other][person])
-  new_work.sort_by(
-    other => (
-      not draft.schedule.clash(person, other, shift),
-      -draft.schedule.request.shifts[other].time.minutes(),
-    )
-  )
-
-  draft.keep()
-  for other in new_work {
-    if draft.schedule.is_free_for(person, shift) { break }
-    pass_to_own_staff(edit draft, person, other)
-  }
-
-  is_done = draft.remove(worker, shift) and draft.add(person, shift)
-  finish_swap(edit draft, is_done)
-}
-
-// Hands the person's shift to one of the store's own staff, if any of them could simply take it.
-fn pass_to_own_staff(edit draft: Draft, person: Size, shift: Size) {
-  proved require draft.schedule.has_pair(person, shift)
-  claim draft.kept() == (old draft).kept()
-
-  colleague = draft.candidates[shift].first_where(
-    other => not draft.schedule.is_agency(other) and draft.schedule.is_free_for(other, shift)
-  ) else return
-  _ = draft.remove(person, shift) and draft.add(colleague, shift)
-}
-
 // Undoes the changes since the last `keep`, unless they're a whole swap and a gain. Returns whether
 // they stay. Only a swap that looks like a gain is tried, but it's this test that makes sure that
 // swapping ends.
-fn finish_swap(edit draft: Draft, is_done: Bool) -> Bool {
+pub fn finish_swap(edit draft: Draft, is_done: Bool) -> Bool {
   spec before = badness.of((old draft).schedule.request, (old draft).kept())
 
   claim if is_done and (old draft).badness().is_plainly_less_than(before) { result }

@@ -7,7 +7,7 @@ import ./samples { shift_at, worker }
 const zed = Person { ..worker("Zed"), skills: ["keys"], is_agency: true }
 
 fn would_try(shifts: [Shift], own: [Person]) -> Bool {
-  are_worth_trying(Schedule(Request { shifts, staff: own + [zed] }))
+  are_own_staff_worth_trying(Schedule(Request { shifts, staff: own + [zed] }))
 }
 
 test "own staff aren't tried if they lack the hours, a skill, or the people for one day" {
@@ -36,6 +36,6 @@ test "they're always tried if they could fill every place, with not a minute to 
 
     var schedule = Schedule(request)
     for fixed in request.fixed { expect schedule.add_fixed(fixed.person, fixed.shift) }
-    expect are_worth_trying(schedule)
+    expect are_own_staff_worth_trying(schedule)
   }
 }
