@@ -11,8 +11,8 @@ import ./src/published { binding_less, reordering_puts_nobody_back }
 import ./src/request { Request, Assignment, Person, Shift, Time }
 import ./src/rules
 import ./src/schedule {
-  Schedule, are_requested, fixed_are_listed, is_among, reordering, reordering_leaves_no_room,
-  reordering_spares_nobody, shortening,
+  Schedule, are_the_immovable, immovable_are_listed, is_among, reordering,
+  reordering_leaves_no_room, reordering_spares_nobody, shortening,
 }
 import ./src/search
 
@@ -135,7 +135,7 @@ export fn build(request: Request) -> Roster fails BadFixedAssignment | BadPublis
 
   var assignments = schedule.assignments()
   assignments.sort_by(assignment => (assignment.shift, assignment.person))
-  proof fixed_are_listed(schedule)
+  proof immovable_are_listed(schedule)
   proof reordering(request, schedule.listed, assignments)
   proof reordering_leaves_no_room(request, schedule.listed, assignments)
   proof reordering_spares_nobody(schedule, assignments)
@@ -161,10 +161,10 @@ export fn check_time(_time: Time) {}
 fn schedule_fixed(request: Request) -> Schedule fails BadFixedAssignment {
   claim succeeds == promises.keeps_rules(request, request.fixed)
   claim if fails refused { promises.is_justified(request, refused) }
-  claim if succeeds { result.request == request and result.is_all_fixed() }
+  claim if succeeds { result.request == request and result.is_all_immovable() }
   claim if succeeds { result.listed == request.fixed }
   claim if succeeds {
-    every each: Assignment { is_among(result.fixed, each) == request.fixed.has(each) }
+    every each: Assignment { is_among(result.immovable, each) == request.fixed.has(each) }
   }
 
   var schedule = Schedule(request)
@@ -177,7 +177,7 @@ fn schedule_fixed(request: Request) -> Schedule fails BadFixedAssignment {
       shortening(request, request.fixed, position + 1)
     }
 
-    if not (rules.exists(request, fixed) and schedule.add_fixed(fixed.person, fixed.shift)) {
+    if not (rules.exists(request, fixed) and schedule.add_immovable(fixed.person, fixed.shift)) {
       fail refusal(schedule, position, fixed)
     }
   }
@@ -185,26 +185,29 @@ fn schedule_fixed(request: Request) -> Schedule fails BadFixedAssignment {
   schedule
 }
 
-// Fixes everyone who's published on a closed shift, and checks that the others exist.
+// Adds everyone who's published on a closed shift as immovable, and checks that the others exist.
 fn with_closed_shifts(take schedule: Schedule) -> Schedule fails BadPublishedAssignment {
   spec request = old schedule.request
 
   proved require schedule.listed == schedule.request.fixed
   proved require every each: Assignment {
-    is_among(schedule.fixed, each) == schedule.listed.has(each)
+    is_among(schedule.immovable, each) == schedule.listed.has(each)
   }
 
   claim succeeds == promises.keeps_rules(request, promises.binding(request, request.published.size))
   claim if fails refused { promises.is_justified_for_published(request, refused) }
-  claim if succeeds { result.request == request and result.is_all_fixed() }
-  claim if succeeds { are_requested(request, result.fixed) }
+  claim if succeeds { result.request == request and result.is_all_immovable() }
+  claim if succeeds { are_the_immovable(request, result.immovable) }
   claim if succeeds {
     every each in request.published { promises.exists(request, each) }
   }
 
   for position, published in copy schedule.request.published {
     invariant schedule.request == request and schedule.listed == promises.binding(request, position)
-    invariant every each: Assignment { is_among(schedule.fixed, each) == schedule.listed.has(each) }
+    invariant every each: Assignment {
+      is_among(schedule.immovable, each) == schedule.listed.has(each)
+    }
+
     invariant every each: Assignment {
       schedule.listed.has(each)
         == (request.fixed.has(each)
@@ -214,7 +217,7 @@ fn with_closed_shifts(take schedule: Schedule) -> Schedule fails BadPublishedAss
     if rules.exists(schedule.request, published) {
       if not schedule.is_closed(published.shift) { continue }
       if schedule.weeks[published.person].has(published.shift) { continue }
-      if schedule.add_fixed(published.person, published.shift) { continue }
+      if schedule.add_immovable(published.person, published.shift) { continue }
     }
 
     proof binding_less(request, position + 1, request.published.size)

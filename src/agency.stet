@@ -11,7 +11,7 @@ import ./draft { Draft, is_progress }
 import ./promises
 import ./published { making_way }
 import ./request { Assignment, Request, Time }
-import ./schedule { Schedule, adding, are_requested, is_free }
+import ./schedule { Schedule, adding, are_the_immovable, is_free }
 import ./search
 import ./swaps { finish_swap }
 
@@ -24,9 +24,10 @@ const short_detour = 16
 // Starts from a roster that was built without the agency workers, or as if they were own staff, and
 // then saves agency hours. A search that shuns them from its first step often finds less cover.
 pub fn explore(take schedule: Schedule) -> Draft {
-  proved require schedule.is_all_fixed(), are_requested(schedule.request, schedule.fixed)
+  proved require schedule.is_all_immovable(),
+    are_the_immovable(schedule.request, schedule.immovable)
   claim result.schedule.request == old schedule.request
-  claim result.schedule.fixed == old schedule.fixed
+  claim result.schedule.immovable == old schedule.immovable
 
   // Rule 16 rests on this being the very roster that the store gets with no agency workers listed.
   // So someone who's never available mustn't change anything that the search does.
@@ -49,14 +50,14 @@ pub fn explore(take schedule: Schedule) -> Draft {
 
 // Gives a new draft the finished roster of a schedule that differs only in its agency workers.
 fn adopt_roster_of(take other: Schedule, edit draft: Draft) {
-  proved require other.is_all_fixed(), are_requested(other.request, other.fixed)
+  proved require other.is_all_immovable(), are_the_immovable(other.request, other.immovable)
   proved require other.request.staff.size == draft.schedule.request.staff.size
   proved require other.request.shifts == draft.schedule.request.shifts
 
   var finished = search.explore(other)
   search.settle(edit finished)
 
-  // The fixed assignments are in the draft already, and all of the others fit.
+  // The immovable assignments are in the draft already, and all of the others fit.
   for each in finished.schedule.assignments() { _ = draft.add(each.person, each.shift) }
 }
 

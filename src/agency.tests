@@ -35,7 +35,7 @@ test "they're always tried if they could fill every place, with not a minute to 
     request.staff.push(zed)
 
     var schedule = Schedule(request)
-    for fixed in request.fixed { expect schedule.add_fixed(fixed.person, fixed.shift) }
+    for fixed in request.fixed { expect schedule.add_immovable(fixed.person, fixed.shift) }
     expect are_own_staff_worth_trying(schedule)
   }
 }

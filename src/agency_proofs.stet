@@ -42,14 +42,14 @@ pub proof fn reordering_keeps_relief(
 }
 
 pub proof fn still_needless(before: Schedule, after: Schedule, held: Assignment) {
-  require before.request == after.request, before.fixed == after.fixed
+  require before.request == after.request, before.immovable == after.immovable
   claim if is_permutation(before.listed, after.listed) and is_needless(before, held) {
     is_needless(after, held)
   }
 }
 
 pub proof fn still_none_needless(before: Schedule, after: Schedule) {
-  require before.request == after.request, before.fixed == after.fixed
+  require before.request == after.request, before.immovable == after.immovable
   require is_permutation(before.listed, after.listed), none_is_needless(before)
   claim none_is_needless(after)
 
@@ -90,7 +90,7 @@ pub proof fn reordering_keeps_last_resort(schedule: Schedule, reordered: [Assign
   spec request = schedule.request
 
   require is_permutation(schedule.listed, reordered), promises.keeps_rules(request, reordered)
-  require none_is_needless(schedule), are_requested(request, schedule.fixed)
+  require none_is_needless(schedule), are_the_immovable(request, schedule.immovable)
 
   claim promises.agency_is_last_resort(request, reordered)
 

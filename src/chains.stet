@@ -126,7 +126,7 @@ pub fn with_most_room(draft: Draft, shift: Size, person: Size) -> Size {
 }
 
 // Takes the person off other shifts until they could work this one, and returns those shifts.
-// Returns none if their fixed ones are in the way.
+// Returns none if their immovable ones are in the way.
 fn make_room(edit draft: Draft, edit rng: Rng, person: Size, shift: Size) -> List<Size>? {
   proved require draft.schedule.has_pair(person, shift)
   proved require draft.schedule.eligible[person][shift]

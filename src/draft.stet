@@ -6,7 +6,7 @@ import ./badness { Badness }
 import ./cost { Cost, Load }
 import ./promises
 import ./request { Assignment, Person, Request, Shift }
-import ./schedule { Schedule, are_requested, is_out_of_reach, out_of_reach, reordering }
+import ./schedule { Schedule, are_the_immovable, is_out_of_reach, out_of_reach, reordering }
 
 pub type Draft {
   pub readonly schedule: Schedule,
@@ -16,10 +16,10 @@ pub type Draft {
   pub readonly used_shifts: List<Size>,
   // The people who are eligible for each shift.
   pub readonly candidates: List<List<Size>>,
-  // The people on each shift who aren't fixed there.
+  // The people on each shift who can be taken off it.
   pub readonly movable: List<List<Size>>,
   // The most people that each shift could get. That's fewer than it needs if too few could work it,
-  // even with only their fixed shifts in the way.
+  // even with only their immovable shifts in the way.
   pub readonly most_staffed: List<Int>,
   // The shifts that have fewer people than that. No roster could do better on the other gaps.
   pub readonly open_shifts: List<Size>,
@@ -29,7 +29,7 @@ pub type Draft {
   // The schedule's assignments before each of those changes, and then as they are now.
   pub readonly versions: ProofOnly<List<List<Assignment>>>,
 }
-  claim are_requested(@schedule.request, @schedule.fixed)
+  claim are_the_immovable(@schedule.request, @schedule.immovable)
   // The other fields agree with the schedule.
   claim @loads.size == @schedule.request.staff.size
   claim @candidates.size == @schedule.request.shifts.size and @movable.size == @candidates.size
@@ -59,7 +59,7 @@ pub type Draft {
   // The changes lead from what was kept to the schedule.
   claim @versions.size == @changes.size + 1 and @versions[@changes.size] == @schedule.listed
   claim every at, change in @changes {
-    is_reversible(@schedule.request, @schedule.fixed, change, @versions[at], @versions[at + 1])
+    is_reversible(@schedule.request, @schedule.immovable, change, @versions[at], @versions[at + 1])
   }
   // Their cost is the real difference that they've made.
   claim Badness.of_cost(@cost_of_changes) == badness.of(@schedule.request, @schedule.listed)
@@ -68,7 +68,8 @@ pub type Draft {
 pub type Change = added(Assignment) | removed(Assignment)
 
 pub fn Draft.new(take schedule: Schedule) -> Draft {
-  proved require schedule.is_all_fixed(), are_requested(schedule.request, schedule.fixed)
+  proved require schedule.is_all_immovable(),
+    are_the_immovable(schedule.request, schedule.immovable)
 
   loads = loads_of(schedule)
   used_shifts = used_shifts_of(schedule.request)
@@ -230,8 +231,8 @@ pub fn Draft.add(edit self, person: Size, shift: Size) -> Bool {
   true
 }
 
-// Takes the person off the shift, unless they're fixed there or aren't on it. Returns whether it
-// did.
+// Takes the person off the shift, unless they're immovable there or aren't on it. Returns whether
+// it did.
 pub fn Draft.remove(edit self, person: Size, shift: Size) -> Bool {
   proved require @schedule.has_pair(person, shift)
   spec removed = Assignment { shift, person }
@@ -357,7 +358,7 @@ pub fn Draft.undo_to(edit self, count: Size) {
 
   proof rewinding(
     @schedule.request,
-    @schedule.fixed,
+    @schedule.immovable,
     old @changes,
     old @versions,
     count,

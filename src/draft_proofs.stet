@@ -21,15 +21,15 @@ spec fn is_load(request: Request, listed: [Assignment], person: Int, load: Load)
 // Whether `change` leads from `before` to `after`, and nothing stands in the way of taking it back.
 spec fn is_reversible(
   request: Request,
-  fixed: [List<Size>],
+  immovable: [List<Size>],
   change: Change,
   before: [Assignment],
   after: [Assignment],
 ) -> Bool {
   match change {
     :added(added) => is_permutation(after, before + [added])
-      and added.person < fixed.size
-      and not fixed[added.person].has(added.shift)
+      and added.person < immovable.size
+      and not immovable[added.person].has(added.shift)
     :removed(removed) =>
       is_permutation(before, after + [removed]) and promises.keeps_rules(request, before)
   }
@@ -68,7 +68,7 @@ proof fn one_apart(
 
 // A change can be taken back, even if the assignments have been reordered since.
 proof fn reversing(schedule: Schedule, change: Change, before: [Assignment], after: [Assignment]) {
-  require is_reversible(schedule.request, schedule.fixed, change, before, after)
+  require is_reversible(schedule.request, schedule.immovable, change, before, after)
   require is_permutation(schedule.listed, after)
   claim match change {
     :added(added) => schedule.is_movable(added.person, added.shift)
@@ -83,7 +83,7 @@ proof fn reversing(schedule: Schedule, change: Change, before: [Assignment], aft
 // The first `count` changes still lead to the assignments, even if those have been reordered.
 proof fn rewinding(
   request: Request,
-  fixed: [List<Size>],
+  immovable: [List<Size>],
   changes: [Change],
   versions: [List<Assignment>],
   count: Size,
@@ -91,12 +91,12 @@ proof fn rewinding(
 ) {
   require count <= changes.size, versions.size == changes.size + 1
   require every at, change in changes {
-    is_reversible(request, fixed, change, versions[at], versions[at + 1])
+    is_reversible(request, immovable, change, versions[at], versions[at + 1])
   }
 
   require is_permutation(listed, versions[count])
   claim if count > 0 {
-    is_reversible(request, fixed, changes[count - 1], versions[count - 1], listed)
+    is_reversible(request, immovable, changes[count - 1], versions[count - 1], listed)
   }
 }
 

@@ -10,17 +10,17 @@ import ./gaps { Gap }
 import ./promises
 import ./published
 import ./request { Assignment, Request }
-import ./schedule { Schedule, are_requested, reordering, thinning, thinning_totals }
+import ./schedule { Schedule, are_the_immovable, reordering, thinning, thinning_totals }
 
 // Returns the best roster that drops at most one published assignment, adds people only to its
 // shift, and fills all that could be filled. If there is one, no search could do better.
 pub fn find(schedule: Schedule) -> Draft? {
   spec request = schedule.request
 
-  proved require schedule.is_all_fixed(), are_requested(request, schedule.fixed)
+  proved require schedule.is_all_immovable(), are_the_immovable(request, schedule.immovable)
 
   claim if result is some(found) {
-    found.schedule.request == request and found.schedule.fixed == schedule.fixed
+    found.schedule.request == request and found.schedule.immovable == schedule.immovable
   }
 
   claim if promises.one_drop_would_do(request) {
@@ -51,7 +51,7 @@ fn best_drop(take draft: Draft, left_out: [Assignment]) -> Draft? {
   proved require is_split(draft.schedule.request, draft.schedule.listed, left_out)
 
   claim if result is some(found) {
-    found.schedule.request == request and found.schedule.fixed == start.fixed
+    found.schedule.request == request and found.schedule.immovable == start.immovable
   }
 
   claim if promises.one_drop_would_do(request) {
@@ -64,11 +64,11 @@ fn best_drop(take draft: Draft, left_out: [Assignment]) -> Draft? {
   proof one_was_tried(request, kept, left_out)
   bookings = kept + left_out
   for at, lost in bookings {
-    invariant draft.schedule.request == request and draft.schedule.fixed == start.fixed
+    invariant draft.schedule.request == request and draft.schedule.immovable == start.immovable
     invariant is_permutation(draft.schedule.listed, start.listed)
     invariant if best is some(found) {
       found.schedule.request == request
-        and found.schedule.fixed == start.fixed
+        and found.schedule.immovable == start.immovable
         and Badness.of_cost(found.cost_of_changes)
           == found.badness().minus(badness.of(request, start.listed))
     }

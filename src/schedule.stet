@@ -11,8 +11,8 @@ pub type Schedule {
   pub readonly request: Request,
   // Each person's shifts, in no particular order.
   pub readonly weeks: List<List<Size>>,
-  // Those of each person's shifts that are fixed, or that they keep because the shift is closed.
-  pub readonly fixed: List<List<Size>>,
+  // The shifts that each person can't be taken off. Those are fixed, or are published and closed.
+  pub readonly immovable: List<List<Size>>,
   // The total length of each person's shifts.
   pub readonly minutes: List<Int>,
   // How many people are on each shift.
@@ -26,7 +26,7 @@ pub type Schedule {
 }
   claim promises.keeps_rules(@request, @listed)
   // The other fields agree with that list.
-  claim @weeks.size == @request.staff.size and @fixed.size == @request.staff.size
+  claim @weeks.size == @request.staff.size and @immovable.size == @request.staff.size
   claim @minutes.size == @request.staff.size and @eligible.size == @request.staff.size
   claim @staffed.size == @request.shifts.size
   claim every person in 0..@weeks.size {
@@ -49,8 +49,8 @@ pub type Schedule {
           and not promises.is_shut_out(@request, Assignment { shift, person }))
     }
   }
-  claim every person in 0..@fixed.size {
-    every shift in @fixed[person] { @weeks[person].has(shift) }
+  claim every person in 0..@immovable.size {
+    every shift in @immovable[person] { @weeks[person].has(shift) }
   }
 
 // Returns a schedule in which nobody works.
@@ -70,7 +70,7 @@ pub fn Schedule.new(request: Request) -> Schedule {
   Schedule {
     request,
     weeks: List.filled(request.staff.size, List<Size>()),
-    fixed: List.filled(request.staff.size, List<Size>()),
+    immovable: List.filled(request.staff.size, List<Size>()),
     minutes: List.filled(request.staff.size, 0),
     staffed: List.filled(request.shifts.size, 0),
     booked,
@@ -229,35 +229,35 @@ pub fn Schedule.add(edit self, person: Size, shift: Size) -> Bool {
 }
 
 // Like `add`, but the person can then never be taken off the shift.
-pub fn Schedule.add_fixed(edit self, person: Size, shift: Size) -> Bool {
+pub fn Schedule.add_immovable(edit self, person: Size, shift: Size) -> Bool {
   proved require @has_pair(person, shift)
   spec extended = old @listed + [Assignment { shift, person }]
 
   claim result == promises.keeps_rules(@request, extended)
-  claim if result { @listed == extended and @fixed[person].has(shift) }
+  claim if result { @listed == extended and @immovable[person].has(shift) }
 
   if not @add(person, shift) { return false }
 
-  @fixed[person].push(shift)
+  @immovable[person].push(shift)
   true
 }
 
-// Whether the person is on the shift, and isn't fixed there.
+// Whether the person is on the shift, and can be taken off it.
 pub spec fn Schedule.is_movable(self, person: Size, shift: Size) -> Bool {
-  person < @fixed.size
+  person < @immovable.size
     and @listed.has(Assignment { shift, person })
-    and not @fixed[person].has(shift)
+    and not @immovable[person].has(shift)
 }
 
-pub spec fn Schedule.is_all_fixed(self) -> Bool {
+pub spec fn Schedule.is_all_immovable(self) -> Bool {
   every each in @listed { not @is_movable(each.person, each.shift) }
 }
 
 // Whether these shifts, which are listed by person, are just those that the request fixes or that
 // are published and closed.
-pub spec fn are_requested(request: Request, fixed: [List<Size>]) -> Bool {
+pub spec fn are_the_immovable(request: Request, immovable: [List<Size>]) -> Bool {
   every each: Assignment {
-    is_among(fixed, each)
+    is_among(immovable, each)
       == (request.fixed.has(each)
         or (request.published.has(each) and promises.is_closed(request, each.shift)))
   }
@@ -277,8 +277,8 @@ pub spec fn Schedule.can_spare_nobody(self) -> Bool {
   every each: Assignment { not @can_spare(each.person, each.shift) }
 }
 
-// Takes the person off the shift, unless they're fixed there or aren't on it. Returns whether it
-// did.
+// Takes the person off the shift, unless they're immovable there or aren't on it. Returns whether
+// it did.
 pub fn Schedule.remove(edit self, person: Size, shift: Size) -> Bool {
   proved require @has_pair(person, shift)
   claim result == (old self).is_movable(person, shift)
@@ -296,7 +296,7 @@ pub fn Schedule.remove(edit self, person: Size, shift: Size) -> Bool {
     (old @weeks)[person].has(other) and not (result and other == shift)
   }
 
-  if @fixed[person].has(shift) { return false }
+  if @immovable[person].has(shift) { return false }
   at = @weeks[person].find(shift) else return false
 
   spec listed_at = @listed.find(Assignment { shift, person }) else 0

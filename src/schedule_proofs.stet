@@ -144,7 +144,7 @@ pub proof fn all_saturated(schedule: Schedule) {
 }
 
 // The assignments that are fixed, or are published on a closed shift.
-spec fn immovable(request: Request) -> [Assignment] {
+spec fn immovable_of(request: Request) -> [Assignment] {
   promises.bookings(request)
     .filter(each => request.fixed.has(each) or promises.is_closed(request, each.shift))
 }
@@ -154,33 +154,33 @@ pub spec fn is_out_of_reach(request: Request, shift: Size) -> Bool {
   opaque
 
   every person: Size {
-    not promises.keeps_rules(request, immovable(request) + [Assignment { shift, person }])
+    not promises.keeps_rules(request, immovable_of(request) + [Assignment { shift, person }])
   }
 }
 
-proof fn immovable_are_fixed(schedule: Schedule) {
-  require are_requested(schedule.request, schedule.fixed)
+proof fn immovable_are_stored(schedule: Schedule) {
+  require are_the_immovable(schedule.request, schedule.immovable)
   claim every each: Assignment {
-    immovable(schedule.request).count_of(each) == Int(is_among(schedule.fixed, each))
+    immovable_of(schedule.request).count_of(each) == Int(is_among(schedule.immovable, each))
   }
 }
 
 pub proof fn out_of_reach(schedule: Schedule) {
   spec request = schedule.request
 
-  require schedule.is_all_fixed(), are_requested(request, schedule.fixed)
+  require schedule.is_all_immovable(), are_the_immovable(request, schedule.immovable)
 
   claim every shift: Size {
     if schedule.is_saturated(shift) { is_out_of_reach(request, shift) }
   } by {
     prove every person: Size {
-      not promises.keeps_rules(request, immovable(request) + [Assignment { shift, person }])
+      not promises.keeps_rules(request, immovable_of(request) + [Assignment { shift, person }])
     } by {
-      immovable_are_fixed(schedule)
-      fixed_are_listed(schedule)
+      immovable_are_stored(schedule)
+      immovable_are_listed(schedule)
       added = Assignment { shift, person }
-      prove is_permutation(immovable(request), schedule.listed)
-      reordering(request, immovable(request) + [added], schedule.listed + [added])
+      prove is_permutation(immovable_of(request), schedule.listed)
+      reordering(request, immovable_of(request) + [added], schedule.listed + [added])
     }
   }
 }
@@ -188,24 +188,24 @@ pub proof fn out_of_reach(schedule: Schedule) {
 pub proof fn within_reach(schedule: Schedule, given_up: Assignment, shift: Size) {
   spec request = schedule.request
 
-  require are_requested(request, schedule.fixed)
+  require are_the_immovable(request, schedule.immovable)
 
   claim if schedule.is_movable(given_up.person, given_up.shift)
       and promises.could_cover(request, schedule.listed, given_up, shift) {
     not is_out_of_reach(request, shift)
   } by {
-    immovable_are_fixed(schedule)
-    fixed_are_listed(schedule)
+    immovable_are_stored(schedule)
+    immovable_are_listed(schedule)
     added = Assignment { shift, person: given_up.person }
     rest = schedule.listed.filter(each => each != given_up)
-    prove is_within(immovable(request), rest)
-    thinning(request, rest + [added], immovable(request) + [added])
+    prove is_within(immovable_of(request), rest)
+    thinning(request, rest + [added], immovable_of(request) + [added])
   }
 }
 
-pub proof fn fixed_are_listed(schedule: Schedule) {
+pub proof fn immovable_are_listed(schedule: Schedule) {
   claim every each: Assignment {
-    if each.person < schedule.fixed.size and schedule.fixed[each.person].has(each.shift) {
+    if each.person < schedule.immovable.size and schedule.immovable[each.person].has(each.shift) {
       schedule.listed.has(each)
     }
   }
@@ -249,7 +249,7 @@ pub proof fn reordering_adds_no_move(
 
 pub proof fn reordering_spares_nobody(schedule: Schedule, reordered: [Assignment]) {
   require is_permutation(schedule.listed, reordered)
-  require schedule.can_spare_nobody(), are_requested(schedule.request, schedule.fixed)
+  require schedule.can_spare_nobody(), are_the_immovable(schedule.request, schedule.immovable)
   claim promises.nobody_can_be_spared(schedule.request, reordered)
 
   prove every given_up in reordered {
@@ -263,7 +263,7 @@ pub proof fn reordering_spares_nobody(schedule: Schedule, reordered: [Assignment
 
 // The same, between two schedules that differ only in their order.
 pub proof fn still_spares_nobody(before: Schedule, after: Schedule) {
-  require before.request == after.request, before.fixed == after.fixed
+  require before.request == after.request, before.immovable == after.immovable
   require is_permutation(before.listed, after.listed), before.can_spare_nobody()
   claim after.can_spare_nobody()
 

@@ -15,13 +15,14 @@ import ./handover
 import ./promises
 import ./published
 import ./revision
-import ./schedule { Schedule, all_saturated, are_requested, still_spares_nobody }
+import ./schedule { Schedule, all_saturated, are_the_immovable, still_spares_nobody }
 import ./swaps
 
 // Fills the schedule's open places, as well as it can.
 pub fn complete(take schedule: Schedule) -> Schedule {
-  proved require schedule.is_all_fixed(), are_requested(schedule.request, schedule.fixed)
-  claim result.request == old schedule.request and result.fixed == old schedule.fixed
+  proved require schedule.is_all_immovable(),
+    are_the_immovable(schedule.request, schedule.immovable)
+  claim result.request == old schedule.request and result.immovable == old schedule.immovable
   claim promises.nobody_can_be_added(result.request, result.listed)
   claim result.can_spare_nobody()
   claim published.nobody_is_displaced(result.request, result.listed)
@@ -41,9 +42,10 @@ pub fn complete(take schedule: Schedule) -> Schedule {
 // Keeps what it can of the published roster, fills the hardest shifts first, and then improves the
 // result. It makes no special effort to save agency hours.
 pub fn explore(take schedule: Schedule) -> Draft {
-  proved require schedule.is_all_fixed(), are_requested(schedule.request, schedule.fixed)
+  proved require schedule.is_all_immovable(),
+    are_the_immovable(schedule.request, schedule.immovable)
   claim result.schedule.request == old schedule.request
-  claim result.schedule.fixed == old schedule.fixed
+  claim result.schedule.immovable == old schedule.immovable
 
   var draft = Draft(schedule)
   _ = published.restore_all(edit draft)

@@ -142,7 +142,7 @@ test "swaps alone reach a roster that no single swap would improve" {
     if has_agency_workers { request = model.with_agency_workers(edit rng, request) }
 
     var schedule = Schedule(request)
-    for fixed in request.fixed { expect schedule.add_fixed(fixed.person, fixed.shift) }
+    for fixed in request.fixed { expect schedule.add_immovable(fixed.person, fixed.shift) }
 
     var draft = Draft(schedule)
     settle(edit draft)
