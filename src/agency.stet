@@ -5,7 +5,7 @@ part agency_proofs
 
 import random { Rng }
 import ./badness
-import ./chains { least_steps, new_work, share_new_work, step, steps_per_assignment }
+import ./chains { least_steps, shifts_with_new_work, share_new_work, step, steps_per_assignment }
 import ./detours
 import ./draft { Draft, is_progress }
 import ./promises
@@ -39,7 +39,7 @@ pub fn explore(take schedule: Schedule) -> Draft {
 
   // Marking people mustn't cost any cover, so unless that's as good as can be, this takes the very
   // roster that the store would get with nobody marked.
-  if not draft.open_shifts.is_empty() {
+  if not draft.gaps_in_reach.is_empty() {
     draft = Draft(schedule)
     adopt_roster_of(schedule.unmarked(), edit draft)
   }
@@ -74,7 +74,7 @@ fn call_in_for_gaps(edit draft: Draft) {
 
 // Improves a finished roster, if it calls in agency workers whose hours were given no thought.
 fn spare_agency_workers(edit draft: Draft) {
-  if agency_work(draft).is_empty() { return }
+  if shifts_with_agency_work(draft).is_empty() { return }
 
   var rng = random.new(0)
   cut_agency_hours(edit draft, edit rng)
@@ -84,9 +84,9 @@ fn spare_agency_workers(edit draft: Draft) {
 // Half of the steps are on a shift that an agency worker has, as if it were a gap. Those shifts
 // change as it goes, so they're listed again for each round of steps.
 fn cut_agency_hours(edit draft: Draft, edit rng: Rng) {
-  shifts = new_work(draft)
+  shifts = shifts_with_new_work(draft)
   for _ in 0..least_steps / steps_per_assignment + shifts.size {
-    called_in = agency_work(draft)
+    called_in = shifts_with_agency_work(draft)
     if called_in.is_empty() { return }
 
     for _ in 0..steps_per_assignment {
@@ -97,7 +97,7 @@ fn cut_agency_hours(edit draft: Draft, edit rng: Rng) {
 }
 
 // Returns the shift of each agency worker's assignment that's neither fixed nor published.
-fn agency_work(draft: Draft) -> List<Size> {
+fn shifts_with_agency_work(draft: Draft) -> List<Size> {
   claim every shift in result { shift < draft.candidates.size }
 
   var shifts = List<Size>()

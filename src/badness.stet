@@ -10,7 +10,7 @@ import ./schedule { reordering }
 pub spec data Badness {
   empty_shifts: Int,
   open_places: Int,
-  unbooked: Int,
+  new_work: Int,
   open_minutes: Int,
   agency_minutes: Int,
   minutes_under_contract: Int,
@@ -24,7 +24,7 @@ pub spec fn Badness.in_order(self) -> (Int, Int, Int, Int, Int, Int, Int, Int, I
   (
     @empty_shifts,
     @open_places,
-    @unbooked,
+    @new_work,
     @open_minutes,
     @agency_minutes,
     @minutes_under_contract,
@@ -38,11 +38,11 @@ pub spec fn Badness.is_less_than(self, other: Badness) -> Bool { @in_order() < o
 
 // Whether it's less even before contracts and fairness are counted.
 pub spec fn Badness.is_plainly_less_than(self, other: Badness) -> Bool {
-  (@empty_shifts, @open_places, @unbooked, @open_minutes, @agency_minutes)
+  (@empty_shifts, @open_places, @new_work, @open_minutes, @agency_minutes)
     < (
       other.empty_shifts,
       other.open_places,
-      other.unbooked,
+      other.new_work,
       other.open_minutes,
       other.agency_minutes,
     )
@@ -52,7 +52,7 @@ pub spec fn Badness.minus(self, other: Badness) -> Badness {
   Badness {
     empty_shifts: @empty_shifts - other.empty_shifts,
     open_places: @open_places - other.open_places,
-    unbooked: @unbooked - other.unbooked,
+    new_work: @new_work - other.new_work,
     open_minutes: @open_minutes - other.open_minutes,
     agency_minutes: @agency_minutes - other.agency_minutes,
     minutes_under_contract: @minutes_under_contract - other.minutes_under_contract,
@@ -67,7 +67,7 @@ pub spec fn Badness.of_cost(price: Cost) -> Badness {
   Badness {
     empty_shifts: price.empty_shifts,
     open_places: price.open_places,
-    unbooked: price.unbooked,
+    new_work: price.new_work,
     open_minutes: price.open_minutes,
     agency_minutes: price.agency_minutes,
     minutes_under_contract: price.minutes_under_contract,
@@ -86,7 +86,7 @@ pub spec fn of(request: Request, listed: [Assignment]) -> Badness {
   Badness {
     empty_shifts: shifts.sum(shift => Int(promises.is_empty(request, listed, shift))),
     open_places: shifts.sum(shift => open_places(request, listed, shift)),
-    unbooked: listed.count(each => not promises.is_booked(request, each)),
+    new_work: listed.count(each => not promises.is_booked(request, each)),
     open_minutes: shifts.sum(shift => open_minutes(request, listed, shift)),
     agency_minutes: listed.sum(each => agency_minutes(request, each)),
     minutes_under_contract: staff.sum(person => max(shortfall(request, listed, person), 0)),
@@ -184,7 +184,7 @@ pub proof fn of_one_more(
 
   claim after.empty_shifts == before.empty_shifts - Int(needed > 0 and others == 0)
   claim after.open_places == before.open_places - 1
-  claim after.unbooked == before.unbooked + Int(not promises.is_booked(request, added))
+  claim after.new_work == before.new_work + Int(not promises.is_booked(request, added))
   claim after.open_minutes == before.open_minutes - length
   claim after.agency_minutes == before.agency_minutes + agency_minutes(request, added)
   claim after.minutes_under_contract
@@ -273,8 +273,8 @@ pub proof fn of_cover(request: Request, listed: [Assignment]) {
 pub proof fn of_bookings(request: Request, listed: [Assignment]) {
   spec booked = listed.filter(each => promises.is_booked(request, each))
 
-  claim of(request, listed).unbooked == listed.size - booked.size
-  claim (of(request, listed).unbooked == 0)
+  claim of(request, listed).new_work == listed.size - booked.size
+  claim (of(request, listed).new_work == 0)
     == every each in listed { promises.is_booked(request, each) }
 }
 
@@ -297,7 +297,7 @@ pub proof fn is_never_negative(request: Request, listed: [Assignment]) {
   spec badness = of(request, listed)
 
   claim badness.empty_shifts >= 0 and badness.uneven_gaps >= 0
-  claim badness.open_places >= 0 and badness.unbooked >= 0 and badness.open_minutes >= 0
+  claim badness.open_places >= 0 and badness.new_work >= 0 and badness.open_minutes >= 0
   claim badness.agency_minutes >= 0 and badness.minutes_under_contract >= 0
   claim badness.uneven_points >= 0 and badness.uneven_hours >= 0
 }

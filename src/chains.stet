@@ -23,7 +23,7 @@ pub type Goal = cover | agency | contracts | fairness | everything
 pub const main_goals = [Goal.cover, Goal.contracts, Goal.fairness, Goal.everything]
 
 pub table Goal.part_of(self, price: Cost) -> Cost {
-  :cover      | _ => Cost { empty_shifts: price.empty_shifts, open_places: price.open_places, unbooked: price.unbooked }
+  :cover      | _ => Cost { empty_shifts: price.empty_shifts, open_places: price.open_places, new_work: price.new_work }
   :agency     | _ => Cost { ..price.without_fairness(), minutes_under_contract: 0 }
   :contracts  | _ => price.without_fairness()
   :fairness   | _ => Cost { ..price, uneven_hours: 0 }
@@ -41,9 +41,9 @@ pub fn step_count(draft: Draft) -> Int {
 // onto a shift that's full of published people could only drop one of them, so this keeps to the
 // gaps and the shifts that have someone new.
 pub fn share_new_work(edit draft: Draft, edit rng: Rng) {
-  var shifts = new_work(draft)
+  var shifts = shifts_with_new_work(draft)
   steps = least_steps / 10 + steps_per_assignment * shifts.size
-  shifts.extend(draft.open_shifts)
+  shifts.extend(draft.gaps_in_reach)
   for goal in main_goals[1..] {
     for _ in 0..steps {
       shift = rng.choice(shifts) else return
@@ -53,7 +53,7 @@ pub fn share_new_work(edit draft: Draft, edit rng: Rng) {
 }
 
 // Returns the shift of each assignment that's neither fixed nor published.
-pub fn new_work(draft: Draft) -> List<Size> {
+pub fn shifts_with_new_work(draft: Draft) -> List<Size> {
   claim every shift in result { shift < draft.candidates.size }
 
   var shifts = List<Size>()
@@ -95,8 +95,8 @@ pub fn force(edit draft: Draft, edit rng: Rng, person: Size, shift: Size) -> Boo
   if not draft.add(person, shift) { panic("room was made") }
   for other in vacated { _ = draft.fill(other) }
 
-  offer_open_shifts(edit draft, edit rng, person)
-  if displaced is some(holder) { offer_open_shifts(edit draft, edit rng, holder) }
+  offer_gaps(edit draft, edit rng, person)
+  if displaced is some(holder) { offer_gaps(edit draft, edit rng, holder) }
   true
 }
 
@@ -106,7 +106,7 @@ pub fn pick_shift(draft: Draft, edit rng: Rng, gap_chance: F64) -> Size {
   proved require draft.used_shifts.size > 0
   claim result < draft.candidates.size
 
-  if rng.chance(gap_chance) and rng.choice(draft.open_shifts) is some(shift) { return shift }
+  if rng.chance(gap_chance) and rng.choice(draft.gaps_in_reach) is some(shift) { return shift }
   draft.used_shifts[rng.below(draft.used_shifts.size)]
 }
 
@@ -170,17 +170,17 @@ fn make_room(edit draft: Draft, edit rng: Rng, person: Size, shift: Size) -> Lis
   if draft.schedule.minutes_over_max(person, shift) == 0 { vacated } else { none }
 }
 
-fn offer_open_shifts(edit draft: Draft, edit rng: Rng, person: Size) {
+fn offer_gaps(edit draft: Draft, edit rng: Rng, person: Size) {
   proved require person < draft.schedule.request.staff.size
 
-  count = min(draft.open_shifts.size, offers_per_step)
-  first = rng.between(0, draft.open_shifts.size - count)
+  count = min(draft.gaps_in_reach.size, offers_per_step)
+  first = rng.between(0, draft.gaps_in_reach.size - count)
 
   // Filling a shift takes it off the list, which leaves the earlier ones where they were.
   for at in reverse first..first + count {
     // Each pass shortens the list by one at most, so the next position is still in it.
-    invariant at <= draft.open_shifts.size
+    invariant at <= draft.gaps_in_reach.size
 
-    _ = draft.add(person, draft.open_shifts[at])
+    _ = draft.add(person, draft.gaps_in_reach[at])
   }
 }

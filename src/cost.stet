@@ -13,7 +13,7 @@ pub data Cost {
   open_places: Int = 0,
   // The assignments that are neither fixed nor published. Between rosters with as many open places,
   // one more of these is one more published assignment dropped.
-  unbooked: Int = 0,
+  new_work: Int = 0,
   open_minutes: Int = 0,
   // The time that agency workers work.
   agency_minutes: Int = 0,
@@ -42,7 +42,7 @@ pub fn Cost.is_loss(self) -> Bool { self > Cost {} or @moves_gaps_for_sharing() 
 // search would share an unpopular shift out by giving it to nobody.
 fn Cost.moves_gaps_for_sharing(self) -> Bool {
   (@empty_shifts, @open_places, @open_minutes, @minutes_under_contract) == (0, 0, 0, 0)
-    and @unbooked == 0
+    and @new_work == 0
     and @agency_minutes == 0
     and @uneven_gaps == 0
     and @open_points != 0
@@ -56,7 +56,7 @@ pub fn Cost.plus(self, other: Cost) -> Cost {
   Cost {
     empty_shifts: @empty_shifts + other.empty_shifts,
     open_places: @open_places + other.open_places,
-    unbooked: @unbooked + other.unbooked,
+    new_work: @new_work + other.new_work,
     open_minutes: @open_minutes + other.open_minutes,
     agency_minutes: @agency_minutes + other.agency_minutes,
     minutes_under_contract: @minutes_under_contract + other.minutes_under_contract,
@@ -67,21 +67,21 @@ pub fn Cost.plus(self, other: Cost) -> Cost {
   }
 }
 
-// An amount of work, or a change in one. `unbooked` is how many of its places are neither fixed nor
+// An amount of work, or a change in one. `new_work` is how many of its places are neither fixed nor
 // published, and `points` is its unpopularity.
-pub data Load { places: Int = 0, unbooked: Int = 0, minutes: Int = 0, points: Int = 0 }
+pub data Load { places: Int = 0, new_work: Int = 0, minutes: Int = 0, points: Int = 0 }
 
 // Whether its places and minutes are no more than `count` of the longest spans could have. That
 // shows that they can be subtracted without overflow.
 pub spec fn Load.is_within_spans(self, count: Int) -> Bool {
   limit = count * (1 << 32)
-  -limit <= @places <= limit and -limit <= @unbooked <= limit and -limit <= @minutes <= limit
+  -limit <= @places <= limit and -limit <= @new_work <= limit and -limit <= @minutes <= limit
 }
 
 pub fn Load.of(shift: Shift, is_booked: Bool) -> Load {
   Load {
     places: 1,
-    unbooked: Int(not is_booked),
+    new_work: Int(not is_booked),
     minutes: shift.time.minutes(),
     points: shift.unpopularity,
   }
@@ -89,7 +89,7 @@ pub fn Load.of(shift: Shift, is_booked: Bool) -> Load {
 
 // Past shifts count toward a person's points, and nothing else.
 pub fn Load.of_history(person: Person) -> Load {
-  claim result.places == 0 and result.unbooked == 0 and result.minutes == 0
+  claim result.places == 0 and result.new_work == 0 and result.minutes == 0
   claim result.points == person.history.sum(past => past.unpopularity)
 
   var load = Load {}
@@ -100,14 +100,14 @@ pub fn Load.of_history(person: Person) -> Load {
 pub fn Load.plus(self, other: Load) -> Load {
   Load {
     places: @places + other.places,
-    unbooked: @unbooked + other.unbooked,
+    new_work: @new_work + other.new_work,
     minutes: @minutes + other.minutes,
     points: @points + other.points,
   }
 }
 
 pub fn Load.negated(self) -> Load {
-  Load { places: -@places, unbooked: -@unbooked, minutes: -@minutes, points: -@points }
+  Load { places: -@places, new_work: -@new_work, minutes: -@minutes, points: -@points }
 }
 
 // Returns the cost of changing a person's load from `before` to `after`. If that changes how many
@@ -119,7 +119,7 @@ pub fn of_change(person: Person, before: Load, after: Load) -> Cost {
   is_under = person.contracted_minutes - after.minutes
   Cost {
     open_places: before.places - after.places,
-    unbooked: after.unbooked - before.unbooked,
+    new_work: after.new_work - before.new_work,
     open_minutes: before.minutes - after.minutes,
     agency_minutes: if person.is_agency { after.minutes - before.minutes } else { 0 },
     minutes_under_contract: max(is_under, 0) - max(was_under, 0),

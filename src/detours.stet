@@ -11,13 +11,13 @@ pub fn fill_gaps(edit draft: Draft, edit rng: Rng, length: Size, steps: Int) {
   proved require draft.used_shifts.size > 0, length > 0
 
   // These matter most, and chance would seldom pick them in a store that has many gaps.
-  empty_shifts = draft.open_shifts.filter(shift => draft.schedule.staffed[shift] == 0)
+  empty_shifts = draft.gaps_in_reach.filter(shift => draft.schedule.staffed[shift] == 0)
 
   var left = steps
   while left > 0 {
     decreases left
 
-    var shift = rng.choice(draft.open_shifts) else return
+    var shift = rng.choice(draft.gaps_in_reach) else return
     if rng.chance(0.5) and rng.choice(empty_shifts) is some(empty) {
       if draft.schedule.staffed[empty] == 0 { shift = empty }
     }

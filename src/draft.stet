@@ -22,7 +22,7 @@ pub type Draft {
   // even with only their immovable shifts in the way.
   pub readonly most_staffed: List<Int>,
   // The shifts that have fewer people than that. No roster could do better on the other gaps.
-  pub readonly open_shifts: List<Size>,
+  pub readonly gaps_in_reach: List<Size>,
   // What has changed since the last `keep` or `undo`, oldest first.
   pub readonly changes: List<Change> = [],
   pub readonly cost_of_changes: Cost = Cost {},
@@ -53,7 +53,7 @@ pub type Draft {
       and (most > 0 or is_out_of_reach(@schedule.request, shift))
   }
   claim every shift: Size {
-    @open_shifts.count_of(shift)
+    @gaps_in_reach.count_of(shift)
       == Int(shift < @candidates.size and @schedule.staffed[shift] < @most_staffed[shift])
   }
   // The changes lead from what was kept to the schedule.
@@ -77,14 +77,14 @@ pub fn Draft.new(take schedule: Schedule) -> Draft {
   movable = List.filled(schedule.staffed.size, List<Size>())
   most_staffed = List.filled_by(schedule.staffed.size, shift => schedule.most_staffed(shift))
   proof out_of_reach(schedule)
-  var open_shifts = List<Size>()
+  var gaps_in_reach = List<Size>()
   for shift, most in most_staffed {
     invariant every each: Size {
-      open_shifts.count_of(each)
+      gaps_in_reach.count_of(each)
         == Int(each < shift and schedule.staffed[each] < most_staffed[each])
     }
 
-    if schedule.staffed[shift] < most { open_shifts.push(shift) }
+    if schedule.staffed[shift] < most { gaps_in_reach.push(shift) }
   }
 
   Draft {
@@ -94,7 +94,7 @@ pub fn Draft.new(take schedule: Schedule) -> Draft {
     candidates,
     movable,
     most_staffed,
-    open_shifts,
+    gaps_in_reach,
     versions: proof_only([schedule.listed]),
   }
 }
@@ -192,10 +192,10 @@ pub fn Draft.add(edit self, person: Size, shift: Size) -> Bool {
   claim @badness().empty_shifts
     == (old self).badness().empty_shifts - Int(result and (old @schedule).staffed[shift] == 0)
   claim @badness().open_places == (old self).badness().open_places - Int(result)
-  claim @badness().unbooked
-    == (old self).badness().unbooked + Int(result and not @schedule.booked[shift][person])
+  claim @badness().new_work
+    == (old self).badness().new_work + Int(result and not @schedule.booked[shift][person])
   claim @schedule.staffed[shift] == (old @schedule).staffed[shift] + Int(result)
-  claim @open_shifts.size >= (old @open_shifts).size - 1
+  claim @gaps_in_reach.size >= (old @gaps_in_reach).size - 1
 
   if not @schedule.add(person, shift) { return false }
 
@@ -220,9 +220,9 @@ pub fn Draft.add(edit self, person: Size, shift: Size) -> Bool {
     (old @loads)[person],
     @loads[person],
   )
-  proof dropping(@open_shifts, shift)
+  proof dropping(@gaps_in_reach, shift)
   if @schedule.staffed[shift] == @most_staffed[shift] {
-    @open_shifts.retain(other => other != shift)
+    @gaps_in_reach.retain(other => other != shift)
   }
 
   @movable[shift].push(person)
@@ -248,8 +248,8 @@ pub fn Draft.remove(edit self, person: Size, shift: Size) -> Bool {
   claim @badness().empty_shifts
     == (old self).badness().empty_shifts + Int(result and @schedule.staffed[shift] == 0)
   claim @badness().open_places == (old self).badness().open_places + Int(result)
-  claim @badness().unbooked
-    == (old self).badness().unbooked - Int(result and not @schedule.booked[shift][person])
+  claim @badness().new_work
+    == (old self).badness().new_work - Int(result and not @schedule.booked[shift][person])
   claim every other in 0..@candidates.size {
     @schedule.staffed[other] == (old @schedule).staffed[other] - Int(result and other == shift)
   }
@@ -273,7 +273,7 @@ pub fn Draft.remove(edit self, person: Size, shift: Size) -> Bool {
     @loads[person],
     (old @loads)[person],
   )
-  if @schedule.staffed[shift] + 1 == @most_staffed[shift] { @open_shifts.push(shift) }
+  if @schedule.staffed[shift] + 1 == @most_staffed[shift] { @gaps_in_reach.push(shift) }
   @movable[shift].retain(other => other != person)
   @changes.push(:removed(Assignment { shift, person }))
   @versions = proof_only(@versions + [@schedule.listed])
@@ -284,7 +284,7 @@ pub fn Draft.remove(edit self, person: Size, shift: Size) -> Bool {
 fn change_load(person: Person, change: Load, edit load: Load, edit total: Cost) {
   proved require load.is_within_spans(1), change.is_within_spans(1)
   claim load.places == old load.places + change.places
-  claim load.unbooked == old load.unbooked + change.unbooked
+  claim load.new_work == old load.new_work + change.new_work
   claim load.minutes == old load.minutes + change.minutes
   claim load.points == old load.points + change.points
   claim Badness.of_cost(total).minus(Badness.of_cost(old total))
@@ -404,7 +404,7 @@ pub fn Draft.fill(edit self, shift: Size) -> Bool {
   claim result or (identical(@schedule, old @schedule) and @schedule.is_saturated(shift))
   claim @badness().empty_shifts <= (old self).badness().empty_shifts
   claim if result { @badness().open_places < (old self).badness().open_places }
-  claim @badness().unbooked - (old self).badness().unbooked
+  claim @badness().new_work - (old self).badness().new_work
     <= (old self).badness().open_places - @badness().open_places
   claim @kept() == (old self).kept()
 

@@ -6,14 +6,14 @@ spec fn places_of(listed: [Assignment], person: Int) -> Int {
   listed.count(each => each.person == person)
 }
 
-spec fn unbooked_of(request: Request, listed: [Assignment], person: Int) -> Int {
+spec fn new_work_of(request: Request, listed: [Assignment], person: Int) -> Int {
   listed.count(each => each.person == person and not promises.is_booked(request, each))
 }
 
 // Whether `load` is the person's work in `listed`, with their history's points.
 spec fn is_load(request: Request, listed: [Assignment], person: Int, load: Load) -> Bool {
   load.places == places_of(listed, person)
-    and load.unbooked == unbooked_of(request, listed, person)
+    and load.new_work == new_work_of(request, listed, person)
     and load.minutes == promises.minutes_worked(request, listed, person)
     and load.points == promises.points_of(request, listed, person)
 }
@@ -48,8 +48,8 @@ proof fn one_apart(
   }
 
   claim every person in 0..request.staff.size {
-    unbooked_of(request, longer, person)
-      == unbooked_of(request, shorter, person)
+    new_work_of(request, longer, person)
+      == new_work_of(request, shorter, person)
         + Int(person == extra.person and not promises.is_booked(request, extra))
   }
 
@@ -118,7 +118,7 @@ spec fn share_of(person: Person, load: Load) -> Badness {
   Badness {
     empty_shifts: 0,
     open_places: -load.places,
-    unbooked: load.unbooked,
+    new_work: load.new_work,
     open_minutes: -load.minutes,
     agency_minutes: if person.is_agency { load.minutes } else { 0 },
     minutes_under_contract: max(person.contracted_minutes - load.minutes, 0),

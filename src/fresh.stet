@@ -18,13 +18,13 @@ pub fn improve(edit draft: Draft) {
   steps = step_count(draft)
   for goal in main_goals {
     for _ in 0..steps {
-      if goal is :cover and draft.open_shifts.is_empty() { break }
+      if goal is :cover and draft.gaps_in_reach.is_empty() { break }
 
       shift = pick_shift(draft, edit rng, gap_chance: 0.5)
       step(edit draft, edit rng, goal, shift)
     }
 
-    if goal is :cover and 1 <= draft.open_shifts.size <= few_gaps {
+    if goal is :cover and 1 <= draft.gaps_in_reach.size <= few_gaps {
       fill_last_gaps(edit draft, edit rng, 2 * min(steps, most_steps_for_last_gaps / 2))
     }
   }
@@ -53,7 +53,7 @@ fn fill_last_gaps(edit draft: Draft, edit rng: Rng, steps: Int) {
     if Goal.cover.part_of(lead).is_gain() {
       draft = copy attempt
       lead = Cost {}
-      if draft.open_shifts.is_empty() { return }
+      if draft.gaps_in_reach.is_empty() { return }
     }
   }
 }

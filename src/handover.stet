@@ -39,8 +39,8 @@ pub fn find(schedule: Schedule) -> Draft? {
   if not left_out.is_empty() { return best_drop(draft, left_out) }
 
   proof nothing_is_lost(request, draft.schedule.listed)
-  proof none_open(draft)
-  if draft.open_shifts.is_empty() { draft } else { none }
+  proof no_gap_in_reach(draft)
+  if draft.gaps_in_reach.is_empty() { draft } else { none }
 }
 
 // The draft has all of the fixed and published assignments, apart from those in `left_out`.
@@ -143,6 +143,6 @@ fn drop_only(edit draft: Draft, lost: Assignment, left_out: [Assignment]) -> Boo
   _ = draft.fill(lost.shift)
   proof badness.is_never_negative(request, draft.schedule.listed)
   proof badness.of_cover(request, draft.schedule.listed)
-  proof none_open(draft)
-  draft.open_shifts.is_empty()
+  proof no_gap_in_reach(draft)
+  draft.gaps_in_reach.is_empty()
 }

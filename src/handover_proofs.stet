@@ -6,7 +6,7 @@ part of handover
 // in terms of its badness, so that it still holds after any change for the better.
 pub spec fn is_small_change(request: Request, listed: [Assignment]) -> Bool {
   found = badness.of(request, listed)
-  found.empty_shifts == 0 and found.open_places == 0 and found.unbooked <= places_left(request)
+  found.empty_shifts == 0 and found.open_places == 0 and found.new_work <= places_left(request)
 }
 
 // How many places are open if all but one of the fixed and published assignments are kept.
@@ -74,7 +74,7 @@ proof fn handing_over(request: Request, lost: Assignment, colleague: Size, liste
 
   require promises.could_hand_over(request, lost, colleague), is_all_but(request, listed, lost)
 
-  claim found.unbooked == 0 and found.open_places == places_left(request)
+  claim found.new_work == 0 and found.open_places == places_left(request)
   claim found.open_places == 0
     or (found.open_places == 1 and promises.keeps_rules(request, listed + [taken]))
 
@@ -102,7 +102,7 @@ proof fn handing_over(request: Request, lost: Assignment, colleague: Size, liste
 proof fn one_place_at_most(schedule: Schedule, lost: Assignment) {
   spec request = schedule.request
   spec found = badness.of(request, schedule.listed)
-  spec is_nearly_full = found.unbooked == 0
+  spec is_nearly_full = found.new_work == 0
     and found.open_places == places_left(request)
     and (found.open_places == 0
       or (found.open_places == 1 and not schedule.is_saturated(lost.shift)))
@@ -121,12 +121,12 @@ proof fn one_place_at_most(schedule: Schedule, lost: Assignment) {
   }
 }
 
-proof fn none_open(draft: Draft) {
+proof fn no_gap_in_reach(draft: Draft) {
   claim if promises.has_no_gap(draft.schedule.request, draft.schedule.listed) {
-    draft.open_shifts.size == 0
+    draft.gaps_in_reach.size == 0
   }
 
-  if draft.open_shifts.first() is some(shift) { prove draft.open_shifts.count_of(shift) > 0 }
+  if draft.gaps_in_reach.first() is some(shift) { prove draft.gaps_in_reach.count_of(shift) > 0 }
 }
 
 // If nothing had to be left out, then the published roster has no gap as it is.

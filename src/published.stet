@@ -13,7 +13,7 @@ pub fn restore_all(edit draft: Draft) -> Bool {
   spec before = (old draft).schedule
 
   claim is_progress(old draft, draft, result)
-  claim draft.badness().unbooked <= (old draft).badness().unbooked
+  claim draft.badness().new_work <= (old draft).badness().new_work
   claim result
     or (identical(draft.schedule, before) and nobody_is_displaced(before.request, before.listed))
 
@@ -35,7 +35,7 @@ fn restore(edit draft: Draft, person: Size, shift: Size) -> Bool {
   spec before = (old draft).schedule
 
   claim is_progress(old draft, draft, result)
-  claim draft.badness().unbooked <= (old draft).badness().unbooked
+  claim draft.badness().new_work <= (old draft).badness().new_work
   claim result or identical(draft.schedule, before)
   claim result or not is_displaced(before.request, before.listed, Assignment { shift, person })
 

@@ -2,7 +2,7 @@
 // wander as a fresh one does. It takes detours instead.
 
 import random
-import ./chains { new_work, share_new_work, step_count, steps_per_assignment }
+import ./chains { shifts_with_new_work, share_new_work, step_count, steps_per_assignment }
 import ./detours
 import ./draft { Draft }
 
@@ -17,7 +17,7 @@ pub fn improve(edit draft: Draft) {
   var rng = random.new(0)
 
   // New work has steps of its own at the end, so it gets fewer here.
-  steps = step_count(draft) - steps_per_assignment / 2 * new_work(draft).size
+  steps = step_count(draft) - steps_per_assignment / 2 * shifts_with_new_work(draft).size
   for length in lengths_for_gaps { detours.fill_gaps(edit draft, edit rng, length, steps / 2) }
   for length in lengths_for_drops {
     detours.win_back_drops(edit draft, edit rng, length, steps / 10)

@@ -71,7 +71,7 @@ pub fn settle(edit draft: Draft) {
     decreases (
       draft.badness().empty_shifts,
       draft.badness().open_places,
-      draft.badness().unbooked,
+      draft.badness().new_work,
       draft.badness().open_minutes,
       draft.badness().agency_minutes,
       draft.badness().minutes_under_contract,

@@ -65,7 +65,7 @@ fn make_one(edit draft: Draft, person: Size, shift: Size) -> Bool {
     person,
   })
 
-  leave_for_open_shift(edit draft, person, shift)
+  leave_for_gap(edit draft, person, shift)
 }
 
 fn swap_with_colleague(edit draft: Draft, person: Size, shift: Size) -> Bool {
@@ -90,7 +90,7 @@ fn swap_with_colleague(edit draft: Draft, person: Size, shift: Size) -> Bool {
     proof reordering_keeps_relief(
       before.request, before.listed, draft.schedule.listed, held, colleague,
     )
-    if hand_over(edit draft, person, shift, colleague) { return true }
+    if give_away(edit draft, person, shift, colleague) { return true }
 
     // A trade that's undone reorders the colleague's week, so this goes through a copy.
     for other in copy draft.schedule.weeks[colleague] {
@@ -108,7 +108,7 @@ fn swap_with_colleague(edit draft: Draft, person: Size, shift: Size) -> Bool {
   false
 }
 
-fn hand_over(edit draft: Draft, person: Size, shift: Size, colleague: Size) -> Bool {
+fn give_away(edit draft: Draft, person: Size, shift: Size, colleague: Size) -> Bool {
   proved require draft.schedule.has_pair(person, shift)
   proved require draft.schedule.has_pair(colleague, shift)
   spec before = (old draft).schedule
@@ -150,7 +150,7 @@ fn trade(edit draft: Draft, person: Size, shift: Size, colleague: Size, other: S
   finish_swap(edit draft, is_done)
 }
 
-fn leave_for_open_shift(edit draft: Draft, person: Size, shift: Size) -> Bool {
+fn leave_for_gap(edit draft: Draft, person: Size, shift: Size) -> Bool {
   proved require draft.schedule.has_pair(person, shift)
   spec before = (old draft).schedule
   spec given_up = Assignment { shift, person }
@@ -158,11 +158,11 @@ fn leave_for_open_shift(edit draft: Draft, person: Size, shift: Size) -> Bool {
   claim is_progress(old draft, draft, result)
   claim result or not before.can_spare(person, shift)
 
-  open_shifts = copy draft.open_shifts
-  for at, other in open_shifts {
+  gaps_in_reach = copy draft.gaps_in_reach
+  for at, other in gaps_in_reach {
     invariant is_progress(old draft, draft, false)
     invariant if before.is_movable(person, shift) {
-      every tried in open_shifts[..at] {
+      every tried in gaps_in_reach[..at] {
         not promises.could_cover(before.request, before.listed, given_up, tried)
       }
     }
@@ -173,11 +173,11 @@ fn leave_for_open_shift(edit draft: Draft, person: Size, shift: Size) -> Bool {
     if move(edit draft, person, shift, other) { return true }
   }
 
-  // Any empty shift that the person could cover is open, and so it was tried.
+  // Any empty shift that the person could cover is in reach, and so it was tried.
   prove every other: Size {
     if before.is_movable(person, shift)
         and promises.could_cover(before.request, before.listed, given_up, other) {
-      open_shifts.has(other)
+      gaps_in_reach.has(other)
     }
   } by {
     within_reach(before, given_up, other)
@@ -187,7 +187,7 @@ fn leave_for_open_shift(edit draft: Draft, person: Size, shift: Size) -> Bool {
 }
 
 fn move(edit draft: Draft, person: Size, shift: Size, other: Size) -> Bool {
-  proved require draft.schedule.has_pair(person, shift), draft.open_shifts.has(other)
+  proved require draft.schedule.has_pair(person, shift), draft.gaps_in_reach.has(other)
   spec before = (old draft).schedule
   spec given_up = Assignment { shift, person }
 
