@@ -4,15 +4,14 @@ import ./src/agency { reordering_keeps_last_resort }
 import ./src/chains
 import ./src/changes { Dropped }
 import ./src/cost { Cost, Load }
-import ./src/gaps { Gap, Obstacles }
+import ./src/gaps { Gap }
 import ./src/handover
 import ./src/promises
 import ./src/published { binding_less, reordering_puts_nobody_back }
+import ./src/refusals { BadFixedAssignment, BadPublishedAssignment }
 import ./src/request { Request, Assignment, Person, Shift, Time }
-import ./src/rules
 import ./src/schedule {
-  Schedule, are_the_immovable, immovable_are_listed, is_among, reordering,
-  reordering_leaves_no_room, reordering_spares_nobody, shortening,
+  Schedule, immovable_are_listed, reordering, reordering_leaves_no_room, reordering_spares_nobody,
 }
 import ./src/search
 
@@ -37,27 +36,6 @@ pub data Roster {
   dropped: List<Dropped>,
 }
 
-pub type FixedFault = no_such_shift | no_such_person | too_many_people | ruled_out(Obstacles)
-
-// Says why a fixed assignment can't be kept, given those before it.
-pub data BadFixedAssignment {
-  // Its position in the request's fixed assignments.
-  position: Size,
-  fault: FixedFault,
-  // The fault in English.
-  explanation: Text,
-}
-
-// Says why a published assignment names no shift or person, or can't stay on its closed shift,
-// given the fixed ones and the earlier published ones on closed shifts.
-pub data BadPublishedAssignment {
-  // Its position in the request's published assignments.
-  position: Size,
-  fault: FixedFault,
-  // The fault in English.
-  explanation: Text,
-}
-
 // Builds the week's roster. The same request always gives the same roster.
 export fn build(request: Request) -> Roster fails BadFixedAssignment | BadPublishedAssignment {
   claim terminates
@@ -70,7 +48,7 @@ export fn build(request: Request) -> Roster fails BadFixedAssignment | BadPublis
   // by themselves, and the fixed ones are judged first.
   claim succeeds == promises.keeps_rules(request, promises.binding(request, request.published.size))
   claim (fails BadFixedAssignment) == not promises.keeps_rules(request, request.fixed)
-  claim if fails BadFixedAssignment(refused) { promises.is_justified(request, refused) }
+  claim if fails BadFixedAssignment(refused) { promises.is_justified_for_fixed(request, refused) }
   claim if fails BadPublishedAssignment(refused) {
     promises.is_justified_for_published(request, refused)
   }
@@ -131,7 +109,7 @@ export fn build(request: Request) -> Roster fails BadFixedAssignment | BadPublis
   claim if succeeds { promises.gaps_are_in_order(result.gaps) }
 
   proof binding_less(request, 0, request.published.size)
-  schedule = search.complete(with_closed_shifts(schedule_fixed(request)))
+  schedule = search.complete(refusals.with_closed_shifts(refusals.schedule_fixed(request)))
 
   var assignments = schedule.assignments()
   assignments.sort_by(assignment => (assignment.shift, assignment.person))
@@ -156,104 +134,6 @@ export fn check_shift(_shift: Shift) {}
 export fn check_person(_person: Person) {}
 export fn check_assignment(_assignment: Assignment) {}
 export fn check_time(_time: Time) {}
-
-// Returns a schedule that has just the fixed assignments.
-fn schedule_fixed(request: Request) -> Schedule fails BadFixedAssignment {
-  claim succeeds == promises.keeps_rules(request, request.fixed)
-  claim if fails refused { promises.is_justified(request, refused) }
-  claim if succeeds { result.request == request and result.is_all_immovable() }
-  claim if succeeds { result.listed == request.fixed }
-  claim if succeeds {
-    every each: Assignment { is_among(result.immovable, each) == request.fixed.has(each) }
-  }
-
-  var schedule = Schedule(request)
-  for position, fixed in request.fixed {
-    invariant schedule.listed == request.fixed[..position]
-
-    prove if promises.keeps_rules(request, request.fixed) {
-      promises.keeps_rules(request, request.fixed[..position] + [fixed])
-    } by {
-      shortening(request, request.fixed, position + 1)
-    }
-
-    if not (rules.exists(request, fixed) and schedule.add_immovable(fixed.person, fixed.shift)) {
-      fail refusal(schedule, position, fixed)
-    }
-  }
-
-  schedule
-}
-
-// Adds everyone who's published on a closed shift as immovable, and checks that the others exist.
-fn with_closed_shifts(take schedule: Schedule) -> Schedule fails BadPublishedAssignment {
-  spec request = old schedule.request
-
-  proved require schedule.listed == schedule.request.fixed
-  proved require every each: Assignment {
-    is_among(schedule.immovable, each) == schedule.listed.has(each)
-  }
-
-  claim succeeds == promises.keeps_rules(request, promises.binding(request, request.published.size))
-  claim if fails refused { promises.is_justified_for_published(request, refused) }
-  claim if succeeds { result.request == request and result.is_all_immovable() }
-  claim if succeeds { are_the_immovable(request, result.immovable) }
-  claim if succeeds {
-    every each in request.published { promises.exists(request, each) }
-  }
-
-  for position, published in copy schedule.request.published {
-    invariant schedule.request == request and schedule.listed == promises.binding(request, position)
-    invariant every each: Assignment {
-      is_among(schedule.immovable, each) == schedule.listed.has(each)
-    }
-
-    invariant every each: Assignment {
-      schedule.listed.has(each)
-        == (request.fixed.has(each)
-          or (request.published[..position].has(each) and promises.is_closed(request, each.shift)))
-    }
-
-    if rules.exists(schedule.request, published) {
-      if not schedule.is_closed(published.shift) { continue }
-      if schedule.weeks[published.person].has(published.shift) { continue }
-      if schedule.add_immovable(published.person, published.shift) { continue }
-    }
-
-    proof binding_less(request, position + 1, request.published.size)
-    (fault, explanation) = find_fault(schedule, published)
-    fail BadPublishedAssignment { position, fault, explanation }
-  }
-
-  schedule
-}
-
-fn refusal(schedule: Schedule, position: Size, fixed: Assignment) -> BadFixedAssignment {
-  proved require not promises.keeps_rules(schedule.request, schedule.listed + [fixed])
-
-  (fault, explanation) = find_fault(schedule, fixed)
-  BadFixedAssignment { position, fault, explanation }
-}
-
-fn find_fault(schedule: Schedule, fixed: Assignment) -> (FixedFault, Text) {
-  proved require not promises.keeps_rules(schedule.request, schedule.listed + [fixed])
-  claim promises.is_true_fault(schedule.request, schedule.listed, fixed, result.0)
-
-  shift = schedule.request.shifts.get(fixed.shift)
-    else return (:no_such_shift, "there's no shift {fixed.shift}")
-  if fixed.person >= schedule.request.staff.size {
-    return (:no_such_person, "there's no person {fixed.person}")
-  }
-
-  // Someone who's listed twice is still only one person.
-  is_repeated = schedule.weeks[fixed.person].has(fixed.shift)
-  if schedule.open_places(fixed.shift) == 0 and not is_repeated {
-    return (:too_many_people, "\"{shift.name}\" has more fixed people than it needs")
-  }
-
-  exclusion = gaps.exclusion(schedule, fixed.person, fixed.shift)
-  (:ruled_out(exclusion.obstacles), "\"{shift.name}\" can't be fixed: {exclusion.explanation}")
-}
 
 fn all_hours(schedule: Schedule) -> List<Hours> {
   claim result.size == schedule.request.staff.size

@@ -1,3 +1,4 @@
+import ./src/gaps { Obstacles }
 import ./src/request { PastShift, Span }
 import ./src/samples { hours, on, shift_at, worker }
 

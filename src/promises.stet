@@ -1,9 +1,10 @@
 // The rules of NOTES.md, as the claims state them. Nothing here runs, or calls the code that it
 // judges.
 
-import /roster { BadFixedAssignment, BadPublishedAssignment, FixedFault, Hours }
+import /roster { Hours }
 import ./changes { Dropped }
 import ./gaps { Gap, Obstacles }
+import ./refusals { BadFixedAssignment, BadPublishedAssignment, FixedFault }
 import ./request { Assignment, Person, Request, Shift, Span }
 
 pub spec fn has_skills(person: Person, shift: Shift) -> Bool {
@@ -403,7 +404,7 @@ pub spec fn gaps_are_in_order(gaps: [Gap]) -> Bool {
 }
 
 // The refusal blames the first fixed assignment that breaks a rule, and its reason is true.
-pub spec fn is_justified(request: Request, refusal: BadFixedAssignment) -> Bool {
+pub spec fn is_justified_for_fixed(request: Request, refusal: BadFixedAssignment) -> Bool {
   if refusal.position >= request.fixed.size { return false }
 
   earlier = request.fixed[..refusal.position]

@@ -1,6 +1,7 @@
 import random
-import /roster { BadFixedAssignment, BadPublishedAssignment, Roster }
+import /roster { Roster }
 import /src/gaps { Obstacles }
+import /src/refusals { BadFixedAssignment, BadPublishedAssignment }
 import /src/request { Assignment, Request }
 import ./model
 import ./stores

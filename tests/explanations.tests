@@ -2,7 +2,8 @@
 // it says with what the model finds.
 
 import random { Rng }
-import /roster { BadFixedAssignment, BadPublishedAssignment }
+import /roster
+import /src/refusals { BadFixedAssignment, BadPublishedAssignment }
 import /src/request { Assignment, PastShift, Request, Span }
 import ./model
 

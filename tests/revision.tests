@@ -1,8 +1,9 @@
 // Revising a roster that's been published.
 
-import /roster { BadFixedAssignment, BadPublishedAssignment, Roster }
+import /roster { Roster }
 import /src/changes { DropReason }
 import /src/gaps { Obstacles }
+import /src/refusals { BadFixedAssignment, BadPublishedAssignment }
 import /src/request { Assignment, Person, Request, Shift }
 import /src/samples { hours, on, shift_at, worker }
 
