@@ -11,7 +11,8 @@ import ./src/published { binding_less, reordering_puts_nobody_back }
 import ./src/refusals { BadFixedAssignment, BadPublishedAssignment }
 import ./src/request { Request, Assignment, Person, Shift, Time }
 import ./src/schedule {
-  Schedule, immovable_are_listed, reordering, reordering_leaves_no_room, reordering_spares_nobody,
+  Schedule, immovable_are_listed, neighbors_differ, reordering, reordering_leaves_no_room,
+  reordering_spares_nobody,
 }
 import ./src/search
 
@@ -41,7 +42,8 @@ export fn build(request: Request) -> Roster fails BadFixedAssignment | BadPublis
   claim terminates
 
   // The only internal error that's left is an overflow in one of the sums that guide the search,
-  // which would take billions of shifts or assignments.
+  // which would take billions of shifts or assignments. Keep all three names, even if `stet prove`
+  // says that the list doesn't need one. The proof fails without any one of them.
   claim never panics except [Load.plus, Cost.plus, chains.step_count]
 
   // Rules 8 and 9. A request is only refused if the assignments that can't be dropped break a rule
@@ -115,6 +117,7 @@ export fn build(request: Request) -> Roster fails BadFixedAssignment | BadPublis
   assignments.sort_by(assignment => (assignment.shift, assignment.person))
   proof immovable_are_listed(schedule)
   proof reordering(request, schedule.listed, assignments)
+  proof neighbors_differ(assignments)
   proof reordering_leaves_no_room(request, schedule.listed, assignments)
   proof reordering_spares_nobody(schedule, assignments)
   proof reordering_puts_nobody_back(request, schedule.listed, assignments)

@@ -360,10 +360,6 @@ pub spec fn are_the_dropped(
     and every at in 1..dropped.size { precedes(dropped[at - 1].assignment, dropped[at].assignment) }
 }
 
-pub spec fn precedes(a: Assignment, b: Assignment) -> Bool {
-  (a.shift, a.person) < (b.shift, b.person)
-}
-
 pub spec fn is_true_reason(request: Request, assignments: [Assignment], dropped: Dropped) -> Bool {
   wanted = dropped.assignment
   match dropped.reason {
@@ -391,12 +387,13 @@ pub spec fn are_the_hours(
     and min(hours.minutes_under_contract, hours.minutes_over_contract) == 0
 }
 
-// The assignments are in order of shift, and then of person.
+// Assignments are ordered by shift, and then by person.
+pub spec fn precedes(a: Assignment, b: Assignment) -> Bool {
+  (a.shift, a.person) < (b.shift, b.person)
+}
+
 pub spec fn are_in_order(assignments: [Assignment]) -> Bool {
-  every at in 1..assignments.size {
-    (assignments[at - 1].shift, assignments[at - 1].person)
-      <= (assignments[at].shift, assignments[at].person)
-  }
+  every at in 1..assignments.size { precedes(assignments[at - 1], assignments[at]) }
 }
 
 pub spec fn gaps_are_in_order(gaps: [Gap]) -> Bool {

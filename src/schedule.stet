@@ -335,7 +335,7 @@ pub fn Schedule.assignments(self) -> List<Assignment> {
 // Lists the fixed and published assignments that it lacks, by shift and then by person.
 pub fn Schedule.dropped(self) -> List<Assignment> {
   claim every each: Assignment { result.has(each) == @lacks(each) }
-  claim are_rising(result) and promises.none_repeated(result)
+  claim promises.are_in_order(result) and promises.none_repeated(result)
 
   var dropped = List<Assignment>()
   for shift, people in @booked {
@@ -359,8 +359,4 @@ pub spec fn Schedule.lacks(self, assignment: Assignment) -> Bool {
   promises.exists(@request, assignment)
     and promises.is_booked(@request, assignment)
     and not @listed.has(assignment)
-}
-
-spec fn are_rising(assignments: [Assignment]) -> Bool {
-  every at in 1..assignments.size { promises.precedes(assignments[at - 1], assignments[at]) }
 }

@@ -122,6 +122,12 @@ pub proof fn reordering(request: Request, a: [Assignment], b: [Assignment]) {
   claim if promises.keeps_rules(request, a) { promises.keeps_rules(request, b) }
 }
 
+// With no repeats, a sorted list has each assignment strictly before the next.
+pub proof fn neighbors_differ(listed: [Assignment]) {
+  require promises.none_repeated(listed)
+  claim every at in 1..listed.size { listed[at - 1] != listed[at] }
+}
+
 pub proof fn reordering_leaves_no_room(request: Request, a: [Assignment], b: [Assignment]) {
   require is_permutation(a, b), promises.nobody_can_be_added(request, a)
   claim promises.nobody_can_be_added(request, b)
