@@ -2,17 +2,17 @@ import random
 import /roster
 import /tests/model
 import ./request { Person, Request, Shift }
-import ./samples { shift_at, worker }
-
-const zed = Person { ..worker("Zed"), skills: ["keys"], is_agency: true }
+import ./samples { monday, shift_at, worker, zed }
 
 fn would_try(shifts: [Shift], own: [Person]) -> Bool {
-  are_own_staff_worth_trying(Schedule(Request { shifts, staff: own + [zed] }))
+  are_own_staff_worth_trying(Schedule(Request {
+    shifts,
+    staff: own + [Person { ..zed, skills: ["keys"] }],
+  }))
 }
 
 test "own staff aren't tried if they lack the hours, a skill, or the people for one day" {
   ann = Person { ..worker("Ann"), max_minutes: 16 * 60 }
-  monday = shift_at(9, 17)
   expect would_try([monday, shift_at(28, 36)], [ann])
   expect not would_try([monday, shift_at(28, 37)], [ann])
   expect not would_try([Shift { ..monday, skills: ["keys"] }], [ann])
@@ -32,7 +32,7 @@ test "they're always tried if they could fill every place, with not a minute to 
     var rng = random.new(seed)
     store = model.random_request(edit rng, 12, 6)
     var request = model.cut_to_fit(store, roster.build(store).assignments)
-    request.staff.push(zed)
+    request.staff.push(Person { ..zed, skills: ["keys"] })
 
     var schedule = Schedule(request)
     for fixed in request.fixed { expect schedule.add_immovable(fixed.person, fixed.shift) }

@@ -1,16 +1,7 @@
 import random
-import /roster
 import /tests/model
-import ./request { Assignment, PastShift, Person, Request, Shift }
-import ./samples { hours, on, shift_at, worker }
-
-fn assign(shifts: [Shift], staff: [Person], fixed: [Assignment] = []) -> List<Assignment> {
-  roster.build(Request { shifts, staff, fixed }).assignments
-}
-
-fn on_contract(name: Str, contracted_hours: Int) -> Person {
-  Person { ..worker(name), contracted_minutes: contracted_hours * 60 }
-}
+import ./request { PastShift, Person, Request, Shift }
+import ./samples { assign, hours, on, on_contract, shift_at, worker }
 
 test "a shift gets as many people as it needs, counting the fixed ones" {
   shifts = [
@@ -110,21 +101,6 @@ test "a new starter gets the unpopular shifts, unless an old shift gives them th
   (new_starter, share) = each((worker("Bo"), 5), (with_points[1], 2))
   assignments = assign(shifts, [with_points[0], with_points[2], new_starter])
   expect assignments.count(each => each.person == 2) == share
-}
-
-test "a shop that's short of staff still opens at the weekend" {
-  var shifts = List<Shift>()
-  for day in 0..7 {
-    for start in [day * 24 + 6, day * 24 + 14] {
-      shifts.push(Shift { ..shift_at(start, start + 8), people_needed: 3, unpopularity: day / 5 })
-    }
-  }
-
-  // Seven people can fill 28 of the 42 places.
-  assignments = assign(shifts, List.filled(7, Person { ..worker("Ann"), max_minutes: 32 * 60 }))
-  expect assignments.size == 28
-  day = each(5, 6)
-  expect assignments.any(each => each.shift / 2 == day)
 }
 
 // In a small store, the chains leave nothing for the swaps to do, so this goes without them.

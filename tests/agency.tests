@@ -4,23 +4,16 @@ import random { Rng }
 import /roster
 import /src/changes { DropReason }
 import /src/gaps { Obstacles }
-import /src/request { Assignment, PastShift, Person, Request, Shift }
-import /src/samples { hours, on, shift_at, worker }
+import /src/request { PastShift, Person, Request, Shift }
+import /src/samples {
+  assign, hours, monday, on, on_contract, shift_at, tuesday, wednesday, worker, zed,
+}
 import ./model
 import ./stores
 
-const ann = Person { ..worker("Ann"), contracted_minutes: 8 * 60 }
-const bo = Person { ..ann, name: "Bo" }
-const zed = Person { ..worker("Zed"), is_agency: true }
+const ann = on_contract("Ann", 8)
+const bo = on_contract("Bo", 8)
 const yan = Person { ..zed, name: "Yan" }
-
-const monday = shift_at(9, 17)
-const tuesday = shift_at(33, 41)
-const wednesday = shift_at(57, 65)
-
-fn assign(shifts: [Shift], staff: [Person]) -> List<Assignment> {
-  roster.build(Request { shifts, staff }).assignments
-}
 
 test "the store's own staff go over contract before an agency worker is called in" {
   shifts = [monday, tuesday, wednesday]

@@ -3,23 +3,19 @@
 import random { Rng }
 import /roster
 import /src/gaps { Obstacles }
-import /src/request { Assignment, Person, Request, Shift }
-import /src/samples { on, shift_at, worker }
+import /src/request { Assignment, Request, Shift }
+import /src/samples { on, on_contract, shift_at, worker }
 import ./model
 import ./stores
-
-fn person(name: Str, contracted_hours: Int, max_hours: Int) -> Person {
-  Person { ..worker(name), contracted_minutes: contracted_hours * 60, max_minutes: max_hours * 60 }
-}
 
 // Di's maximum is now 8 h less than her published shifts. The arguments are each person's position
 // in the staff.
 fn lower_maximum_for_di(ann: Size, bo: Size, cy: Size, di: Size) -> Request {
   var staff = List.filled(4, worker(""))
-  staff[ann] = person("Ann", 8, 8)
-  staff[bo] = person("Bo", 8, 16)
-  staff[cy] = person("Cy", 0, 0)
-  staff[di] = person("Di", 18, 18)
+  staff[ann] = on_contract("Ann", 8, 8)
+  staff[bo] = on_contract("Bo", 8, 16)
+  staff[cy] = on_contract("Cy", 0, 0)
+  staff[di] = on_contract("Di", 18, 18)
   Request {
     shifts: [
       shift_at(30, 38),

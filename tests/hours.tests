@@ -2,7 +2,7 @@
 
 import /roster { Roster }
 import /src/request { PastShift, Person, Request }
-import /src/samples { hours, on, shift_at, worker }
+import /src/samples { hours, monday, on, on_contract, shift_at, wednesday, worker }
 
 // Returns each gap's shift, and what it says about each person.
 fn explained_gaps(built: Roster) -> List<(Size, List<Text>)> {
@@ -24,8 +24,8 @@ test "all of a shift counts toward the maximum, even if it runs past the end of 
 
 test "a maximum wins over a higher contract, and the rest shows as hours under contract" {
   built = roster.build(Request {
-    shifts: [shift_at(9, 17), shift_at(33, 37)],
-    staff: [Person { ..worker("Ann"), contracted_minutes: 16 * 60, max_minutes: 8 * 60 }],
+    shifts: [monday, shift_at(33, 37)],
+    staff: [on_contract("Ann", 16, max_hours: 8)],
   })
 
   expect built.assignments == [on(0, 0)] and built.hours[0].minutes_under_contract == 8 * 60
@@ -35,7 +35,7 @@ test "a maximum wins over a higher contract, and the rest shows as hours under c
 test "a history doesn't count toward the maximum, even if it's in this week" {
   history = [PastShift { time: hours(9, 17) }, PastShift { time: hours(33, 41) }]
   built = roster.build(Request {
-    shifts: [shift_at(57, 65)],
+    shifts: [wednesday],
     staff: [Person { ..worker("Ann"), max_minutes: 8 * 60, history }],
   })
 

@@ -5,17 +5,11 @@ import /src/changes { DropReason }
 import /src/gaps { Obstacles }
 import /src/refusals { BadFixedAssignment, BadPublishedAssignment }
 import /src/request { Assignment, Person, Request, Shift }
-import /src/samples { hours, on, shift_at, worker }
-
-fn person(name: Str) -> Person { Person { ..worker(name), contracted_minutes: 8 * 60 } }
-
-const monday = Shift { ..shift_at(9, 17), name: "Monday" }
-const tuesday = Shift { ..shift_at(33, 41), name: "Tuesday" }
-const wednesday = Shift { ..shift_at(57, 65), name: "Wednesday" }
+import /src/samples { hours, monday, on, on_contract, shift_at, tuesday, wednesday, worker }
 
 fn away(take staying: Person) -> Person { Person { ..staying, availability: [] } }
 
-fn keyholder(name: Str) -> Person { Person { ..person(name), skills: ["keys"] } }
+fn keyholder(name: Str) -> Person { Person { ..on_contract(name, 8), skills: ["keys"] } }
 
 const unavailable: DropReason = :ruled_out(Obstacles { is_unavailable: true })
 const clashes_with_first: DropReason = :ruled_out(Obstacles { clashing_shifts: [0] })
@@ -25,7 +19,7 @@ fn drops(built: Roster) -> List<(Assignment, DropReason)> {
 }
 
 test "a shift is closed if it starts before the cutoff, but not if it starts at it" {
-  request = Request { shifts: [monday, tuesday], staff: [person("Ann")] }
+  request = Request { shifts: [monday, tuesday], staff: [on_contract("Ann", 8)] }
   expect roster.build(Request { ..request, cutoff: 9 * 60 }).assignments == [on(0, 0), on(1, 0)]
   expect roster.build(Request { ..request, cutoff: 9 * 60 + 1 }).assignments == [on(1, 0)]
 }
@@ -45,7 +39,11 @@ test "a negative cutoff closes just the shifts that start before it" {
 test "a closed shift's gap says so, besides any other obstacles" {
   built = roster.build(Request {
     shifts: [Shift { ..monday, people_needed: 3 }],
-    staff: [person("Ann"), person("Bo"), Person { ..person("Cy"), availability: [hours(24, 48)] }],
+    staff: [
+      on_contract("Ann", 8),
+      on_contract("Bo", 8),
+      Person { ..on_contract("Cy", 8), availability: [hours(24, 48)] },
+    ],
     fixed: [on(0, 0)],
     cutoff: 24 * 60,
   })
@@ -65,7 +63,7 @@ test "a closed shift's gap says so, besides any other obstacles" {
 test "a closed shift keeps its published people, and gets nobody else" {
   built = roster.build(Request {
     shifts: [Shift { ..monday, people_needed: 2 }],
-    staff: [person("Ann"), person("Bo")],
+    staff: [on_contract("Ann", 8), on_contract("Bo", 8)],
     published: [on(0, 0)],
     cutoff: 24 * 60,
   })
@@ -79,7 +77,7 @@ test "a closed shift keeps its published people, and gets nobody else" {
 test "someone can be fixed on a closed shift, and is added unless they were published there" {
   built = roster.build(Request {
     shifts: [Shift { ..monday, people_needed: 2 }],
-    staff: [person("Ann"), person("Bo")],
+    staff: [on_contract("Ann", 8), on_contract("Bo", 8)],
     fixed: [on(0, 1), on(0, 0)],
     published: [on(0, 0)],
     cutoff: 24 * 60,
@@ -91,7 +89,7 @@ test "someone can be fixed on a closed shift, and is added unless they were publ
 test "nobody leaves a closed shift, even to cover an empty one" {
   built = roster.build(Request {
     shifts: [Shift { ..monday, people_needed: 2 }, tuesday],
-    staff: List.filled(2, Person { ..person("Ann"), max_minutes: 8 * 60 }),
+    staff: List.filled(2, Person { ..on_contract("Ann", 8), max_minutes: 8 * 60 }),
     published: [on(0, 0), on(0, 1)],
     cutoff: 24 * 60,
   })
@@ -103,7 +101,7 @@ test "nobody leaves a closed shift, even to cover an empty one" {
 fn overbooked() -> Request {
   Request {
     shifts: [monday],
-    staff: [person("Ann"), person("Bo")],
+    staff: [on_contract("Ann", 8), on_contract("Bo", 8)],
     fixed: [on(0, 1)],
     published: [on(0, 0), on(0, 0)],
   }
@@ -167,7 +165,7 @@ fn late_then_early() -> Request {
       Shift { ..shift_at(14, 22), name: "Late" },
       Shift { ..shift_at(30, 38), name: "Early" },
     ],
-    staff: [person("Ann"), person("Bo")],
+    staff: [on_contract("Ann", 8), on_contract("Bo", 8)],
     published: [on(0, 0), on(1, 0)],
     cutoff: 23 * 60,
   }
@@ -195,7 +193,7 @@ test "nobody loses a published shift just to meet a contract" {
   published = [on(0, 0), on(1, 0), on(2, 0)]
   built = roster.build(Request {
     shifts: [monday, tuesday, wednesday],
-    staff: [person("Ann"), person("Bo")],
+    staff: [on_contract("Ann", 8), on_contract("Bo", 8)],
     published,
   })
 
@@ -204,10 +202,10 @@ test "nobody loses a published shift just to meet a contract" {
 }
 
 test "a colleague takes a sick person's shift, and nobody else moves" {
-  bo = Person { ..person("Bo"), availability: [hours(0, 24), hours(48, 168)] }
+  bo = Person { ..on_contract("Bo", 8), availability: [hours(0, 24), hours(48, 168)] }
   built = roster.build(Request {
     shifts: [monday, tuesday, wednesday],
-    staff: [person("Ann"), bo, person("Cy"), person("Di")],
+    staff: [on_contract("Ann", 8), bo, on_contract("Cy", 8), on_contract("Di", 8)],
     published: [on(0, 0), on(1, 1), on(2, 2)],
   })
 
@@ -221,7 +219,7 @@ test "someone is moved if that fills a gap" {
       Shift { ..monday, name: "Office", skills: ["keys"] },
       Shift { ..monday, name: "Till" },
     ],
-    staff: [away(keyholder("Ann")), keyholder("Bo"), person("Cy")],
+    staff: [away(keyholder("Ann")), keyholder("Bo"), on_contract("Cy", 8)],
     published: [on(0, 0), on(1, 1)],
   })
 
@@ -234,7 +232,7 @@ test "someone is moved if that fills a gap" {
 test "nobody is moved just to leave fewer open hours" {
   built = roster.build(Request {
     shifts: [shift_at(9, 13), monday],
-    staff: [person("Ann"), away(person("Bo"))],
+    staff: [on_contract("Ann", 8), away(on_contract("Bo", 8))],
     published: [on(0, 0), on(1, 1)],
   })
 
@@ -249,7 +247,7 @@ fn keys_on_wednesday(cutoff: Int) -> Request {
     staff: [
       Person { ..keyholder("Ann"), max_minutes: 8 * 60 },
       away(keyholder("Bo")),
-      person("Cy"),
+      on_contract("Cy", 8),
     ],
     published: [on(0, 0), on(1, 1)],
     cutoff,

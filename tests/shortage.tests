@@ -4,12 +4,7 @@ import random
 import /roster
 import /src/gaps { Obstacles }
 import /src/request { PastShift, Person, Request, Shift }
-import /src/samples { hours, on, shift_at, worker }
-
-// Returns someone whose contract and maximum are the same.
-fn working(name: Str, weekly_hours: Int = 8) -> Person {
-  Person { ..worker(name), contracted_minutes: weekly_hours * 60, max_minutes: weekly_hours * 60 }
-}
+import /src/samples { hours, on, shift_at, worker, working }
 
 fn on_monday(name: Str, people_needed: Int) -> Shift {
   Shift { ..shift_at(9, 17), name, people_needed }
@@ -52,15 +47,27 @@ test "the shop's shifts are within one person of each other, whatever their orde
   expect counts[13] - counts[0] <= 1
 }
 
+test "a shop that's short of staff still opens at the weekend, if only that is unpopular" {
+  var request = shop(7)
+  for at, edit shift in request.shifts { shift.unpopularity = Int(at >= 10) }
+  for edit person in request.staff { person.contracted_minutes = 0 }
+
+  // Seven people can fill 28 of the 42 places.
+  counts = headcounts(request)
+  expect counts.sum() == 28
+  day = each(5, 6)
+  expect counts[2 * day] + counts[2 * day + 1] > 0
+}
+
 test "open places are in proportion to what each shift needs" {
   shifts = [on_monday("Tills", 8), on_monday("Floor", 4)]
-  expect headcounts(Request { shifts, staff: List.filled(6, working("Ann")) }) == [4, 2]
+  expect headcounts(Request { shifts, staff: List.filled(6, working("Ann", 8)) }) == [4, 2]
 }
 
 test "so are those of large shifts, however unpopular" {
   tills = Shift { ..on_monday("Tills", 94), unpopularity: each(0, 100) }
   floor = Shift { ..on_monday("Floor", 47), unpopularity: each(0, 100) }
-  staff = List.filled(30, working("Ann"))
+  staff = List.filled(30, working("Ann", 8))
   expect headcounts(Request { shifts: [tills, floor], staff }) == [20, 10]
 }
 
@@ -76,7 +83,7 @@ test "an empty shift is covered, even if more places are then open in all" {
       Shift { ..shift_at(33, 37), people_needed: 2 },
       shift_at(57, 65),
     ],
-    staff: [working("Ann"), working("Bo")],
+    staff: [working("Ann", 8), working("Bo", 8)],
     fixed: [on(0, 1), on(1, 1)],
   })
 
@@ -91,7 +98,7 @@ test "an empty shift is covered, even if more places are then open in all" {
 test "fixed people stay together, even if that leaves a shift empty" {
   built = roster.build(Request {
     shifts: [on_monday("Tills", 2), on_monday("Floor", 2)],
-    staff: [working("Ann"), working("Bo")],
+    staff: [working("Ann", 8), working("Bo", 8)],
     fixed: [on(0, 0), on(0, 1)],
   })
 
@@ -104,11 +111,11 @@ test "fixed people stay together, even if that leaves a shift empty" {
 test "each shift gets someone, and history decides who has the unpopular one" {
   shifts = [on_monday("Tills", 2), Shift { ..on_monday("Freezer", 2), unpopularity: 5 }]
   ann = Person {
-    ..working("Ann"),
+    ..working("Ann", 8),
     history: [PastShift { time: hours(-159, -151), unpopularity: 5 }],
   }
 
-  expect roster.build(Request { shifts, staff: [ann, working("Bo")] }).assignments
+  expect roster.build(Request { shifts, staff: [ann, working("Bo", 8)] }).assignments
     == [on(0, 0), on(1, 1)]
 }
 
@@ -116,7 +123,7 @@ test "nobody is held back for a shift that they can't work, or that needs nobody
   bakery = Shift { ..on_monday("Bakery", 1), skills: ["bake"] }
   built = roster.build(Request {
     shifts: [on_monday("Tills", 2), bakery, on_monday("Spare", 0)],
-    staff: [working("Ann"), working("Bo")],
+    staff: [working("Ann", 8), working("Bo", 8)],
   })
 
   expect built.assignments == [on(0, 0), on(0, 1)]

@@ -2,18 +2,8 @@
 
 import /roster
 import /src/request { Person, Request, Shift }
-import /src/samples { hours, on, shift_at, worker }
+import /src/samples { hours, on, until, working, zed }
 import ./stores
-
-// Returns a shift from 9:00 to the hour `end`. Monday is day 0.
-fn until(day: Int, end: Int, people_needed: Int = 1) -> Shift {
-  Shift { ..shift_at(day * 24 + 9, day * 24 + end), people_needed }
-}
-
-// Returns someone whose contract and maximum are the same.
-fn working(name: Str, weekly_hours: Int) -> Person {
-  Person { ..worker(name), contracted_minutes: weekly_hours * 60, max_minutes: weekly_hours * 60 }
-}
 
 test "being short of a baker opens no place on Tuesday" {
   built = roster.build(Request {
@@ -104,12 +94,7 @@ test "listing a Sunday that needs nobody opens no gap, wherever it's listed" {
 test "listing an agency worker doesn't make a store pay for one" {
   built = roster.build(Request {
     shifts: [until(0, 13), until(1, 13), until(1, 17), until(3, 13), until(3, 15), until(4, 12)],
-    staff: [
-      working("Ann", 12),
-      working("Bo", 4),
-      working("Cy", 13),
-      Person { ..worker("Zed"), is_agency: true },
-    ],
+    staff: [working("Ann", 12), working("Bo", 4), working("Cy", 13), zed],
   })
 
   expect built.gaps == []
