@@ -1,6 +1,6 @@
 import random
 import /roster
-import /tests/model
+import /tests/tiny_stores
 import ./request { Person, Request, Shift }
 import ./samples { monday, shift_at, worker, zed }
 
@@ -30,8 +30,8 @@ test "they're always tried if they could fill every place, with not a minute to 
   set_time_limit(120s)
   for seed in 0..300 {
     var rng = random.new(seed)
-    store = model.random_request(edit rng, 12, 6)
-    var request = model.cut_to_fit(store, roster.build(store).assignments)
+    store = tiny_stores.random_request(edit rng, 12, 6)
+    var request = tiny_stores.cut_to_fit(store, roster.build(store).assignments)
     request.staff.push(Person { ..zed, skills: ["keys"] })
 
     var schedule = Schedule(request)

@@ -1,5 +1,6 @@
 import random
 import /tests/model
+import /tests/tiny_stores
 import ./request { PastShift, Person, Request, Shift }
 import ./samples { assign, hours, on, on_contract, shift_at, worker }
 
@@ -109,13 +110,9 @@ test "swaps alone reach a roster that no single swap would improve" {
   has_agency_workers = each(false, true)
   for seed in 0..300 {
     var rng = random.new(seed)
-    var request = if is_revision {
-      Request { ..model.random_revision(edit rng, 10, 6), cutoff: none }
-    } else {
-      model.random_request(edit rng, 10, 6)
-    }
-
-    if has_agency_workers { request = model.with_agency_workers(edit rng, request) }
+    var request = tiny_stores.random_request_or_revision(edit rng, is_revision, 10, 6)
+    request.cutoff = none
+    if has_agency_workers { request = tiny_stores.with_agency_workers(edit rng, request) }
 
     var schedule = Schedule(request)
     for fixed in request.fixed { expect schedule.add_immovable(fixed.person, fixed.shift) }

@@ -5,6 +5,7 @@ import /src/refusals { BadFixedAssignment, BadPublishedAssignment }
 import /src/request { Assignment, Request }
 import ./model
 import ./stores
+import ./tiny_stores
 
 fn check_against_model(request: Request) {
   built = roster.build(request)
@@ -67,14 +68,14 @@ fn check_changes(request: Request, built: Roster) {
 test "random stores get rosters that keep every rule, with the right hours and gaps" {
   for seed in 0..300 {
     var rng = random.new(seed)
-    check_against_model(model.random_request(edit rng, seed % 13, seed % 7))
+    check_against_model(tiny_stores.random_request(edit rng, seed % 13, seed % 7))
   }
 }
 
 test "so do stores with a published roster, a cutoff or both" {
   for seed in 0..600 {
     var rng = random.new(seed)
-    check_against_model(model.random_revision(edit rng, seed % 13, seed % 7))
+    check_against_model(tiny_stores.random_revision(edit rng, seed % 13, seed % 7))
   }
 }
 
@@ -82,13 +83,9 @@ test "so do both kinds with agency workers, and no single swap would improve the
   is_revision = each(false, true)
   for seed in 0..300 {
     var rng = random.new(seed)
-    store = if is_revision {
-      model.random_revision(edit rng, seed % 13, seed % 7)
-    } else {
-      model.random_request(edit rng, seed % 13, seed % 7)
-    }
+    store = tiny_stores.random_request_or_revision(edit rng, is_revision, seed % 13, seed % 7)
 
-    request = model.with_agency_workers(edit rng, store)
+    request = tiny_stores.with_agency_workers(edit rng, store)
     check_against_model(request)
     expect model.better_neighbor(request, roster.build(request).assignments) is none
   }
@@ -126,10 +123,10 @@ test "so does any request at all, however odd its numbers" (request: Request) {
 test "a request is refused at its first fixed assignment that breaks a rule" {
   for seed in 0..300 {
     var rng = random.new(seed)
-    var request = model.random_request(edit rng, 6, 4)
+    var request = tiny_stores.random_request(edit rng, 6, 4)
     request.fixed.insert(
       rng.below(request.fixed.size + 1),
-      model.random_assignment(edit rng, request),
+      tiny_stores.random_assignment(edit rng, request),
     )
     expect refusal_of(request) == true_refusal(request)
   }
@@ -137,14 +134,14 @@ test "a request is refused at its first fixed assignment that breaks a rule" {
 
 test "failing that, at its first published one that doesn't exist, or is closed and breaks a rule" {
   for seed in 0..300 {
-    var rng = random.new(seed), request = model.random_revision(edit rng, 6, 4)
+    var rng = random.new(seed), request = tiny_stores.random_revision(edit rng, 6, 4)
     for _ in 0..2 {
       at = rng.below(request.published.size + 1)
-      request.published.insert(at, model.random_assignment(edit rng, request))
+      request.published.insert(at, tiny_stores.random_assignment(edit rng, request))
     }
 
     if rng.chance(0.2) {
-      request.fixed.push(model.random_assignment(edit rng, request))
+      request.fixed.push(tiny_stores.random_assignment(edit rng, request))
     }
 
     expect refusal_of(request) == true_refusal(request)
@@ -173,7 +170,7 @@ fn true_refusal(request: Request) -> Refusal? {
 test "no single swap would improve a finished roster" {
   needs_more = each(false, true)
   for seed in 0..100 {
-    var rng = random.new(seed), request = model.random_request(edit rng, 10, 6)
+    var rng = random.new(seed), request = tiny_stores.random_request(edit rng, 10, 6)
     if needs_more {
       for edit shift in request.shifts { shift.people_needed += rng.below(8) }
     }
@@ -185,7 +182,7 @@ test "no single swap would improve a finished roster" {
 test "nor a revised one" {
   for seed in 0..200 {
     var rng = random.new(seed)
-    request = model.random_revision(edit rng, 10, 6)
+    request = tiny_stores.random_revision(edit rng, 10, 6)
     expect model.better_neighbor(request, roster.build(request).assignments) is none
   }
 }
@@ -193,7 +190,7 @@ test "nor a revised one" {
 test "the order of the published assignments doesn't matter, and nor do repeats" {
   for seed in 0..100 {
     var rng = random.new(seed)
-    request = model.random_revision(edit rng, 10, 6)
+    request = tiny_stores.random_revision(edit rng, 10, 6)
     var published = request.published + request.published
     rng.shuffle(edit published)
     expect roster.build(Request { ..request, published }) == roster.build(request)
@@ -202,10 +199,10 @@ test "the order of the published assignments doesn't matter, and nor do repeats"
 
 test "a published roster that keeps the rules and has no gap comes back, however poor it is" {
   for seed in 0..200 {
-    var rng = random.new(seed), request = model.random_request(edit rng, 10, 6)
+    var rng = random.new(seed), request = tiny_stores.random_request(edit rng, 10, 6)
     var assignments = copy request.fixed
     for _ in 0..60 {
-      each = model.random_assignment(edit rng, request)
+      each = tiny_stores.random_assignment(edit rng, request)
       if model.can_add(request, assignments, each) { assignments.push(each) }
     }
 

@@ -10,6 +10,7 @@ import /src/samples {
 }
 import ./model
 import ./stores
+import ./tiny_stores
 
 const ann = on_contract("Ann", 8)
 const bo = on_contract("Bo", 8)
@@ -284,9 +285,9 @@ test "nor does a tiny one" {
   var filled_count = 0
   for seed in 0..300 {
     var rng = random.new(seed)
-    store = model.random_request(edit rng, 12, 6)
-    request = model.cut_to_fit(store, roster.build(store).assignments)
-    workers = model.random_request(edit rng, 0, 3).staff
+    store = tiny_stores.random_request(edit rng, 12, 6)
+    request = tiny_stores.cut_to_fit(store, roster.build(store).assignments)
+    workers = tiny_stores.random_request(edit rng, 0, 3).staff
     filled_count += Int(check_nobody_is_called_in(edit rng, request, workers))
   }
 

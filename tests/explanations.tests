@@ -6,6 +6,7 @@ import /roster
 import /src/refusals { BadFixedAssignment, BadPublishedAssignment }
 import /src/request { Assignment, PastShift, Request, Span }
 import ./model
+import ./tiny_stores
 
 // What one clause of an explanation says. Amounts are in minutes.
 type Reason =
@@ -118,7 +119,7 @@ fn true_clash(wanted: Span, time: Span, other: Str, required: Int) -> Reason {
 // Returns a random store in which every name is different. Its times are stretched, so that amounts
 // come in minutes, in hours and in both.
 fn named_store(edit rng: Rng) -> Request {
-  var request = model.random_request(edit rng, rng.below(12), rng.below(6))
+  var request = tiny_stores.random_request(edit rng, rng.below(12), rng.below(6))
   scale = [1, 25, 60, 61][rng.below(4)]
   for at, edit shift in request.shifts {
     shift.name = "Shift {at}"
@@ -184,7 +185,7 @@ test "so does a dropped assignment's, or else it says that the shift is full" {
   for seed in 0..300 {
     var rng = random.new(seed), request = Request { ..named_store(edit rng), fixed: [] }
     for _ in 0..30 {
-      request.published.push(model.random_assignment(edit rng, request))
+      request.published.push(tiny_stores.random_assignment(edit rng, request))
     }
 
     while model.first_bad_published(request) is some(at) { _ = request.published.remove(at) }
@@ -241,7 +242,7 @@ test "so does a refusal's, and it names the shift and the person that it blames"
     var rng = random.new(seed)
     var request = named_store(edit rng)
     for _ in 0..3 {
-      request.fixed.push(model.random_assignment(edit rng, request))
+      request.fixed.push(tiny_stores.random_assignment(edit rng, request))
     }
 
     _ = roster.build(request) catch BadFixedAssignment(e) {
@@ -261,7 +262,7 @@ test "a published assignment is refused in the same English" {
     // A fixed assignment that clashes with next week's roster would be refused first.
     if model.first_breach(request, request.fixed) is some(at) { request.fixed.truncate(at) }
     for _ in 0..3 {
-      request.published.push(model.random_assignment(edit rng, request))
+      request.published.push(tiny_stores.random_assignment(edit rng, request))
     }
 
     _ = roster.build(request) catch BadPublishedAssignment(e) {

@@ -7,6 +7,7 @@ import /src/request { Assignment, Request, Shift }
 import /src/samples { on, on_contract, shift_at, worker }
 import ./model
 import ./stores
+import ./tiny_stores
 
 // Di's maximum is now 8 h less than her published shifts. The arguments are each person's position
 // in the staff.
@@ -55,7 +56,7 @@ test "Di's lower maximum costs only her Tuesday, even beside a shift that nobody
 // Returns the store with a roster published, and with no place or hour to spare beyond that roster.
 fn just_filled(store: Request) -> Request {
   published = roster.build(store).assignments
-  Request { ..model.cut_to_fit(store, published), published }
+  Request { ..tiny_stores.cut_to_fit(store, published), published }
 }
 
 // Publishes one of the places to the wrong person, who may break any rule by it. Handing it back
@@ -96,8 +97,8 @@ test "whatever changed in a tiny store, one drop is enough if a colleague can ta
   set_time_limit(120s)
   for seed in 0..500 {
     var rng = random.new(seed)
-    tiny = model.random_request(edit rng, 12, 6)
-    var store = just_filled(model.with_agency_workers(edit rng, tiny))
+    tiny = tiny_stores.random_request(edit rng, 12, 6)
+    var store = just_filled(tiny_stores.with_agency_workers(edit rng, tiny))
     if rng.chance(0.3) { store.cutoff = rng.below(20) }
     for _ in 0..4 { check_one_handover(edit rng, store) }
   }

@@ -5,6 +5,7 @@ import /roster
 import /src/request { Assignment, Request }
 import ./model
 import ./stores
+import ./tiny_stores
 
 // Returns `assignments`, and every roster that adds to it. The pairs of a shift and a person are
 // numbered, and those before `from` have been decided.
@@ -25,7 +26,7 @@ test "tiny stores get the best cover there is, and nearly always the best roster
   var best_count = 0
   for seed in 0..200 {
     var rng = random.new(seed)
-    request = model.random_request(edit rng, 7, 4)
+    request = tiny_stores.random_request(edit rng, 7, 4)
     found = roster.build(request).assignments
     others = all_rosters(request, request.fixed, 0)
     expect others.map(other => model.lack_of_cover(request, other)).min()
@@ -41,7 +42,7 @@ test "so do tiny revisions, and they drop as little as that cover allows" {
   var best_count = 0
   for seed in 0..200 {
     var rng = random.new(seed)
-    request = model.random_revision(edit rng, 7, 4)
+    request = tiny_stores.random_revision(edit rng, 7, 4)
     found = roster.build(request).assignments
     others = all_rosters(request, model.immovable(request, request.published), 0)
     expect others.map(other => upset(request, other)).min() == upset(request, found)
@@ -57,13 +58,9 @@ test "with agency workers too, both nearly always get the best roster, and so th
   var best_count = 0
   for seed in 0..200 {
     var rng = random.new(seed)
-    store = if is_revision {
-      model.random_revision(edit rng, 7, 4)
-    } else {
-      model.random_request(edit rng, 7, 4)
-    }
+    store = tiny_stores.random_request_or_revision(edit rng, is_revision, 7, 4)
 
-    request = model.with_agency_workers(edit rng, store)
+    request = tiny_stores.with_agency_workers(edit rng, store)
     found = roster.build(request).assignments
     others = all_rosters(request, model.immovable(request, request.published), 0)
     expect others.map(other => upset(request, other)).min() == upset(request, found)

@@ -3,8 +3,8 @@
 import random { Rng }
 import /roster
 import /src/request { Assignment, Request, Shift, Span }
-import ./model
 import ./stores
+import ./tiny_stores
 
 // Returns where the assignments are once a shift has been inserted at `at`.
 fn moved_up(assignments: [Assignment], at: Size) -> List<Assignment> {
@@ -32,13 +32,9 @@ test "shifts that need nobody make no difference to who works what in a tiny sto
   is_revision = each(false, true)
   for seed in 0..200 {
     var rng = random.new(seed)
-    var request = if is_revision {
-      model.random_revision(edit rng, 12, 6)
-    } else {
-      model.random_request(edit rng, 12, 6)
-    }
+    var request = tiny_stores.random_request_or_revision(edit rng, is_revision, 12, 6)
 
-    if rng.chance(0.5) { request = model.with_agency_workers(edit rng, request) }
+    if rng.chance(0.5) { request = tiny_stores.with_agency_workers(edit rng, request) }
     check_unused_shifts(edit rng, request)
   }
 }
