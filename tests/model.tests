@@ -221,8 +221,26 @@ pub fn is_anyone_ousted_by_agency(request: Request, assignments: [Assignment]) -
   false
 }
 
-// How bad a roster is, with what matters most first.
-fn badness(request: Request, assignments: [Assignment]) -> List<Int> {
+// How bad a roster is. These records are compared a field at a time, so what matters most is first.
+data Badness {
+  shortcomings: Shortcomings,
+  agency_minutes: Int,
+  minutes_under_contract: Int,
+  uneven_gaps: Int,
+  sharing: Sharing,
+}
+
+// All that matters more than agency hours.
+pub data Shortcomings { empty_shifts: Int, open_places: Int, dropped: Int, open_minutes: Int }
+
+// How unevenly unpopular shifts are shared, and then extra or missing hours.
+data Sharing { uneven_points: Int = 0, uneven_hours: Int = 0 }
+
+Badness is Ordered
+pub Shortcomings is Ordered
+Sharing is Ordered
+
+fn badness(request: Request, assignments: [Assignment]) -> Badness {
   // Multiplying by this keeps the fractions exact.
   var denominator = 1
   for shift in request.shifts { denominator *= max(shift.people_needed, 1) }
@@ -247,31 +265,31 @@ fn badness(request: Request, assignments: [Assignment]) -> List<Int> {
     uneven_hours += under * under
   }
 
-  dropped = dropped_from(request, assignments).size
-  agency = agency_minutes(request, assignments)
-  [
-    empty,
-    places,
-    dropped,
-    minutes,
-    agency,
-    under_contract,
+  Badness {
+    shortcomings: Shortcomings {
+      empty_shifts: empty,
+      open_places: places,
+      dropped: dropped_from(request, assignments).size,
+      open_minutes: minutes,
+    },
+    agency_minutes: agency_minutes(request, assignments),
+    minutes_under_contract: under_contract,
     uneven_gaps,
-    uneven_points,
-    uneven_hours,
-  ]
+    sharing: Sharing { uneven_points, uneven_hours },
+  }
 }
 
-// Returns all that matters more than agency hours, with what matters most first.
-pub fn shortcomings(request: Request, assignments: [Assignment]) -> List<Int> {
-  badness(request, assignments)[..4]
+pub fn shortcomings(request: Request, assignments: [Assignment]) -> Shortcomings {
+  badness(request, assignments).shortcomings
 }
 
 // Returns whether roster `a` is better than `b`. Sharing can only be compared between rosters that
 // cover the same amount of unpopular work.
 pub fn is_better(request: Request, a: [Assignment], b: [Assignment]) -> Bool {
-  compared = if open_points(request, a) == open_points(request, b) { 9 } else { 7 }
-  badness(request, a)[..compared] < badness(request, b)[..compared]
+  (of_a, of_b) = (badness(request, a), badness(request, b))
+  if open_points(request, a) == open_points(request, b) { return of_a < of_b }
+
+  Badness { ..of_a, sharing: Sharing {} } < Badness { ..of_b, sharing: Sharing {} }
 }
 
 // Returns a better roster that's one swap away and keeps the rules, if there is one.

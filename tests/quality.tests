@@ -21,58 +21,42 @@ fn all_rosters(request: Request, assignments: [Assignment], from: Int) -> List<L
   rosters
 }
 
-test "tiny stores get the best cover there is, and nearly always the best roster" {
-  set_time_limit(120s)
-  var best_count = 0
-  for seed in 0..200 {
-    var rng = random.new(seed)
-    request = tiny_stores.random_request(edit rng, 7, 4)
-    found = roster.build(request).assignments
-    others = all_rosters(request, request.fixed, 0)
-    expect others.map(other => model.lack_of_cover(request, other)).min()
-      == model.lack_of_cover(request, found)
-    if not others.any(other => model.is_better(request, other, found)) { best_count += 1 }
-  }
-
-  expect best_count >= 198
-}
-
-test "so do tiny revisions, and they drop as little as that cover allows" {
-  set_time_limit(120s)
-  var best_count = 0
-  for seed in 0..200 {
-    var rng = random.new(seed)
-    request = tiny_stores.random_revision(edit rng, 7, 4)
-    found = roster.build(request).assignments
-    others = all_rosters(request, model.immovable(request, request.published), 0)
-    expect others.map(other => upset(request, other)).min() == upset(request, found)
-    if not others.any(other => model.is_better(request, other, found)) { best_count += 1 }
-  }
-
-  expect best_count >= 198
-}
-
-test "with agency workers too, both nearly always get the best roster, and so the fewest hours" {
-  set_time_limit(120s)
-  is_revision = each(false, true)
-  var best_count = 0
-  for seed in 0..200 {
-    var rng = random.new(seed)
-    store = tiny_stores.random_request_or_revision(edit rng, is_revision, 7, 4)
-
-    request = tiny_stores.with_agency_workers(edit rng, store)
-    found = roster.build(request).assignments
-    others = all_rosters(request, model.immovable(request, request.published), 0)
-    expect others.map(other => upset(request, other)).min() == upset(request, found)
-    if not others.any(other => model.is_better(request, other, found)) { best_count += 1 }
-  }
-
-  expect best_count >= 198
-}
-
 // Returns the lack of cover, and then how many published assignments are dropped.
 fn upset(request: Request, assignments: [Assignment]) -> ((Int, Int), Int) {
   (model.lack_of_cover(request, assignments), model.dropped_from(request, assignments).size)
+}
+
+// Compares 200 tiny stores' rosters with every other that they could have. Each has to have the
+// best cover there is, and drop as little as that allows. All but two have to be the very best.
+fn compare_with_every_roster(is_revision: Bool, has_agency: Bool) {
+  var best_count = 0
+  for seed in 0..200 {
+    var rng = random.new(seed)
+    var request = tiny_stores.random_request_or_revision(edit rng, is_revision, 7, 4)
+    if has_agency { request = tiny_stores.with_agency_workers(edit rng, request) }
+
+    found = roster.build(request).assignments
+    others = all_rosters(request, model.immovable(request, request.published), 0)
+    expect others.map(other => upset(request, other)).min() == upset(request, found)
+    if not others.any(other => model.is_better(request, other, found)) { best_count += 1 }
+  }
+
+  expect best_count >= 198
+}
+
+test "tiny stores get the best cover there is, and nearly always the best roster" {
+  set_time_limit(120s)
+  compare_with_every_roster(is_revision: false, has_agency: false)
+}
+
+test "tiny revisions get the best cover, then the fewest drops, and nearly always the best roster" {
+  set_time_limit(120s)
+  compare_with_every_roster(is_revision: true, has_agency: false)
+}
+
+test "tiny stores and revisions with agency workers nearly always get the best roster" {
+  set_time_limit(120s)
+  compare_with_every_roster(is_revision: each(false, true), has_agency: true)
 }
 
 test "a store is filled if it can be, when everyone may work two hours over their contract" {
