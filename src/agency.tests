@@ -19,14 +19,14 @@ test "own staff aren't tried if they lack the hours, a skill, or the people for 
   expect not would_try([monday, shift_at(27, 35)], [ann])
 }
 
-test "a shift that no agency worker could fill doesn't count against them" {
+test "a shift that no agency worker could fill doesn't stop own staff from being tried" {
   expect would_try(
     [shift_at(9, 17), Shift { ..shift_at(9, 17), skills: ["bake"] }],
     [worker("Ann")],
   )
 }
 
-test "they're always tried if they could fill every place, with not a minute to spare" {
+test "own staff are always tried if they could fill every place, with not a minute to spare" {
   set_time_limit(120s)
   for seed in 0..300 {
     var rng = random.new(seed)

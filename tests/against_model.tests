@@ -72,14 +72,14 @@ test "random stores get rosters that keep every rule, with the right hours and g
   }
 }
 
-test "so do stores with a published roster, a cutoff or both" {
+test "random stores with a published roster, a cutoff or both agree with the model" {
   for seed in 0..600 {
     var rng = random.new(seed)
     check_against_model(tiny_stores.random_revision(edit rng, seed % 13, seed % 7))
   }
 }
 
-test "so do both kinds with agency workers, and no single swap would improve them" {
+test "random stores with agency workers agree with the model, and no single swap would help" {
   is_revision = each(false, true)
   for seed in 0..300 {
     var rng = random.new(seed)
@@ -91,7 +91,7 @@ test "so do both kinds with agency workers, and no single swap would improve the
   }
 }
 
-test "so do revisions with new work, where shifts no longer need both own staff and agency" {
+test "revisions agree with the model when shifts no longer need both own staff and agency" {
   set_time_limit(120s)
   spare_minutes = each(120, 960)
   for seed in 0..15 {
@@ -107,12 +107,12 @@ test "so do revisions with new work, where shifts no longer need both own staff 
   }
 }
 
-test "so does a store of a real size, with all of its staff or with a third of them away" {
+test "a store of 60 agrees with the model, with all of its staff or with a third of them away" {
   request = stores.fillable_store(each(0, 1), 60, 120)
   check_against_model(Request { ..request, staff: request.staff[..each(60, 40)] })
 }
 
-test "so does any request at all, however odd its numbers" (request: Request) {
+test "any request agrees with the model, however odd its numbers" (request: Request) {
   var accepted = Request { ..request, fixed: [] }
   expect refusal_of(accepted) == true_refusal(accepted)
   while model.first_bad_published(accepted) is some(at) { _ = accepted.published.remove(at) }
@@ -132,7 +132,7 @@ test "a request is refused at its first fixed assignment that breaks a rule" {
   }
 }
 
-test "failing that, at its first published one that doesn't exist, or is closed and breaks a rule" {
+test "a refusal blames the first published assignment that doesn't exist, or is closed and bad" {
   for seed in 0..300 {
     var rng = random.new(seed), request = tiny_stores.random_revision(edit rng, 6, 4)
     for _ in 0..2 {
@@ -179,7 +179,7 @@ test "no single swap would improve a finished roster" {
   }
 }
 
-test "nor a revised one" {
+test "no single swap would improve a revised roster" {
   for seed in 0..200 {
     var rng = random.new(seed)
     request = tiny_stores.random_revision(edit rng, 10, 6)

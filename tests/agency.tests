@@ -6,7 +6,7 @@ import /src/changes { DropReason }
 import /src/gaps { Obstacles }
 import /src/request { PastShift, Person, Request, Shift }
 import /src/samples {
-  assign, hours, monday, on, on_contract, shift_at, tuesday, wednesday, worker, zed,
+  assign, hours, monday, on, on_contract, shift_at, tuesday, until, wednesday, worker, working, zed,
 }
 import ./model
 import ./stores
@@ -55,13 +55,13 @@ test "an agency worker who's fixed on one shift gets no other to meet their cont
   expect built.hours[1].minutes_under_contract == 8 * 60
 }
 
-test "nor does sharing unpopular shifts" {
+test "no agency worker is called in to share unpopular shifts" {
   last_monday = PastShift { time: hours(-159, -151), unpopularity: 9 }
   unlucky = Person { ..ann, contracted_minutes: 0, history: [last_monday] }
   expect assign([Shift { ..monday, unpopularity: 3 }], [unlucky, zed]) == [on(0, 0)]
 }
 
-test "nor does spreading the open places" {
+test "no agency hours are added to spread the open places" {
   // Either the deli or the till will be one short. The till can bear it better, as it needs more
   // people, but Zed then has to work the long shift. Nobody has a contract to meet.
   var request = Request {
@@ -222,7 +222,7 @@ fn till_and_deli(days: Size) -> Request {
   request
 }
 
-test "Ann keeps her published till, as Bo can simply take the new deli" {
+test "Ann keeps her published till from an agency worker, as Bo can simply take the new deli" {
   days = each(5, 1)
   built = roster.build(till_and_deli(days))
   expect built.assignments == List.filled_by(2 * days, shift => on(shift, shift % 2))
@@ -230,7 +230,7 @@ test "Ann keeps her published till, as Bo can simply take the new deli" {
     == List.filled_by(days, day => (on(2 * day, 2), DropReason.shift_is_full))
 }
 
-test "if he can't, she's moved to it, and the agency worker keeps the till" {
+test "if Bo can't take the new deli, Ann is moved to it, and the agency worker keeps the till" {
   var request = till_and_deli(1)
   request.staff[1].availability = []
   built = roster.build(request)
@@ -238,7 +238,7 @@ test "if he can't, she's moved to it, and the agency worker keeps the till" {
   expect built.dropped.map(each => each.assignment) == [on(0, 0)]
 }
 
-test "she keeps it too if several new shifts are in the way, by their times or by her maximum" {
+test "Ann keeps her published till if several new shifts are in the way, by time or by maximum" {
   var request = till_and_deli(1)
   (first, second) = each((hours(9, 13), hours(25, 29)), (hours(33, 37), hours(57, 61)))
   request.shifts[1].time = first
@@ -246,6 +246,16 @@ test "she keeps it too if several new shifts are in the way, by their times or b
   request.staff[0].max_minutes = 8 * 60
   request.staff[2].contracted_minutes = 8 * 60
   expect roster.build(request).assignments == [on(0, 0), on(1, 1), on(2, 1)]
+}
+
+test "listing an agency worker doesn't make a store pay for one" {
+  built = roster.build(Request {
+    shifts: [until(0, 13), until(1, 13), until(1, 17), until(3, 13), until(3, 15), until(4, 12)],
+    staff: [working("Ann", 12), working("Bo", 4), working("Cy", 13), zed],
+  })
+
+  expect built.gaps == []
+  expect built.hours.map(worked => worked.scheduled_minutes) == [12 * 60, 4 * 60, 13 * 60, 0]
 }
 
 // Lists agency workers anywhere among the staff of a store that has none, and nothing published.
@@ -280,7 +290,7 @@ test "a tight store that's filled without agency workers calls in none when they
   expect filled_count >= 25
 }
 
-test "nor does a tiny one" {
+test "a tiny store that's filled without agency workers calls in none when they're listed" {
   set_time_limit(120s)
   var filled_count = 0
   for seed in 0..300 {

@@ -180,7 +180,7 @@ test "a gap's English names each obstacle, with the right shift and amount, and 
   expect kinds.size == 11
 }
 
-test "so does a dropped assignment's, or else it says that the shift is full" {
+test "a dropped assignment's English names each obstacle, or else says that the shift is full" {
   var kinds = Set<Text>()
   for seed in 0..300 {
     var rng = random.new(seed), request = Request { ..named_store(edit rng), fixed: [] }
@@ -236,7 +236,7 @@ fn check_refusal(
   "ruled out"
 }
 
-test "so does a refusal's, and it names the shift and the person that it blames" {
+test "a fixed assignment's refusal names its shift, its person and each obstacle in English" {
   var kinds = Set<Text>()
   for seed in 0..300 {
     var rng = random.new(seed)
@@ -254,7 +254,7 @@ test "so does a refusal's, and it names the shift and the person that it blames"
   expect kinds.size == 4
 }
 
-test "a published assignment is refused in the same English" {
+test "a published assignment is refused in the same English as a fixed one" {
   var kinds = Set<Text>()
   for seed in 0..300 {
     var rng = random.new(seed), request = named_store(edit rng)

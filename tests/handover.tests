@@ -104,7 +104,7 @@ test "whatever changed in a tiny store, one drop is enough if a colleague can ta
   }
 }
 
-test "so it is in a store of a real size, where only that colleague has the hours" {
+test "one drop is enough in a store of a real size, where only one colleague has the hours" {
   set_time_limit(120s)
   staff_count = each(18, 50)
   for seed in 0..4 {

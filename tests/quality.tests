@@ -66,7 +66,7 @@ test "a store is filled if it can be, when everyone may work two hours over thei
   }
 }
 
-test "such a store calls in no agency worker" {
+test "a store calls in no agency worker if its own staff can fill it with two hours each to spare" {
   set_time_limit(120s)
   for seed in 0..30 {
     request = stores.store_with_agency(seed, 18, 120)

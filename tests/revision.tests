@@ -134,7 +134,7 @@ test "a published assignment has to name a shift and a person, even with no cuto
   }) fails BadPublishedAssignment { position: 1, fault: :no_such_shift, .. }
 }
 
-test "the fixed assignments are judged first" {
+test "the fixed assignments are judged before the published ones" {
   request = Request { ..overbooked(), fixed: [on(0, 1), on(0, 0)], published: [on(9, 9)] }
   expect roster.build(request) fails BadFixedAssignment { position: 1, .. }
 }
@@ -261,7 +261,7 @@ test "a shift that starts at the cutoff can be given up to fill a gap" {
     == [(on(0, 0), :ruled_out(Obstacles { minutes_over_max: 8 * 60 })), (on(1, 1), unavailable)]
 }
 
-test "a minute later it can't" {
+test "a shift that starts a minute before the cutoff can't be given up to fill a gap" {
   built = roster.build(keys_on_wednesday(9 * 60 + 1))
   expect built.assignments == [on(0, 0)] and built.gaps.map(gap => gap.shift) == [1]
   expect drops(built) == [(on(1, 1), unavailable)]

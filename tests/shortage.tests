@@ -64,7 +64,7 @@ test "open places are in proportion to what each shift needs" {
   expect headcounts(Request { shifts, staff: List.filled(6, working("Ann", 8)) }) == [4, 2]
 }
 
-test "so are those of large shifts, however unpopular" {
+test "large shifts' open places are in proportion to what each needs, however unpopular" {
   tills = Shift { ..on_monday("Tills", 94), unpopularity: each(0, 100) }
   floor = Shift { ..on_monday("Floor", 47), unpopularity: each(0, 100) }
   staff = List.filled(30, working("Ann", 8))

@@ -66,7 +66,7 @@ test "if a colleague can simply take the one assignment that's lost, nothing els
   expect simple_count >= 50
 }
 
-test "if it takes a chain of moves, cover is as good as a fresh build's, and few others move" {
+test "if a sick day takes a chain of moves, cover is as good as a fresh build's, and few move" {
   set_time_limit(120s)
   var moved = 0, moved_afresh = 0
   for seed in 0..30 {
@@ -83,7 +83,7 @@ test "if it takes a chain of moves, cover is as good as a fresh build's, and few
   expect moved <= 3 * 30 and moved * 10 <= moved_afresh
 }
 
-test "a store that's short of staff still has no empty shift, unless a fresh build has one" {
+test "a sick day leaves a short-staffed store no more empty shifts than a fresh build would" {
   set_time_limit(120s)
   for seed in 0..10 {
     var rng = random.new(seed), short = stores.fillable_store(seed, 30, 120)

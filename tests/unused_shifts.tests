@@ -3,8 +3,30 @@
 import random { Rng }
 import /roster
 import /src/request { Assignment, Request, Shift, Span }
+import /src/samples { on, until, working }
 import ./stores
 import ./tiny_stores
+
+test "listing a Sunday that needs nobody opens no gap, wherever it's listed" {
+  used = [
+    until(0, 15),
+    until(0, 18),
+    until(1, 13, people_needed: 2),
+    until(1, 18),
+    until(2, 17),
+    until(3, 12),
+  ]
+  sunday: List<Shift> = [until(6, 17, people_needed: 0)]
+  (listed_before, listed_after) = each((0, 1), (1, 0), (0, 0))
+  built = roster.build(Request {
+    shifts: sunday[..listed_before] + used + sunday[..listed_after],
+    staff: [working("Ann", 16), working("Bo", 4), working("Cy", 23)],
+  })
+
+  expect built.gaps == []
+  expect built.assignments.map(each => on(each.shift - listed_before, each.person))
+    == [on(0, 2), on(1, 0), on(2, 0), on(2, 1), on(3, 2), on(4, 2), on(5, 0)]
+}
 
 // Returns where the assignments are once a shift has been inserted at `at`.
 fn moved_up(assignments: [Assignment], at: Size) -> List<Assignment> {
@@ -39,7 +61,7 @@ test "shifts that need nobody make no difference to who works what in a tiny sto
   }
 }
 
-test "nor in a tight one of a real size, with or without agency workers, or in its revision" {
+test "shifts that need nobody make no difference in a tight store of 18, or in its revision" {
   set_time_limit(120s)
   has_agency = each(false, true)
   for seed in 0..8 {

@@ -1,8 +1,8 @@
-// Stores that can be filled, but whose people's maximums add up to just the hours of their shifts.
+// A shift that can't be filled leaves the others alone, even in a store with no hour to spare.
 
 import /roster
 import /src/request { Person, Request, Shift }
-import /src/samples { hours, on, until, working, zed }
+import /src/samples { hours, on, until, working }
 import ./stores
 
 test "being short of a baker opens no place on Tuesday" {
@@ -68,35 +68,4 @@ test "gaps elsewhere are about as rare with a shift that can't be filled as with
 
   expect counts.sum() * 4 <= without * counts.size * 5
   expect counts.all(count => count * 2 <= without * 3)
-}
-
-test "listing a Sunday that needs nobody opens no gap, wherever it's listed" {
-  used = [
-    until(0, 15),
-    until(0, 18),
-    until(1, 13, people_needed: 2),
-    until(1, 18),
-    until(2, 17),
-    until(3, 12),
-  ]
-  sunday: List<Shift> = [until(6, 17, people_needed: 0)]
-  (listed_before, listed_after) = each((0, 1), (1, 0), (0, 0))
-  built = roster.build(Request {
-    shifts: sunday[..listed_before] + used + sunday[..listed_after],
-    staff: [working("Ann", 16), working("Bo", 4), working("Cy", 23)],
-  })
-
-  expect built.gaps == []
-  expect built.assignments.map(each => on(each.shift - listed_before, each.person))
-    == [on(0, 2), on(1, 0), on(2, 0), on(2, 1), on(3, 2), on(4, 2), on(5, 0)]
-}
-
-test "listing an agency worker doesn't make a store pay for one" {
-  built = roster.build(Request {
-    shifts: [until(0, 13), until(1, 13), until(1, 17), until(3, 13), until(3, 15), until(4, 12)],
-    staff: [working("Ann", 12), working("Bo", 4), working("Cy", 13), zed],
-  })
-
-  expect built.gaps == []
-  expect built.hours.map(worked => worked.scheduled_minutes) == [12 * 60, 4 * 60, 13 * 60, 0]
 }
