@@ -3,28 +3,19 @@
 set -eu
 
 out=dist/test
-stet build --lib c roster.stet -o $out
-(cd $out && cc -O2 -c roster_rt.c roster_try.c)
+. hosts/cpp/build.sh
 
-# Usage: compile NAME FLAGS...
-compile() {
-  name=$1
-  shift
-  c++ -std=c++17 -Wall -Wextra -Werror "$@" -iquote $out hosts/cpp/$name.cpp hosts/cpp/roster.cpp \
-    $out/roster_rt.o $out/roster_try.o $out/libroster.a -pthread -o $out/$name
-}
-
-compile tests -g -fsanitize=address,undefined -fno-sanitize-recover=all
+compile hosts/cpp/tests.cpp -g -fsanitize=address,undefined -fno-sanitize-recover=all
 $out/tests
 
 # Bo is the only keyholder who's free on Sunday, and can't both open and close.
-compile demo
+compile hosts/cpp/demo.cpp
 $out/demo >$out/demo.txt
 grep -q '^Wed open   Ann$' $out/demo.txt
 grep -Eq '^  Bo .*is working "Sun (open|close)", which overlaps it$' $out/demo.txt
 
 # README.md shows this output.
-compile sick_day
+compile hosts/cpp/sick_day.cpp
 $out/sick_day >$out/sick_day.txt
 diff - $out/sick_day.txt <<'END'
 Tell Bo they're off Wed office: Bo is unavailable for some or all of it
@@ -35,10 +26,10 @@ END
 
 # A hypermarket with enough staff, and then with about half of what it needs, on shifts for one
 # person and on shifts for up to four. The first is revised too, and slow/revisions.sh has more.
-compile large -O2
-$out/large 500 2200 1 10
-$out/large 500 5000 1
-$out/large 500 2000 4
+compile hosts/cpp/large.cpp -O2
+$out/large --people=500 --shifts=2200 --sick=10
+$out/large --people=500 --shifts=5000
+$out/large --people=500 --shifts=2000 --most-needed=4
 
 # A superstore, built and revised again with ten of its people marked as agency workers.
-$out/large 200 880 1 4 10
+$out/large --people=200 --shifts=880 --sick=4 --agency=10

@@ -1,14 +1,11 @@
 // Times a big store, and checks its roster as a caller would.
-// Usage: large PEOPLE SHIFTS MOST [SICK [AGENCY]]
-// Each shift needs from one to MOST people. There have to be enough places to meet every contract,
-// which is a little over four per person. With SICK, the roster is then revised for that many
-// people being sick on Wednesday. With AGENCY, all of that is done again, with that many of the
-// people marked as agency workers.
 #include <algorithm>
 #include <array>
+#include <cstdio>
 #include <cstdlib>
 #include <ctime>
 #include <iostream>
+#include <optional>
 #include <random>
 #include <set>
 
@@ -18,28 +15,73 @@ using namespace std::chrono_literals;
 
 namespace {
 
+const char usage[] = R"(usage: large --people=N --shifts=N [--most-needed=N] [--sick=N] [--agency=N]
+  --most-needed  Each shift needs from one to N people, and by default just one. There have to be
+                 enough places to meet every contract, which is a little over four per person.
+  --sick         Revise the roster too, for N people being sick on Wednesday.
+  --agency       Do it all again, with N of the people marked as agency workers.
+)";
+
+struct Options {
+  int people = 0;
+  int shifts = 0;
+  int most_needed = 1;
+  int sick = 0;
+  int agency = 0;
+};
+
+std::optional<Options> read_options(int argc, char **argv) {
+  Options options;
+  for (int i = 1; i < argc; i++) {
+    auto read = [&](const std::string &name, int &value) {
+      char extra;
+      return std::sscanf(argv[i], (name + "=%d%c").c_str(), &value, &extra) == 1 && value > 0;
+    };
+    bool is_known = read("--people", options.people) || read("--shifts", options.shifts) ||
+                    read("--most-needed", options.most_needed) || read("--sick", options.sick) ||
+                    read("--agency", options.agency);
+    if (!is_known) return std::nullopt;
+  }
+
+  if (options.people == 0 || options.shifts == 0) return std::nullopt;
+  if (options.sick > options.people || options.agency > options.people) return std::nullopt;
+  return options;
+}
+
 // Everyone is available all week and has half of the skills, which leaves a lot to search.
-roster::Request big_store(int people, int shifts, int most_needed) {
+roster::Request big_store(const Options &options) {
   const std::string skills[] = {"till", "bakery", "stock", "deli"};
   std::minstd_rand random;
   auto below = [&](int limit) { return static_cast<int>(random() % limit); };
 
   roster::Request request;
-  for (int i = 0; i < people; i++) {
+  for (int i = 0; i < options.people; i++) {
     roster::Minutes contracted = 16h + below(4) * 8h;
     request.staff.push_back({"Person " + std::to_string(i), {skills[i % 4], skills[(i + 1) % 4]},
                              {{0h, 168h}}, contracted, contracted + 6h, 11h});
     request.staff.back().history.push_back({{-34h, -26h}, below(4)});
   }
 
-  for (int i = 0; i < shifts; i++) {
+  for (int i = 0; i < options.shifts; i++) {
     roster::Minutes start = below(7) * 24h + 6h + below(32) * 15min;
     roster::Minutes end = start + 4h + below(11) * 30min;
     int unpopularity = (start >= 5 * 24h) + (end % 24h > 20h);
     request.shifts.push_back({"Shift " + std::to_string(i), {start, end}, {skills[below(4)]},
-                              1 + i % most_needed, unpopularity});
+                              1 + i % options.most_needed, unpopularity});
   }
   return request;
+}
+
+struct Timed {
+  roster::Roster result;
+  std::chrono::microseconds time;  // Processor time, which other programs don't add to.
+};
+
+Timed timed_build(const roster::Request &request) {
+  std::clock_t began = std::clock();
+  roster::Roster result = roster::build(request);
+  std::chrono::microseconds time = (std::clock() - began) * 1'000'000us / CLOCKS_PER_SEC;
+  return {std::move(result), time};
 }
 
 void expect(bool is_true, const char *what) {
@@ -93,7 +135,18 @@ void check_rules(const roster::Person &person, const Week &week, const roster::H
          "the reported hours are the real ones");
 }
 
-void check_fairness(const roster::Request &request, const std::vector<Week> &weeks, bool has_gaps) {
+// Checks what has to be true of every roster.
+void check_roster(const roster::Request &request, const roster::Roster &result) {
+  check_gaps(request, result);
+
+  std::vector<Week> weeks = weeks_of(request, result);
+  for (std::size_t person = 0; person < weeks.size(); person++) {
+    check_rules(request.staff[person], weeks[person], result.hours[person]);
+  }
+}
+
+void check_fairness(const roster::Request &request, const roster::Roster &result) {
+  std::vector<Week> weeks = weeks_of(request, result);
   std::vector<std::int64_t> points;
   for (std::size_t person = 0; person < weeks.size(); person++) {
     points.push_back(request.staff[person].history[0].unpopularity);
@@ -104,7 +157,7 @@ void check_fairness(const roster::Request &request, const std::vector<Week> &wee
   expect(points.back() - points.front() <= 3, "everyone's points are within three of each other");
 
   // In a store that's short of staff, cover leaves less choice of who works what.
-  if (has_gaps) return;
+  if (!result.gaps.empty()) return;
 
   // The luckiest and the unluckiest 2% are left out of the tighter test.
   std::size_t few = points.size() / 50;
@@ -132,33 +185,39 @@ void check_changes(const roster::Request &request, const roster::Roster &revised
   }
 }
 
-// `fresh_time` is the processor time that it took to build `published`.
-void check_revision(roster::Request request, const roster::Roster &published, int sick,
-                    std::clock_t fresh_time) {
-  request.published = published.assignments;
+Timed check_fresh_build(const roster::Request &request) {
+  Timed fresh = timed_build(request);
+  const roster::Roster &result = fresh.result;
+  std::cout << request.staff.size() << " people, " << request.shifts.size() << " shifts: "
+            << result.gaps.size() << " gaps, in " << fresh.time / 1ms << " ms\n";
+
+  check_roster(request, result);
+  for (const roster::Hours &hours : result.hours) {
+    expect(hours.under_contract == 0h, "every contract is met");
+  }
+  check_fairness(request, result);
+  return fresh;
+}
+
+void check_revision(roster::Request request, const Timed &fresh, int sick) {
+  request.published = fresh.result.assignments;
   request.cutoff = 43h;
   for (int i = 0; i < sick; i++) request.staff[i].availability = {{0h, 48h}, {72h, 168h}};
 
-  std::clock_t began = std::clock();
-  roster::Roster revised = roster::build(request);
-  std::clock_t time = std::clock() - began;
+  auto [revised, time] = timed_build(request);
   std::cout << "  with " << sick << " sick: " << revised.gaps.size() << " gaps, "
             << revised.dropped.size() << " dropped and " << revised.added.size() << " added, in "
-            << time * 1000 / CLOCKS_PER_SEC << " ms\n";
+            << time / 1ms << " ms\n";
 
-  expect(time <= fresh_time * 5 / 4, "a revision takes no longer than about a fresh build");
-  expect(!published.gaps.empty() || revised.gaps.empty(), "a full roster stays full");
-  check_gaps(request, revised);
+  expect(time <= fresh.time * 5 / 4, "a revision takes no longer than about a fresh build");
+  expect(!fresh.result.gaps.empty() || revised.gaps.empty(), "a full roster stays full");
+  check_roster(request, revised);
   check_changes(request, revised);
-
-  std::vector<Week> weeks = weeks_of(request, revised);
-  for (std::size_t person = 0; person < weeks.size(); person++) {
-    check_rules(request.staff[person], weeks[person], revised.hours[person]);
-  }
 }
 
 // `unmarked` is the store's roster with nobody marked.
-void check_agency(roster::Request request, const roster::Roster &unmarked, int sick, int agency) {
+void check_agency(roster::Request request, const roster::Roster &unmarked, const Options &options) {
+  int agency = options.agency;
   for (int i = 1; i <= agency; i++) request.staff[request.staff.size() - i].is_agency = true;
   auto agency_hours = [&](const roster::Roster &result) {
     roster::Minutes total = 0h;
@@ -178,50 +237,29 @@ void check_agency(roster::Request request, const roster::Roster &unmarked, int s
     return lack;
   };
 
-  std::clock_t began = std::clock();
-  roster::Roster result = roster::build(request);
-  std::clock_t time = std::clock() - began;
+  Timed fresh = timed_build(request);
+  const roster::Roster &result = fresh.result;
   std::cout << "with " << agency << " agency workers: " << result.gaps.size() << " gaps, "
             << agency_hours(result) << " of their " << agency_hours(unmarked) << " h, in "
-            << time * 1000 / CLOCKS_PER_SEC << " ms\n";
+            << fresh.time / 1ms << " ms\n";
 
   expect(lack_of_cover(result) <= lack_of_cover(unmarked), "marking people costs no cover");
   expect(!result.gaps.empty() || agency_hours(result) == 0, "enough own staff need no agency");
-  check_gaps(request, result);
-
-  std::vector<Week> weeks = weeks_of(request, result);
-  for (std::size_t person = 0; person < weeks.size(); person++) {
-    check_rules(request.staff[person], weeks[person], result.hours[person]);
-  }
-
-  check_revision(request, result, sick, time);
+  check_roster(request, result);
+  if (options.sick > 0) check_revision(request, fresh, options.sick);
 }
 
 }  // namespace
 
 int main(int argc, char **argv) {
-  if (argc < 4 || argc > 6) {
-    std::cerr << "usage: large PEOPLE SHIFTS MOST [SICK [AGENCY]]\n";
+  std::optional<Options> options = read_options(argc, argv);
+  if (!options) {
+    std::cerr << usage;
     return 2;
   }
 
-  roster::Request request = big_store(std::stoi(argv[1]), std::stoi(argv[2]), std::stoi(argv[3]));
-  auto began = std::chrono::steady_clock::now();
-  roster::Roster result = roster::build(request);
-  std::clock_t fresh_time = std::clock();
-  auto elapsed = std::chrono::steady_clock::now() - began;
-  std::cout << request.staff.size() << " people, " << request.shifts.size() << " shifts: "
-            << result.gaps.size() << " gaps, in " << elapsed / 1ms << " ms\n";
-
-  check_gaps(request, result);
-
-  std::vector<Week> weeks = weeks_of(request, result);
-  for (std::size_t person = 0; person < weeks.size(); person++) {
-    check_rules(request.staff[person], weeks[person], result.hours[person]);
-    expect(result.hours[person].under_contract == 0h, "every contract is met");
-  }
-
-  check_fairness(request, weeks, !result.gaps.empty());
-  if (argc >= 5) check_revision(request, result, std::stoi(argv[4]), fresh_time);
-  if (argc == 6) check_agency(request, result, std::stoi(argv[4]), std::stoi(argv[5]));
+  roster::Request request = big_store(*options);
+  Timed fresh = check_fresh_build(request);
+  if (options->sick > 0) check_revision(request, fresh, options->sick);
+  if (options->agency > 0) check_agency(request, fresh.result, *options);
 }
