@@ -14,7 +14,7 @@ $out/demo >$out/demo.txt
 grep -q '^Wed open   Ann$' $out/demo.txt
 grep -Eq '^  Bo .*is working "Sun (open|close)", which overlaps it$' $out/demo.txt
 
-# README.md shows this output.
+# Only Ann can take over Bo's keys, so someone else has to take her till.
 compile hosts/cpp/sick_day.cpp
 $out/sick_day >$out/sick_day.txt
 diff - $out/sick_day.txt <<'END'
