@@ -63,12 +63,12 @@ pub proof fn no_shift_is_shut_beside_a_pair(request: Request, only: Assignment, 
     prove if every each in built.assignments { each.person != only.person or each == only } {
       promises.minutes_worked(request, rest, only.person) == 0
         and every each in rest { each.person != only.person }
-    } by {
-      prove every each in rest { each.person != only.person }
     }
 
     prove not promises.is_shut_out(request, Assignment { shift, person: only.person })
     prove promises.people_on(rest, shift) <= promises.people_on(built.assignments, shift)
+
+    // This is rule 10, for their only shift.
     prove if built.assignments.has(only) {
       promises.covers_nothing(request, built.assignments, only)
     }

@@ -102,6 +102,8 @@ pub proof fn reordering_keeps_last_resort(schedule: Schedule, reordered: [Assign
     }
   } by {
     taking_over(request, reordered, held, person)
+
+    // The person is free for the shift, so only a rule that outranks this one can keep them off it.
     prove not is_needless(schedule, held)
   }
 }

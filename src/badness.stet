@@ -260,11 +260,6 @@ pub proof fn of_cover(request: Request, listed: [Assignment]) {
   claim (of(request, listed).open_places == 0) == promises.has_no_gap(request, listed)
   claim if promises.has_no_gap(request, listed) { of(request, listed).empty_shifts == 0 }
 
-  shifts = range_list(0, request.shifts.size)
-  if promises.has_no_gap(request, listed) {
-    sum_bounds(shifts, shift => open_places(request, listed, shift), 0, 0)
-  }
-
   prove every shift in 0..request.shifts.size {
     open_places(request, listed, shift) <= of(request, listed).open_places
   }

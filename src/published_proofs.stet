@@ -47,7 +47,6 @@ proof fn replacing(request: Request, listed: [Assignment], wanted: Assignment, o
     is_displaced(request, listed, wanted)
   } by {
     rest = listed.filter(each => each != other)
-    leaving(request, listed, other)
     adding(request, rest, wanted)
   }
 }

@@ -339,6 +339,7 @@ pub fn Schedule.dropped(self) -> List<Assignment> {
 
   var dropped = List<Assignment>()
   for shift, people in @booked {
+    // So far it has listed just what the earlier shifts lack.
     invariant every each: Assignment { dropped.has(each) == (each.shift < shift and @lacks(each)) }
 
     for person, is_booked in people {
